@@ -1,0 +1,24 @@
+// Kinds of cloth, and rectangular pieces of it. Everything is measured in whole squares of 10 cm.
+
+pub const bolt_length = 24
+pub const bolt_width = 10
+
+pub type Side = Int where 1 <= it <= bolt_length
+
+pub table Fabric | title: Str      | is_striped: Bool | usual_price: Size {
+  calico         | "calico"        | false            | 40
+  khaki          | "khaki"         | false            | 50
+  indigo         | "indigo stripe" | true             | 60
+  mango          | "mango stripe"  | true             | 70
+  wax            | "wax print"     | false            | 90
+}
+
+// Stripes run along a piece's length. A piece keeps the directions that it had on the bolt, so an
+// offcut may be wider than it's long.
+pub data Piece { fabric: Fabric, length: Side, width: Side }
+
+pub fn Piece.bolt(fabric: Fabric) -> Piece {
+  Piece { fabric, length: bolt_length, width: bolt_width }
+}
+
+pub fn Piece.area(self) -> Int { @length * @width }
