@@ -22,3 +22,10 @@ pub fn Piece.bolt(fabric: Fabric) -> Piece {
 }
 
 pub fn Piece.area(self) -> Int { @length * @width }
+
+// What's left of a bolt stays on the shelf while it has its full width and is at least this long.
+const shortest_length = 6
+
+pub fn Piece.is_scrap(self) -> Bool { @width < bolt_width or @length < shortest_length }
+
+pub spec fn total_area(pieces: [Piece]) -> Int { pieces.sum(piece => piece.length * piece.width) }

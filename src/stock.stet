@@ -1,9 +1,9 @@
 // All the cloth in the workshop, and the books that say where the rest went.
-import ./cloth { Fabric, Piece }
+import ./cloth { Fabric, Piece, total_area }
 
 pub type Stock { pub readonly pieces: List<Piece> = [], pub readonly bought: Size = 0 }
   // No cloth appears or vanishes.
-  claim @bought == @pieces.sum(piece => piece.length * piece.width)
+  claim @bought == total_area(@pieces)
 
 pub fn Stock.new() -> Stock { Stock {} }
 

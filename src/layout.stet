@@ -1,0 +1,205 @@
+// The chalk marks for one order: the pieces that he has taken out, and where each panel lies on
+// them.
+import ./cloth { Fabric, Piece, total_area }
+import ./cuts { Cut, Spot, Way, cut_corner, cut_keeps_area, frees }
+import ./orders { Material, Order, Panel }
+
+// A panel's place. `upright` is the way that its height runs on the cloth, and `cuts` free it from
+// `from`, which is a whole piece or an earlier panel's offcut.
+pub data Mark { panel: Panel, upright: Way, spot: Spot, from: Spot, cuts: List<Cut> }
+
+pub type Layout {
+  pub readonly order: Order,
+  pub readonly taken: List<Piece> = [],
+  pub readonly marks: List<Mark> = [],
+  pub readonly offcuts: List<Spot> = [],
+}
+  // The panels and the offcuts add up to the pieces that he took.
+  claim total_area(@taken) == panel_area(@marks) + offcut_area(@offcuts)
+
+  // The marks are for the order's panels, and each is the right size, the right way round, in the
+  // right cloth and freed by cuts from edge to edge.
+  claim @marks.size <= @order.panels.size
+    and every i in 0..@marks.size { @marks[i].panel == @order.panels[i] }
+  claim every mark in @marks {
+    has_right_size(mark) and has_right_stripes(mark.panel, mark.upright, mark.spot.piece.fabric)
+  }
+  claim every mark in @marks { has_right_cloth(mark, @order.material) }
+  claim every mark in @marks { frees(mark.from, mark.cuts, mark.spot) }
+
+  // Everything lies on real cloth, and no square of it is used twice.
+  claim every mark in @marks { lies_on(mark.spot, @taken) }
+  claim every offcut in @offcuts { lies_on(offcut, @taken) }
+  claim every i in 0..@marks.size {
+    every j in 0..i { @marks[i].spot.is_clear_of(@marks[j].spot) }
+  }
+  claim every i in 0..@offcuts.size {
+    every j in 0..i { @offcuts[i].is_clear_of(@offcuts[j]) }
+  }
+  claim every mark in @marks {
+    every offcut in @offcuts { mark.spot.is_clear_of(offcut) }
+  }
+
+pub spec fn panel_area(marks: [Mark]) -> Int {
+  marks.sum(mark => mark.panel.height * mark.panel.width)
+}
+
+pub spec fn offcut_area(spots: [Spot]) -> Int {
+  spots.sum(spot => spot.piece.length * spot.piece.width)
+}
+
+spec fn has_right_size(mark: Mark) -> Bool {
+  piece = mark.spot.piece
+  match mark.upright {
+    :lengthwise => piece.length == mark.panel.height and piece.width == mark.panel.width
+    :crosswise => piece.width == mark.panel.height and piece.length == mark.panel.width
+  }
+}
+
+spec fn has_right_stripes(panel: Panel, upright: Way, fabric: Fabric) -> Bool {
+  not fabric.is_striped or match panel.stripes {
+    :down => upright is :lengthwise
+    :across => upright is :crosswise
+    :any_way => true
+  }
+}
+
+spec fn has_right_cloth(mark: Mark, material: Material) -> Bool {
+  match material {
+    :cloth(fabric) => mark.spot.piece.fabric == fabric
+    :scraps => mark.from.piece.is_scrap()
+  }
+}
+
+spec fn lies_on(spot: Spot, taken: [Piece]) -> Bool {
+  spot.source < taken.size
+    and spot.is_within(Spot { source: spot.source, x: 0, y: 0, piece: taken[spot.source] })
+}
+
+pub fn Layout.new(order: Order) -> Layout { Layout { order } }
+
+pub fn Layout.is_complete(self) -> Bool { @marks.size == @order.panels.size }
+
+// Says whether the next panel could be cut from this piece.
+pub fn Layout.suits(self, piece: Piece) -> Bool {
+  panel = @order.panels.get(@marks.size) else return false
+  is_right_cloth = match @order.material {
+    :cloth(fabric) => piece.fabric == fabric
+    // Patches in a row of one fabric wouldn't look like patchwork.
+    :scraps => piece.is_scrap() and @marks.last()?.spot.piece.fabric != piece.fabric
+  }
+
+  is_right_cloth and (fits(panel, :lengthwise, piece) or fits(panel, :crosswise, piece))
+}
+
+fn fits(panel: Panel, upright: Way, piece: Piece) -> Bool {
+  claim result
+    == (match upright {
+      :lengthwise => panel.height <= piece.length and panel.width <= piece.width
+      :crosswise => panel.height <= piece.width and panel.width <= piece.length
+    } and has_right_stripes(panel, upright, piece.fabric))
+
+  (length, width, spoiled) = match upright {
+    :lengthwise => (panel.height, panel.width, panel.stripes is :across)
+    :crosswise => (panel.width, panel.height, panel.stripes is :down)
+  }
+
+  length <= piece.length and width <= piece.width and not (spoiled and piece.fabric.is_striped)
+}
+
+// Marks the next panel on the smallest piece that suits it, among the offcuts so far and `stock`.
+// Returns false, and changes nothing, if there's none or the panel can't lie this way on it.
+pub fn Layout.mark_next(edit self, edit stock: List<Piece>, upright: Way, first_cut: Way) -> Bool {
+  claim @order == old @order
+  claim total_area(stock) + total_area(@taken) == total_area(old stock) + total_area(old @taken)
+  claim @marks.size == old @marks.size + if result { 1 } else { 0 }
+
+  // No smaller piece would have done.
+  claim if result {
+    used = @marks[@marks.size - 1].from.piece
+    (every piece in old stock { not (old self).suits(piece) or used.area() <= piece.area() })
+      and every spot in old @offcuts {
+        not (old self).suits(spot.piece) or used.area() <= spot.piece.area()
+      }
+  }
+
+  on_table = @smallest_suitable(@offcuts.map(spot => spot.piece))
+  in_stock = @smallest_suitable(stock)
+  panel = @order.panels.get(@marks.size) else return false
+
+  // Of two pieces with the same area, he prefers the one that's already on the table.
+  if in_stock is some(at)
+      and not (on_table is some(rival) and @offcuts[rival].piece.area() <= stock[at].area()) {
+    if not fits(panel, upright, stock[at]) { return false }
+    @take_out(stock.remove(at))
+    @mark_on(@offcuts.size - 1, upright, first_cut)
+  } else {
+    at = on_table else return false
+    if not fits(panel, upright, @offcuts[at].piece) { return false }
+    @mark_on(at, upright, first_cut)
+  }
+
+  true
+}
+
+// Returns the first, if several have the same area.
+fn Layout.smallest_suitable(self, pieces: [Piece]) -> Size? {
+  claim if result is some(at) { at < pieces.size and @suits(pieces[at]) }
+  claim every piece in pieces {
+    not @suits(piece) or (result is some(at) and pieces[at].area() <= piece.area())
+  }
+
+  var best: Size? = none
+  for at, piece in pieces {
+    invariant if best is some(so_far) { so_far < pieces.size and @suits(pieces[so_far]) }
+    invariant every earlier in pieces[..at] {
+      not @suits(earlier) or (best is some(so_far) and pieces[so_far].area() <= earlier.area())
+    }
+
+    if best is some(so_far) and pieces[so_far].area() <= piece.area() { continue }
+    if @suits(piece) { best = at }
+  }
+
+  best
+}
+
+fn Layout.take_out(edit self, piece: Piece) {
+  claim @order == old @order and @marks == old @marks and @taken == old @taken + [piece]
+  claim @offcuts.size > 0 and @offcuts[@offcuts.size - 1].piece == piece
+
+  @offcuts.push(Spot { source: @taken.size, x: 0, y: 0, piece })
+  @taken.push(piece)
+}
+
+fn Layout.mark_on(edit self, at: Size, upright: Way, first_cut: Way) {
+  proved require at < @offcuts.size and @suits(@offcuts[at].piece)
+  proved require fits(@order.panels[@marks.size], upright, @offcuts[at].piece)
+
+  claim @order == old @order and @taken == old @taken and @marks.size == old @marks.size + 1
+  claim @marks[@marks.size - 1].from == (old @offcuts)[at]
+
+  panel = @order.panels[@marks.size]
+  from = @offcuts.remove(at)
+  (length, width) = if upright is :lengthwise {
+    (panel.height, panel.width)
+  } else {
+    (panel.width, panel.height)
+  }
+
+  (spot, cuts) = cut_corner(from, length, width, first_cut)
+  spec rest = offcut_area(@offcuts)
+  prove rest == offcut_area(old @offcuts) - from.piece.area()
+  if cuts.size > 0 {
+    proof cut_keeps_area(cuts[0])
+    @offcuts.push(cuts[0].far())
+  }
+
+  if cuts.size > 1 {
+    proof cut_keeps_area(cuts[1])
+    @offcuts.push(cuts[1].far())
+  }
+
+  prove offcut_area(@offcuts) + spot.piece.area() == rest + from.piece.area()
+  prove spot.piece.area() == panel.height * panel.width
+  @marks.push(Mark { panel, upright, spot, from, cuts })
+}
