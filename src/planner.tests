@@ -1,0 +1,109 @@
+import random
+import ./cloth { Fabric }
+import ./cuts { Spot }
+import ./helpers { order_of, piece }
+import ./orders { Garment, GarmentSize, Material }
+
+test "every garment in every size and fabric can be cut from one new bolt" {
+  fabric = each(Fabric.all)
+  order =
+    Order(each(Garment.shirt, Garment.uniform, Garment.bag), each(GarmentSize.all), :cloth(fabric))
+  check_with_scissors(find_plan(order, [Piece.bolt(fabric)]), [Piece.bolt(fabric)])
+}
+
+test "enough area isn't enough if the shape is wrong" {
+  strips = List.filled(10, piece(:calico, 24, 3))
+  expect find_plan(Order(:shirt, :small, :cloth(:calico)), strips) fails NoPlace {
+    panel: Panel { part: :front, .. },
+  }
+}
+
+test "the panel that's named is the one that he couldn't get past" {
+  stock = List.filled(2, piece(:wax, 6, 4))
+  expect find_plan(Order(:shirt, :small, :cloth(:wax)), stock) fails NoPlace {
+    panel: Panel { part: :sleeve, .. },
+  }
+}
+
+test "he tries an untidier cut if the tidy one leaves no room" {
+  // Cutting the 5 by 3 crosswise leaves the largest offcut, but not a strip that's 12 long.
+  order = order_of(:cloth(:indigo), [(5, 3, :down), (12, 1, :down)])
+  plan = find_plan(order, [piece(:indigo, 12, 4)])
+  expect plan.layout.marks[0].cuts[0].way == :lengthwise
+}
+
+test "a piece that's exactly the panel needs no cut" {
+  plan = find_plan(order_of(:cloth(:mango), [(5, 3, :across)]), [piece(:mango, 3, 5)])
+  expect plan.layout.marks[0].cuts.is_empty() and plan.layout.offcuts.is_empty()
+}
+
+test "plans from random baskets can be followed with real scissors" {
+  var rng = random.new(1), found = 0
+  for _ in 0..300 {
+    fabrics = [Fabric.khaki, Fabric.indigo]
+    stock =
+      List.filled_by(12, _ => piece(fabrics[rng.below(2)], rng.between(1, 12), rng.between(1, 10)))
+    garment = Garment.all[rng.below(Garment.all.size)]
+    material: Material = if garment.is_patchwork { :scraps } else { :cloth(fabrics[rng.below(2)]) }
+    plan = find_plan(Order(garment, GarmentSize.all[rng.below(3)], material), stock) catch _ {
+      continue
+    }
+
+    check_with_scissors(plan, stock)
+    found += 1
+  }
+
+  expect 100 < found < 300
+}
+
+// A loose rectangle of cloth: which piece it came from, and its left, top, right and bottom edges.
+type Loose = (Int, Int, Int, Int, Int)
+
+fn loose(spot: Spot) -> Loose {
+  (spot.source, spot.x, spot.y, spot.x + spot.piece.length, spot.y + spot.piece.width)
+}
+
+// Follows the plan as a person would, using none of the program's geometry. Each cut has to go
+// right through a rectangle that's lying loose, and each panel has to come free at the right size.
+fn check_with_scissors(plan: Plan, stock: [Piece]) {
+  layout = plan.layout
+  expect (layout.taken + plan.untouched).sorted_by(piece_key) == stock.sorted_by(piece_key)
+  expect layout.marks.map(mark => mark.panel) == layout.order.panels
+
+  var lying = List<Loose>()
+  for source, whole in layout.taken { lying.push((source, 0, 0, whole.length, whole.width)) }
+  for mark in layout.marks {
+    for cut in mark.cuts {
+      (source, left, top, right, bottom) = pick_up(edit lying, loose(cut.through))
+      if cut.way is :crosswise {
+        lying.extend([
+          (source, left, top, left + cut.at, bottom),
+          (source, left + cut.at, top, right, bottom),
+        ])
+      } else {
+        lying.extend([
+          (source, left, top, right, top + cut.at),
+          (source, left, top + cut.at, right, bottom),
+        ])
+      }
+    }
+
+    (source, left, top, right, bottom) = pick_up(edit lying, loose(mark.spot))
+    (along_stripes, over_stripes) = (right - left, bottom - top)
+    is_down = along_stripes == mark.panel.height and over_stripes == mark.panel.width
+    is_across = along_stripes == mark.panel.width and over_stripes == mark.panel.height
+    expect is_down or is_across
+    if layout.taken[source].fabric is :indigo | :mango {
+      if mark.panel.stripes is :down { expect is_down }
+      if mark.panel.stripes is :across { expect is_across }
+    }
+  }
+
+  expect lying.sorted() == layout.offcuts.map(loose).sorted()
+}
+
+fn pick_up(edit lying: List<Loose>, wanted: Loose) -> Loose {
+  lying.remove(lying.find(wanted) else panic("that cloth isn't lying loose"))
+}
+
+fn piece_key(cloth: Piece) -> (Int, Int, Int) { (Int(cloth.fabric), cloth.length, cloth.width) }
