@@ -14,8 +14,8 @@ pub table Fabric | title: Str      | is_striped: Bool | usual_price: Size {
 }
 
 // Stripes run along a piece's length. A piece keeps the directions that it had on the bolt, so an
-// offcut may be wider than it's long.
-pub data Piece { fabric: Fabric, length: Side, width: Side }
+// offcut may be wider than it's long. The player pins a scrap to keep it from being thrown out.
+pub data Piece { fabric: Fabric, length: Side, width: Side, is_pinned: Bool = false }
 
 pub fn Piece.bolt(fabric: Fabric) -> Piece {
   Piece { fabric, length: bolt_length, width: bolt_width }

@@ -87,7 +87,7 @@ pub spec fn frees(from: Spot, cuts: [Cut], corner: Spot) -> Bool {
 pub fn cut_corner(from: Spot, length: Side, width: Side, first: Way) -> (Spot, List<Cut>) {
   require length <= from.piece.length and width <= from.piece.width
 
-  claim result.0 == Spot { ..from, piece: Piece { fabric: from.piece.fabric, length, width } }
+  claim result.0 == Spot { ..from, piece: Piece { ..from.piece, length, width } }
   claim frees(from, result.1, result.0)
 
   var corner = from, cuts = List<Cut>()
