@@ -1,13 +1,13 @@
 // What a customer can order, and the rectangular panels that it's made of.
 import ./cloth { Fabric, Side }
 
-pub table Garment | title: Str | is_patchwork: Bool {
-  shirt           | "shirt"    | false
-  uniform         | "uniform"  | false
-  bag             | "bag"      | false
-  purse           | "purse"    | true
-  cushion         | "cushion"  | true
-  quilt           | "quilt"    | true
+pub table Garment | title: Str | is_patchwork: Bool | usual_price: Size {
+  shirt           | "shirt"    | false              | 60
+  uniform         | "uniform"  | false              | 72
+  bag             | "bag"      | false              | 36
+  purse           | "purse"    | true               | 20
+  cushion         | "cushion"  | true               | 40
+  quilt           | "quilt"    | true               | 90
 }
 
 // `ease` is how many squares are added to the small pattern.
