@@ -31,7 +31,7 @@ fn run_on_screen(edit app: App) -> ui.Ending {
 
 fn main() -> u8 {
   _ = cli.read<Options>("tailor") catch e { return cli.report(e) }
-  var app = App { shop: Workshop.new() }
+  var app = App { shop: Workshop(Random.bytes(8).load_le64(0)) }
   ending = run_on_screen(edit app) catch e {
     return io.report(1, "tailor: can't use the terminal: {e}")
   }

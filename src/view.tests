@@ -3,7 +3,7 @@ import ./workshop { Workshop }
 
 // Returns the text on the screen after these keys are typed.
 fn screen_after(keys: Str) -> Text {
-  var app = App { shop: Workshop.new() }, session = ui.Session.new((80, 24))
+  var app = App { shop: Workshop(1) }, session = ui.Session.new((80, 24))
   session.send_keys(keys)
   frame = session.render((edit provider) => with ui.View = edit provider { show(edit app) })
   frame.text()

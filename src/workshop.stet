@@ -1,12 +1,65 @@
 // The whole game, and what the player can do to it. Nothing here knows about the screen.
+part work
+
+import random
+import ./calendar { ticks_per_day }
 import ./cloth { Fabric }
-import ./stock { Stock }
+import ./customers { Customer, Price, Visitor, quote }
+import ./layout { Layout }
+import ./orders { Garment }
+import ./planner { find_plan }
+import ./stock { KeepRule, Stock }
 
 const starting_coins = 150
+const journal_size = 40
+const basket_room = 10
+pub const bench_seats = 5
 
-pub type Workshop { pub readonly coins: Size, pub readonly stock: Stock }
+pub type Stage = cutting | sewing
 
-pub fn Workshop.new() -> Workshop { Workshop { coins: starting_coins, stock: Stock.new() } }
+// `progress` is through the current stage, and goes up by `effort_per_panel` for each panel.
+pub data Job { customer: Customer, layout: Layout, stage: Stage, progress: Size = 0 }
+
+pub const effort_per_panel = 100
+
+pub type Tone = plain | good | bad
+pub data Entry { tick: Size, tone: Tone, text: Text }
+
+pub type Workshop {
+  seed: u64,
+  pub readonly now: Size = 0,
+  pub readonly coins: Size,
+  pub readonly stock: Stock,
+  pub readonly keep_rule: KeepRule = KeepRule { narrowest: 2, smallest_area: 4 },
+  // The prices that the player has set.
+  prices: Map<Garment, Price> = Map(),
+  pub readonly bench: List<Customer> = [],
+  pub readonly job: Job? = none,
+  pub readonly garments_sold: Size = 0,
+  // What has happened lately, oldest first.
+  pub readonly journal: List<Entry> = [],
+}
+  // He only ever works on an order that has a place for every panel.
+  claim if @job is some(job) {
+    job.layout.order == job.customer.order
+      and job.layout.marks.size == job.customer.order.panels.size
+  }
+
+  // What he's cutting is the cloth that the books say is on the table.
+  claim if @job is some(job) and job.stage is :cutting {
+    @stock.table == some(job.layout)
+  } else {
+    @stock.table is none
+  }
+
+// The same seed brings the same visitors at the same times.
+pub fn Workshop.new(seed: u64) -> Workshop {
+  Workshop { seed, coins: starting_coins, stock: Stock.new() }
+}
+
+pub fn Workshop.price(self, garment: Garment) -> Price {
+  @prices.get(garment) else garment.usual_price
+}
 
 // Returns false if there aren't enough coins.
 pub fn Workshop.buy_bolt(edit self, fabric: Fabric) -> Bool {
@@ -17,5 +70,22 @@ pub fn Workshop.buy_bolt(edit self, fabric: Fabric) -> Bool {
   if @coins < fabric.usual_price { return false }
   @coins -= fabric.usual_price
   @stock.add_bolt(fabric)
+  @review_bench()
   true
+}
+
+// Works out which of the waiting orders he could take next. Call this whenever the bench or the
+// cloth changes, since the search is too slow to repeat for every frame.
+fn Workshop.review_bench(edit self) {
+  var after_cutting = copy @stock
+  if after_cutting.table is not none { _ = after_cutting.clear_table(@keep_rule, basket_room) }
+  for edit customer in @bench {
+    customer.missing = none
+    _ = find_plan(customer.order, after_cutting.pieces) catch e { customer.missing = e.panel.part }
+  }
+}
+
+fn Workshop.note(edit self, tone: Tone, take text: Text) {
+  if @journal.size >= journal_size { @journal.remove(0) }
+  @journal.push(Entry { tick: @now, tone, text })
 }

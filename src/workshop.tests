@@ -1,6 +1,76 @@
+import ./orders { GarmentSize, Material, Order }
+
+// Nobody comes by in the first two days with this seed, so a test can seat its own customers.
+const quiet_seed = 1064
+
+fn Workshop.seat(
+  edit self,
+  name: Str,
+  garment: Garment,
+  material: Material,
+  size: GarmentSize = :medium,
+) {
+  @greet(Visitor { name, order: Order(garment, size, material), budget: 100_000 })
+}
+
+fn Workshop.wait(edit self, ticks: Int) {
+  for _ in 0..ticks { @tick() }
+}
+
+fn Workshop.names(self) -> List<Text> { @bench.map(customer => customer.name) }
+
 test "a bolt is bought only if there are coins for it" {
-  var shop = Workshop.new()
+  var shop = Workshop(quiet_seed)
   expect shop.buy_bolt(:wax) and shop.coins == 60
   expect not shop.buy_bolt(:wax) and shop.coins == 60
   expect shop.stock.shelf(:wax).size == 1 and shop.stock.bought == 240
+}
+
+test "he cuts, sews and is paid by himself" {
+  var shop = Workshop(quiet_seed)
+  _ = shop.buy_bolt(:indigo)
+  shop.seat("Ama", :shirt, :cloth(:indigo))
+  shop.wait(75)
+  expect shop.job?.stage == :cutting and shop.stock.panels == 0
+  shop.wait(50)
+  expect shop.job?.stage == :sewing and shop.stock.panels == 103 and shop.coins == 90
+  shop.wait(1)
+  expect shop.job is none and shop.coins == 150 and shop.garments_sold == 1
+}
+
+test "he passes over an order that has no place, until the cloth is bought" {
+  var shop = Workshop(quiet_seed)
+  _ = shop.buy_bolt(:khaki)
+  shop.seat("Ama", :shirt, :cloth(:wax))
+  shop.seat("Ben", :bag, :cloth(:khaki))
+  shop.wait(1)
+  expect shop.job?.customer.name == "Ben" and shop.bench[0].missing == :front
+  _ = shop.buy_bolt(:wax)
+  expect shop.bench[0].missing is none
+}
+
+test "the bench is judged by what will be left of the cloth on the table" {
+  var shop = Workshop(quiet_seed)
+  _ = shop.buy_bolt(:khaki)
+  shop.seat("Ama", :uniform, :cloth(:khaki), :large)
+  shop.seat("Ben", :uniform, :cloth(:khaki), :large)
+  shop.seat("Cal", :bag, :cloth(:khaki), :small)
+  shop.wait(1)
+  expect shop.bench.map(customer => customer.missing is none) == [false, true]
+}
+
+test "the bench has five seats, and a customer waits for a day and a half" {
+  var shop = Workshop(quiet_seed)
+  for name in ["A", "B", "C", "D", "E", "F"] { shop.seat(name, :quilt, :scraps) }
+  shop.wait(449)
+  expect shop.names() == ["A", "B", "C", "D", "E"]
+  shop.wait(1)
+  expect shop.bench.is_empty()
+}
+
+test "a visitor who finds the price too high doesn't sit down" {
+  var shop = Workshop(quiet_seed)
+  shop.greet(Visitor { name: "Ama", order: Order(:bag, :small, :cloth(:wax)), budget: 99 })
+  shop.greet(Visitor { name: "Ben", order: Order(:bag, :small, :cloth(:wax)), budget: 100 })
+  expect shop.names() == ["Ben"]
 }
