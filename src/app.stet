@@ -1,4 +1,39 @@
-// The game, together with where the player is in its pages.
+// The game, together with where the player is in its pages and how fast time is passing.
 import ./workshop { Workshop }
 
-pub data App { shop: Workshop, row: Size = 0 }
+pub table Page | title: Str | keys: Str {
+  cloth        | "Cloth"    | "↑↓ choose  b buy a bolt"
+}
+
+pub table Speed | ticks_per_beat: Int {
+  normal        | 1
+  brisk         | 4
+  racing        | 16
+}
+
+pub data App {
+  shop: Workshop,
+  page: Page = :cloth,
+  // The selected row of the page.
+  row: Size = 0,
+  speed: Speed = :normal,
+  is_paused: Bool = false,
+  // Why the last key did nothing, or some other warning.
+  notice: Text = "",
+}
+
+// Call this ten times a second.
+pub fn App.beat(edit self) {
+  if @is_paused { return }
+  for _ in 0..@speed.ticks_per_beat { @shop.tick() }
+}
+
+pub fn App.change_speed(edit self) {
+  @speed = Speed.all[(Int(@speed) + 1) % Speed.all.size]
+  @is_paused = false
+}
+
+pub fn App.open(edit self, page: Page) { (@page, @row) = (page, 0) }
+
+// The selection wraps around at either end.
+pub fn App.move_row(edit self, step: Int, rows: Int) { @row = (@row + step).floor_mod(rows) }

@@ -1,21 +1,105 @@
-// What the screen shows, and what each key does.
+// The whole screen: a header, the yard, a page that the player chooses, and the keys.
 import extra/term_ui as ui
-import ./app { App }
-import ./cloth { Fabric }
+import extra/tui { Frame, Style }
+import ./app { App, Page }
+import ./calendar { day_of, week_of }
+import ./screen/cloth_page
+import ./screen/keys { is_typed }
+import ./screen/paint { bad, blank, cream, faint, gold, ink, paper, plain, wood }
+
+const beat = 100ms
+const notice_time = 4s
+
+const least_columns = 80
+const least_rows = 24
+const most_columns = 112
+const yard_rows = 12
+
+const weekdays: [Str; 7] = ["Mon", "Tue", "Wed", "Thu", "Fri", "Sat", "Sun"]
 
 // This runs again after every key or timer, so it changes the state only inside a handler.
 pub fn show(edit app: App) {
-  ui.label("Tailor Under the Mango Tree  {app.shop.coins} coins")
-  for row, fabric in Fabric.all {
-    marker = if row == app.row { "▸" } else { " " }
-    ui.label(
-      "{marker} {fabric.title} {fabric.usual_price}, {app.shop.stock.shelf(fabric).size} on the shelf"
-    )
+  if ui.every("beat", beat) { app.beat() }
+  if not app.notice.is_empty() and ui.after(app.notice, notice_time) { app.notice.clear() }
+  handle_keys(edit app)
+  ui.canvas((edit frame) => draw(edit frame, app))
+}
+
+fn handle_keys(edit app: App) {
+  if is_typed('q') { ui.quit() }
+  if is_typed(' ') { app.is_paused = not app.is_paused }
+  if is_typed('f') { app.change_speed() }
+  if ui.is_pressed(:tab) { app.open(Page.all[(Int(app.page) + 1) % Page.all.size]) }
+  for at, page in Page.all {
+    if is_typed(Char(u8('1' + at))) { app.open(page) }
   }
 
-  if ui.is_pressed(:up) and app.row > 0 { app.row -= 1 }
-  if ui.is_pressed(:down) and app.row + 1 < Fabric.all.size { app.row += 1 }
-  if ui.is_pressed(:char('b'), help: "buy a bolt") { _ = app.shop.buy_bolt(Fabric.all[app.row]) }
-  if ui.is_pressed(:char('q'), help: "quit") { ui.quit() }
-  ui.key_help()
+  match app.page {
+    :cloth => cloth_page.handle_keys(edit app)
+  }
+}
+
+fn draw(edit screen: Frame, app: App) {
+  screen.put_frame(0, 0, blank(screen.columns, screen.rows))
+  if screen.columns < least_columns or screen.rows < least_rows {
+    screen.put(0, 0, "Please enlarge the window", plain)
+    screen.put(0, 1, "to {least_columns}×{least_rows}, or q to quit.", plain)
+    return
+  }
+
+  columns = min(screen.columns, most_columns)
+  left = (screen.columns - columns) / 2
+  screen.put_frame(left, 0, header(columns, app))
+  screen.put_frame(left, yard_rows + 1, tabs(columns, app.page))
+  screen.put_frame(left, yard_rows + 2, page_body(columns, screen.rows - yard_rows - 4, app))
+  screen.put_frame(left, screen.rows - 2, footer(columns, app))
+}
+
+fn header(columns: Int, app: App) -> Frame {
+  var frame = blank(columns, 1, wood)
+  frame.put(1, 0, "Tailor Under the Mango Tree", ink(gold, wood, bold: true))
+
+  now = app.shop.now
+  pace = if app.is_paused { "paused" } else { "×{app.speed.ticks_per_beat}" }
+  frame.put(32, 0, "Week {week_of(now) + 1}, {weekdays[day_of(now) % 7]}  {pace}", ink(cream, wood))
+
+  purse = "{app.shop.coins.with_commas()} coins "
+  frame.put(columns - purse.size, 0, purse, ink(gold, wood, bold: true))
+  frame
+}
+
+fn tabs(columns: Int, current: Page) -> Frame {
+  var frame = blank(columns, 1, wood), column = 0
+  for at, page in Page.all {
+    label = " {at + 1} {page.title} "
+    style = if page == current {
+      Style { ..ink(gold, paper, bold: true), reverse: true }
+    } else {
+      ink(cream, wood)
+    }
+
+    frame.put(column, 0, label, style)
+    column += label.size + 1
+  }
+
+  frame
+}
+
+fn page_body(columns: Int, rows: Int, app: App) -> Frame {
+  var frame = blank(columns, rows)
+  match app.page {
+    :cloth => cloth_page.draw(edit frame, app)
+  }
+
+  frame
+}
+
+fn footer(columns: Int, app: App) -> Frame {
+  var frame = blank(columns, 2)
+  frame.put(1, 0, app.notice, bad)
+  frame.put(1, 1, app.page.keys, plain)
+
+  everywhere = "space pause  f speed  q quit "
+  frame.put(columns - everywhere.size, 1, everywhere, faint)
+  frame
 }

@@ -1,15 +1,59 @@
 // A Session runs the view with no terminal.
 import ./workshop { Workshop }
 
-// Returns the text on the screen after these keys are typed.
-fn screen_after(keys: Str) -> Text {
-  var app = App { shop: Workshop(1) }, session = ui.Session.new((80, 24))
-  session.send_keys(keys)
-  frame = session.render((edit provider) => with ui.View = edit provider { show(edit app) })
-  frame.text()
+const down = "\x1b[B"
+
+type Player { app: App, session: ui.Session }
+
+fn Player.new(size: (Int, Int) = (80, 24)) -> Player {
+  var player = Player { app: App { shop: Workshop(1) }, session: ui.Session.new(size) }
+  _ = player.screen()
+  player
+}
+
+fn Player.screen(edit self) -> Text {
+  @session.render((edit provider) => with ui.View = edit provider { show(edit @app) }).text()
+}
+
+// Returns the screen after these keys.
+fn Player.press(edit self, keys: Str) -> Text {
+  @session.send_keys(keys)
+  @screen()
+}
+
+fn Player.watch(edit self, beats: Int) -> Text {
+  for _ in 0..beats {
+    @session.advance(beat)
+    _ = @screen()
+  }
+
+  @screen()
 }
 
 test "b buys a bolt of the selected cloth" {
-  screen = screen_after("\x1b[Bb")
-  expect screen.contains("100 coins") and screen.contains("khaki 50, 1 on the shelf")
+  var player = Player()
+  screen = player.press("{down}b")
+  expect screen.contains("100 coins") and screen.contains("24 long, in 1 piece")
+  expect player.app.shop.stock.shelf(:khaki).size == 1
+}
+
+test "a purchase that's refused says why, for a few seconds" {
+  var player = Player()
+  expect player.press("kbb").contains("There aren't enough coins for a bolt of wax print.")
+  expect not player.watch(41).contains("enough coins")
+}
+
+test "time can be hurried and paused" {
+  var player = Player()
+  _ = player.watch(10)
+  expect player.app.shop.now == 10 and player.press("f").contains("×4")
+  _ = player.watch(10)
+  expect player.app.shop.now == 50 and player.press(" ").contains("paused")
+  _ = player.watch(10)
+  expect player.app.shop.now == 50
+}
+
+test "a window that's too small says so" {
+  var player = Player(each((79, 24), (80, 23)))
+  expect player.screen().contains("Please enlarge the window")
 }

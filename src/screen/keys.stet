@@ -1,0 +1,10 @@
+// Keys that several pages share.
+import extra/term_ui as ui
+import ../app { App }
+
+pub fn is_typed(char: Char) -> Bool { ui.is_pressed(:char(char)) }
+
+pub fn choose_row(edit app: App, rows: Int) {
+  if ui.is_pressed(:up) or is_typed('k') { app.move_row(-1, rows) }
+  if ui.is_pressed(:down) or is_typed('j') { app.move_row(1, rows) }
+}
