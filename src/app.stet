@@ -2,6 +2,7 @@
 import ./workshop { Workshop }
 
 pub table Page | title: Str | keys: Str {
+  orders       | "Orders"   | "↑↓ choose  n serve next  x turn away"
   cloth        | "Cloth"    | "↑↓ choose  b buy a bolt"
 }
 

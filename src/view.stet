@@ -5,6 +5,7 @@ import ./app { App, Page }
 import ./calendar { day_of, week_of }
 import ./screen/cloth_page
 import ./screen/keys { is_typed }
+import ./screen/orders_page
 import ./screen/paint { bad, blank, cream, faint, gold, ink, paper, plain, wood }
 
 const beat = 100ms
@@ -35,6 +36,7 @@ fn handle_keys(edit app: App) {
   }
 
   match app.page {
+    :orders => orders_page.handle_keys(edit app)
     :cloth => cloth_page.handle_keys(edit app)
   }
 }
@@ -88,6 +90,7 @@ fn tabs(columns: Int, current: Page) -> Frame {
 fn page_body(columns: Int, rows: Int, app: App) -> Frame {
   var frame = blank(columns, rows)
   match app.page {
+    :orders => orders_page.draw(edit frame, app)
     :cloth => cloth_page.draw(edit frame, app)
   }
 

@@ -57,3 +57,25 @@ test "a window that's too small says so" {
   var player = Player(each((79, 24), (80, 23)))
   expect player.screen().contains("Please enlarge the window")
 }
+
+// Lets time pass, without drawing it, until the workshop is in the state that a test needs.
+fn Player.skip_until(edit self, is_ready: fn(Workshop) -> Bool) {
+  while not is_ready(@app.shop) {
+    expect @app.shop.now < 20_000
+    @app.shop.tick()
+  }
+}
+
+test "the bench shows what's missing, and can be reordered and thinned" {
+  var player = Player()
+  player.skip_until(shop => shop.bench.size == 3)
+  [first, second, third] = copy player.app.shop.bench else panic("three are waiting")
+  screen = player.press("1")
+  expect screen.contains(first.order.title()) and screen.count("no place for a") == 3
+
+  _ = player.press("jjn")
+  expect player.app.shop.bench == [third, first, second]
+  expect player.press("jx").contains("{first.name} was told to try another day.")
+  _ = player.press("jxn")
+  expect player.app.shop.bench == [third, second]
+}

@@ -2,7 +2,7 @@
 part of workshop
 
 const visitors_per_day = 3.3
-const patience = ticks_per_day * 3 / 2
+pub const patience = ticks_per_day * 3 / 2
 const cutting_speed = 8
 const sewing_speed = 12
 

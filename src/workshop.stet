@@ -74,6 +74,20 @@ pub fn Workshop.buy_bolt(edit self, fabric: Fabric) -> Bool {
   true
 }
 
+pub fn Workshop.move_to_front(edit self, seat: Size) {
+  require seat < @bench.size
+
+  customer = @bench.remove(seat)
+  @bench.insert(0, customer)
+}
+
+pub fn Workshop.turn_away(edit self, seat: Size) {
+  require seat < @bench.size
+
+  customer = @bench.remove(seat)
+  @note(:plain, "{customer.name} was told to try another day.")
+}
+
 // Works out which of the waiting orders he could take next. Call this whenever the bench or the
 // cloth changes, since the search is too slow to repeat for every frame.
 fn Workshop.review_bench(edit self) {
