@@ -4,6 +4,7 @@ import extra/tui { Frame, Style }
 import ./app { App, Page }
 import ./calendar { day_of, week_of }
 import ./screen/cloth_page
+import ./screen/cutting_table
 import ./screen/keys { is_typed }
 import ./screen/orders_page
 import ./screen/paint { bad, blank, cream, faint, gold, ink, paper, plain, wood }
@@ -14,7 +15,7 @@ const notice_time = 4s
 const least_columns = 80
 const least_rows = 24
 const most_columns = 112
-const yard_rows = 12
+const yard_rows = cutting_table.rows
 
 const weekdays: [Str; 7] = ["Mon", "Tue", "Wed", "Thu", "Fri", "Sat", "Sun"]
 
@@ -52,6 +53,7 @@ fn draw(edit screen: Frame, app: App) {
   columns = min(screen.columns, most_columns)
   left = (screen.columns - columns) / 2
   screen.put_frame(left, 0, header(columns, app))
+  screen.put_frame(left + columns - cutting_table.columns, 1, cutting_table.draw(app.shop))
   screen.put_frame(left, yard_rows + 1, tabs(columns, app.page))
   screen.put_frame(left, yard_rows + 2, page_body(columns, screen.rows - yard_rows - 4, app))
   screen.put_frame(left, screen.rows - 2, footer(columns, app))

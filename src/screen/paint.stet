@@ -37,14 +37,14 @@ pub const good = ink(rgb(0x8fd16a), paper)
 pub const bad = ink(rgb(0xf08a6c), paper)
 
 // A square of cloth is two cells wide. Each fabric has its own `weave`, so it can be told from the
-// others without color.
-pub data Look { ground: Rgb, thread: Rgb, weave: Str }
+// others without color. Stripes have a second one, for when they run down the screen.
+pub data Look { ground: Rgb, thread: Rgb, weave: Str, turned_weave: Str = "" }
 
 pub table look_of(fabric: Fabric) -> Look {
   :calico => Look { ground: rgb(0xe3d5b5), thread: rgb(0xbfae88), weave: "· " }
   :khaki  => Look { ground: rgb(0x9c8c55), thread: rgb(0x857542), weave: "░░" }
-  :indigo => Look { ground: rgb(0x2f4590), thread: rgb(0xaabcf0), weave: "──" }
-  :mango  => Look { ground: rgb(0xf09a2a), thread: rgb(0xb8401e), weave: "━━" }
+  :indigo => Look { ground: rgb(0x2f4590), thread: rgb(0xaabcf0), weave: "──", turned_weave: "│ " }
+  :mango  => Look { ground: rgb(0xf09a2a), thread: rgb(0xb8401e), weave: "━━", turned_weave: "┃ " }
   :wax    => Look { ground: rgb(0x14806e), thread: rgb(0xf5d04a), weave: "◆ " }
 }
 

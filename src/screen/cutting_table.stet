@@ -1,0 +1,236 @@
+// The table, seen from above: cloth being cut, or a garment being sewn.
+import extra/tui { Frame }
+import ../cloth { Piece, bolt_length, bolt_width }
+import ../cuts { Cut, Spot }
+import ../layout { Mark }
+import ../orders { Part }
+import ../workshop { Job, Workshop, effort_per_panel }
+import ./paint { Look, blank, cream, gold, ink, look_of, rgb, wood }
+
+pub const columns = 2 * bolt_length + 4
+pub const rows = bolt_width + 2
+
+const board = rgb(0x6b4a30)
+const chalk = rgb(0xff3d8b)
+const white = rgb(0xffffff)
+const shadow = rgb(0x120c08)
+
+pub fn draw(shop: Workshop) -> Frame {
+  var frame = blank(columns, rows, board)
+  job = shop.job else {
+    frame.put(2, 0, "The table is clear.", ink(gold, board))
+    frame.put(2, rows - 1, why_idle(shop), ink(cream, board))
+    return frame
+  }
+
+  frame.put(
+    2,
+    0,
+    "{job.customer.name}'s {job.customer.order.title()}, for {job.customer.price}",
+    ink(gold, board),
+  )
+  match job.stage {
+    :cutting => draw_cutting(edit frame, job)
+    :sewing => draw_sewing(edit frame, job)
+  }
+
+  frame
+}
+
+fn why_idle(shop: Workshop) -> Str {
+  if shop.bench.is_empty() {
+    "He's waiting for a customer."
+  } else if shop.bench.all(customer => customer.missing is not none) {
+    "No order fits the cloth that he has."
+  } else {
+    "He's reaching for his chalk."
+  }
+}
+
+fn draw_cutting(edit frame: Frame, job: Job) {
+  layout = job.layout
+  mark = layout.marks[job.progress / effort_per_panel]
+  for (source, left) in pieces_in_view(layout.taken, mark.spot.source) {
+    draw_piece(edit frame, job, source, 2 + 2 * left)
+  }
+
+  (panel, from) = (mark.spot.piece, mark.from.piece)
+  caption = "Cutting a {mark.panel.part.name}, {panel.length}×{panel.width}, from a piece {from.length}×{from.width}"
+  frame.put(2, rows - 1, caption, ink(cream, board))
+}
+
+// He spreads out as many pieces as the table holds. Returns those in the same spread as `wanted`,
+// each with the square where it starts.
+fn pieces_in_view(taken: [Piece], wanted: Size) -> List<(Size, Int)> {
+  var spread = List<(Size, Int)>(), left = 0
+  for source, piece in taken {
+    if left + piece.length > bolt_length {
+      if source > wanted { break }
+      spread.clear()
+      left = 0
+    }
+
+    spread.push((source, left))
+    left += piece.length + 1
+  }
+
+  spread
+}
+
+fn draw_piece(edit frame: Frame, job: Job, source: Size, left: Int) {
+  piece = job.layout.taken[source]
+  look = look_of(piece.fabric)
+  current = job.progress / effort_per_panel
+  for y in 0..piece.width {
+    for x in 0..piece.length {
+      owner = job.layout.marks.find_where(
+        mark => mark.spot.source == source and has_square(mark.spot, x, y)
+      )
+      square = if owner is some(at) { panel_look(look, at - current) } else { look }
+      frame.put(left + 2 * x, 1 + y, square.weave, ink(square.thread, square.ground))
+      draw_edges(
+        edit frame,
+        job,
+        Spot { source, x, y, piece: Piece { ..piece, length: 1, width: 1 } },
+        left,
+        square,
+      )
+    }
+  }
+
+  for at, mark in job.layout.marks {
+    if mark.spot.source != source { continue }
+    spot = mark.spot
+    ground = panel_look(look, at - current).ground
+    label = mark.panel.part.name.first_bytes(2 * spot.piece.length)
+    frame.put(
+      left + 2 * spot.x,
+      1 + spot.y,
+      label,
+      ink(if at < current { cream } else { shadow }, ground),
+    )
+  }
+
+  mark = job.layout.marks[current]
+  if mark.spot.source == source {
+    draw_scissors(edit frame, mark, job.progress % effort_per_panel, left)
+  }
+}
+
+fn has_square(spot: Spot, x: Int, y: Int) -> Bool {
+  spot.x <= x < spot.x + spot.piece.length and spot.y <= y < spot.y + spot.piece.width
+}
+
+// `turn` is 0 for the panel that's being cut, and negative for one that has been lifted off.
+fn panel_look(look: Look, turn: Int) -> Look {
+  if turn < 0 { return Look { ground: wood, thread: wood, weave: "  " } }
+  Look { ..look, ground: look.ground.mixed(white, if turn == 0 { 55 } else { 30 }) }
+}
+
+// Draws any cut that runs below this square or on its right. It's a chalk line until the scissors
+// have passed, and a dark gap afterward.
+fn draw_edges(edit frame: Frame, job: Job, square: Spot, left: Int, look: Look) {
+  for at, mark in job.layout.marks {
+    for index, cut in mark.cuts {
+      distance = distance_along(cut, square) else continue
+      is_cut = distance < scissors_distance(mark, index, job.progress - at * effort_per_panel)
+      style = ink(if is_cut { shadow } else { chalk }, look.ground)
+      match cut.way {
+        :lengthwise => frame.put(left + 2 * square.x, 1 + square.y, "▁▁", style)
+        :crosswise => frame.put(left + 2 * square.x + 1, 1 + square.y, "▕", style)
+      }
+    }
+  }
+}
+
+// Returns how far along the cut this square is, if it's on the cut's near side and touches it.
+fn distance_along(cut: Cut, square: Spot) -> Int? {
+  whole = cut.through
+  if whole.source != square.source or not has_square(whole, square.x, square.y) { return none }
+  match cut.way {
+    :lengthwise if square.y == whole.y + cut.at - 1 => square.x - whole.x
+    :crosswise if square.x == whole.x + cut.at - 1 => square.y - whole.y
+    else => none
+  }
+}
+
+fn cut_length(cut: Cut) -> Int {
+  if cut.way is :lengthwise { cut.through.piece.length } else { cut.through.piece.width }
+}
+
+// Returns how far the scissors are along one of a mark's cuts, after this much effort on that mark.
+// It's negative before they start, and may be past the end.
+fn scissors_distance(mark: Mark, index: Size, effort: Int) -> Int {
+  traveled = (effort * mark.cuts.sum(cut_length)).floor_div(effort_per_panel)
+  traveled - mark.cuts[..index].sum(cut_length)
+}
+
+fn draw_scissors(edit frame: Frame, mark: Mark, effort: Int, left: Int) {
+  for index, cut in mark.cuts {
+    distance = scissors_distance(mark, index, effort)
+    if not (0 <= distance < cut_length(cut)) { continue }
+    (x, y) = if cut.way is :lengthwise { (distance, cut.at - 1) } else { (cut.at - 1, distance) }
+    frame.put(
+      left + 2 * (cut.through.x + x) + 1,
+      1 + cut.through.y + y,
+      "✂",
+      ink(gold, shadow, bold: true),
+    )
+  }
+}
+
+fn draw_sewing(edit frame: Frame, job: Job) {
+  marks = job.layout.marks
+  current = job.progress / effort_per_panel
+  breadth = marks.map(mark => mark.panel.left + mark.panel.width).max() else 0
+  height = marks.map(mark => mark.panel.top + mark.panel.height).max() else 0
+  (left, top) = (columns / 2 - breadth, 1 + (bolt_width - height) / 2)
+
+  for at, mark in marks {
+    look = sewn_look(mark, at <= current)
+    for y in 0..mark.panel.height {
+      row = top + mark.panel.top + y
+      frame.put(
+        left + 2 * mark.panel.left,
+        row,
+        look.weave.repeat(mark.panel.width),
+        ink(look.thread, look.ground),
+      )
+    }
+  }
+
+  panel = marks[current].panel
+  stitches = 2 * panel.width * (job.progress % effort_per_panel) / effort_per_panel
+  seam = ink(shadow, sewn_look(marks[current], true).ground, bold: true)
+  frame.put(left + 2 * panel.left, top + panel.top, "╌".repeat(stitches) + "▼", seam)
+  frame.put(
+    2,
+    rows - 1,
+    "Sewing a {panel.part.name}, {current + 1} of {marks.size}",
+    ink(cream, board),
+  )
+}
+
+// The stripes are drawn from how the panel was really cut, and not from what the order asked for.
+fn sewn_look(mark: Mark, is_attached: Bool) -> Look {
+  fabric = mark.spot.piece.fabric
+  look = look_of(fabric)
+  ground = look.ground.mixed(shadow, shading(mark.panel.part))
+  fade = if is_attached { 0 } else { 75 }
+  Look {
+    ground: ground.mixed(board, fade),
+    thread: look.thread.mixed(board, fade),
+    weave: if fabric.is_striped and mark.upright is :lengthwise {
+      look.turned_weave
+    } else {
+      look.weave
+    },
+  }
+}
+
+// Small parts are a little darker, so that they stand out from the ones that they touch.
+table shading(part: Part) -> Int {
+  :sleeve or :base                      => 15
+  :collar or :pocket or :belt or :strap => 30
+  else                                  => 0
+}
