@@ -4,6 +4,7 @@ import ./workshop { Workshop }
 pub table Page | title: Str | keys: Str {
   orders       | "Orders"   | "↑↓ choose  n serve next  x turn away"
   cloth        | "Cloth"    | "↑↓ choose  b buy a bolt"
+  prices       | "Prices"   | "↑↓ choose  ←→ by 1  - + by 5"
 }
 
 pub table Speed | ticks_per_beat: Int {

@@ -7,6 +7,7 @@ import ./screen/cloth_page
 import ./screen/cutting_table
 import ./screen/keys { is_typed }
 import ./screen/orders_page
+import ./screen/prices_page
 import ./screen/paint { bad, blank, cream, faint, gold, ink, paper, plain, wood }
 
 const beat = 100ms
@@ -39,6 +40,7 @@ fn handle_keys(edit app: App) {
   match app.page {
     :orders => orders_page.handle_keys(edit app)
     :cloth => cloth_page.handle_keys(edit app)
+    :prices => prices_page.handle_keys(edit app)
   }
 }
 
@@ -94,6 +96,7 @@ fn page_body(columns: Int, rows: Int, app: App) -> Frame {
   match app.page {
     :orders => orders_page.draw(edit frame, app)
     :cloth => cloth_page.draw(edit frame, app)
+    :prices => prices_page.draw(edit frame, app)
   }
 
   frame

@@ -79,3 +79,11 @@ test "the bench shows what's missing, and can be reordered and thinned" {
   _ = player.press("jxn")
   expect player.app.shop.bench == [third, second]
 }
+
+test "a price can be changed, and the share who agree follows it" {
+  var player = Player()
+  expect player.press("3").contains("75%")
+  expect player.press("+++l").contains("41%") and player.app.shop.price(:shirt) == 76
+  _ = player.press("j" + "-".repeat(20) + "hhh")
+  expect player.app.shop.price(:uniform) == 1
+}

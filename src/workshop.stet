@@ -61,6 +61,15 @@ pub fn Workshop.price(self, garment: Garment) -> Price {
   @prices.get(garment) else garment.usual_price
 }
 
+pub fn Workshop.set_price(edit self, garment: Garment, price: Price) {
+  claim @price(garment) == price
+
+  // A price that has been agreed stands.
+  claim @bench == old @bench and @job == old @job
+
+  @prices[garment] = price
+}
+
 // Returns false if there aren't enough coins.
 pub fn Workshop.buy_bolt(edit self, fabric: Fabric) -> Bool {
   claim result == (old @coins >= fabric.usual_price)

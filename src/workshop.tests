@@ -74,3 +74,13 @@ test "a visitor who finds the price too high doesn't sit down" {
   shop.greet(Visitor { name: "Ben", order: Order(:bag, :small, :cloth(:wax)), budget: 100 })
   expect shop.names() == ["Ben"]
 }
+
+test "a customer pays the price that was agreed, and not a later one" {
+  var shop = Workshop(quiet_seed)
+  _ = shop.buy_bolt(:indigo)
+  shop.set_price(:shirt, 70)
+  shop.seat("Ama", :shirt, :cloth(:indigo))
+  shop.set_price(:shirt, 999)
+  shop.wait(126)
+  expect shop.coins == 90 + 70
+}
