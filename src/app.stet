@@ -5,6 +5,7 @@ pub table Page | title: Str | keys: Str {
   orders       | "Orders"   | "↑↓ choose  n serve next  x turn away"
   cloth        | "Cloth"    | "↑↓ choose  b buy a bolt"
   prices       | "Prices"   | "↑↓ choose  ←→ by 1  - + by 5"
+  basket       | "Basket"   | "↑↓←→ choose  p pin  x throw out"
 }
 
 pub table Speed | ticks_per_beat: Int {
@@ -18,6 +19,8 @@ pub data App {
   page: Page = :cloth,
   // The selected row of the page.
   row: Size = 0,
+  // The selected scrap in the basket.
+  scrap: Size = 0,
   speed: Speed = :normal,
   is_paused: Bool = false,
   // Why the last key did nothing, or some other warning.

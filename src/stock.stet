@@ -108,7 +108,11 @@ fn make_room(edit pieces: List<Piece>, room: Size) -> Int {
   thrown_out
 }
 
-// `at` is a position in `pieces`, here and below.
+// Returns where the basket's scrap with this number is in `pieces`.
+pub fn Stock.position_of_scrap(self, scrap: Size) -> Size {
+  List.filled_by(@pieces.size, at => at).filter(at => @pieces[at].is_scrap())[scrap]
+}
+
 pub fn Stock.toggle_pin(edit self, at: Size) {
   require at < @pieces.size
 

@@ -8,6 +8,7 @@ import ./screen/cutting_table
 import ./screen/keys { is_typed }
 import ./screen/orders_page
 import ./screen/prices_page
+import ./screen/basket_page
 import ./screen/paint { bad, blank, cream, faint, gold, ink, paper, plain, wood }
 
 const beat = 100ms
@@ -41,6 +42,7 @@ fn handle_keys(edit app: App) {
     :orders => orders_page.handle_keys(edit app)
     :cloth => cloth_page.handle_keys(edit app)
     :prices => prices_page.handle_keys(edit app)
+    :basket => basket_page.handle_keys(edit app)
   }
 }
 
@@ -97,6 +99,7 @@ fn page_body(columns: Int, rows: Int, app: App) -> Frame {
     :orders => orders_page.draw(edit frame, app)
     :cloth => cloth_page.draw(edit frame, app)
     :prices => prices_page.draw(edit frame, app)
+    :basket => basket_page.draw(edit frame, app)
   }
 
   frame

@@ -1,4 +1,5 @@
 // A Session runs the view with no terminal.
+import ./cloth { Piece }
 import ./workshop { Workshop }
 
 const down = "\x1b[B"
@@ -86,4 +87,25 @@ test "a price can be changed, and the share who agree follows it" {
   expect player.press("+++l").contains("41%") and player.app.shop.price(:shirt) == 76
   _ = player.press("j" + "-".repeat(20) + "hhh")
   expect player.app.shop.price(:uniform) == 1
+}
+
+test "scraps can be chosen, pinned and thrown out" {
+  var player = Player()
+  _ = player.press("bjbjb")
+  player.skip_until(shop => shop.stock.basket().size >= 3)
+  [first, second, third, ..] = player.app.shop.stock.basket() else panic("there are three")
+  waste = player.app.shop.stock.waste
+
+  expect player.press("4lp")
+    .contains("{second.fabric.title}, {second.length}×{second.width}, pinned")
+  _ = player.press("hx")
+  expect player.app.shop.stock.basket()[..2] == [Piece { ..second, is_pinned: true }, third]
+  expect player.app.shop.stock.waste == waste + first.area()
+  expect player.press("x".repeat(12) + "plh").contains("The basket is empty.")
+}
+
+test "the rule for keeping scraps can be changed" {
+  var player = Player()
+  screen = player.press("4jhhhjlll")
+  expect screen.contains("at least ‹1› wide") and screen.contains("at least ‹7› squares")
 }

@@ -61,7 +61,7 @@ fn Workshop.carry_on(edit self) {
   if job.progress < effort_per_panel * job.layout.marks.size {
     @job = job
   } else if job.stage is :cutting {
-    layout = @stock.clear_table(@keep_rule, basket_room)
+    layout = @stock.clear_table(@keep_rule, @basket_room())
     @job = Job { customer: job.customer, layout, stage: :sewing }
   } else {
     @job = none

@@ -12,7 +12,6 @@ import ./stock { KeepRule, Stock }
 
 const starting_coins = 150
 const journal_size = 40
-const basket_room = 10
 pub const bench_seats = 5
 
 pub type Stage = cutting | sewing
@@ -83,6 +82,25 @@ pub fn Workshop.buy_bolt(edit self, fabric: Fabric) -> Bool {
   true
 }
 
+pub fn Workshop.basket_room(self) -> Size { 10 }
+
+// The rule applies to new offcuts, and leaves what's in the basket alone.
+pub fn Workshop.set_keep_rule(edit self, rule: KeepRule) {
+  @keep_rule = rule
+  @review_bench()
+}
+
+// `scrap` is a position in the basket, here and below.
+pub fn Workshop.toggle_pin(edit self, scrap: Size) {
+  @stock.toggle_pin(@stock.position_of_scrap(scrap))
+  @review_bench()
+}
+
+pub fn Workshop.throw_out(edit self, scrap: Size) {
+  @stock.throw_out(@stock.position_of_scrap(scrap))
+  @review_bench()
+}
+
 pub fn Workshop.move_to_front(edit self, seat: Size) {
   require seat < @bench.size
 
@@ -101,7 +119,7 @@ pub fn Workshop.turn_away(edit self, seat: Size) {
 // cloth changes, since the search is too slow to repeat for every frame.
 fn Workshop.review_bench(edit self) {
   var after_cutting = copy @stock
-  if after_cutting.table is not none { _ = after_cutting.clear_table(@keep_rule, basket_room) }
+  if after_cutting.table is not none { _ = after_cutting.clear_table(@keep_rule, @basket_room()) }
   for edit customer in @bench {
     customer.missing = none
     _ = find_plan(customer.order, after_cutting.pieces) catch e { customer.missing = e.panel.part }

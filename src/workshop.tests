@@ -84,3 +84,21 @@ test "a customer pays the price that was agreed, and not a later one" {
   shop.wait(126)
   expect shop.coins == 90 + 70
 }
+
+test "scraps from two garments become patchwork, at no cost in cloth" {
+  var shop = Workshop(quiet_seed)
+  _ = shop.buy_bolt(:calico) and shop.buy_bolt(:khaki)
+  shop.seat("Ama", :purse, :scraps, :small)
+  shop.seat("Ben", :shirt, :cloth(:calico), :large)
+  shop.seat("Cal", :shirt, :cloth(:khaki), :large)
+  shop.wait(130)
+  expect shop.job?.customer.name == "Cal" and shop.bench[0].missing is none
+
+  // If he's told to keep nothing from Cal's shirt, there won't be a second fabric.
+  var fussy = copy shop
+  fussy.set_keep_rule(KeepRule { narrowest: 10 })
+  expect fussy.bench[0].missing == :patch
+
+  shop.wait(250)
+  expect shop.garments_sold == 3 and shop.stock.bought == 480
+}
