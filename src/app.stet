@@ -6,6 +6,7 @@ pub table Page | title: Str | keys: Str {
   cloth        | "Cloth"    | "↑↓ choose  b buy a bolt"
   prices       | "Prices"   | "↑↓ choose  ←→ by 1  - + by 5"
   basket       | "Basket"   | "↑↓←→ choose  p pin  x throw out"
+  books        | "Books"    | ""
 }
 
 pub table Speed | ticks_per_beat: Int {

@@ -9,6 +9,7 @@ import ./screen/keys { is_typed }
 import ./screen/orders_page
 import ./screen/prices_page
 import ./screen/basket_page
+import ./screen/books_page
 import ./screen/paint { bad, blank, cream, faint, gold, ink, paper, plain, wood }
 
 const beat = 100ms
@@ -43,6 +44,7 @@ fn handle_keys(edit app: App) {
     :cloth => cloth_page.handle_keys(edit app)
     :prices => prices_page.handle_keys(edit app)
     :basket => basket_page.handle_keys(edit app)
+    :books => {}
   }
 }
 
@@ -100,6 +102,7 @@ fn page_body(columns: Int, rows: Int, app: App) -> Frame {
     :cloth => cloth_page.draw(edit frame, app)
     :prices => prices_page.draw(edit frame, app)
     :basket => basket_page.draw(edit frame, app)
+    :books => books_page.draw(edit frame, app)
   }
 
   frame

@@ -1,6 +1,6 @@
 // A Session runs the view with no terminal.
 import ./cloth { Piece }
-import ./workshop { Workshop }
+import ./workshop { Stage, Workshop }
 
 const down = "\x1b[B"
 
@@ -108,4 +108,16 @@ test "the rule for keeping scraps can be changed" {
   var player = Player()
   screen = player.press("4jhhhjlll")
   expect screen.contains("at least ‹1› wide") and screen.contains("at least ‹7› squares")
+}
+
+test "the figures in the books add up, at each stage of an order" {
+  var player = Player()
+  _ = player.press("bjbjb5")
+  stage = each(Stage.cutting, Stage.sewing)
+  player.skip_until(shop => shop.takings.orders >= 2 and shop.job?.stage == stage)
+  figures = player.screen().lines()[15..21].map(line => {
+    line.words().filter_map(word => word.replace(",", "").to_int())[0]
+  })
+
+  expect figures[..5].sum() == figures[5] and figures[5] == 720 and figures[0] > 0
 }

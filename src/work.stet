@@ -65,8 +65,9 @@ fn Workshop.carry_on(edit self) {
     @job = Job { customer: job.customer, layout, stage: :sewing }
   } else {
     @job = none
-    @coins += job.customer.price
-    @garments_sold += 1
+    @earn(job.customer.price)
+    @takings.orders += 1
+    if job.customer.order.material is :scraps { @takings.from_patchwork += job.customer.price }
     @note(
       :good,
       "{job.customer.name} paid {job.customer.price} for a {job.customer.order.title()}.",

@@ -24,6 +24,8 @@ pub const effort_per_panel = 100
 pub type Tone = plain | good | bad
 pub data Entry { tick: Size, tone: Tone, text: Text }
 
+pub data Takings { orders: Size = 0, earned: Size = 0, from_patchwork: Size = 0, spent: Size = 0 }
+
 pub type Workshop {
   seed: u64,
   pub readonly now: Size = 0,
@@ -34,10 +36,13 @@ pub type Workshop {
   prices: Map<Garment, Price> = Map(),
   pub readonly bench: List<Customer> = [],
   pub readonly job: Job? = none,
-  pub readonly garments_sold: Size = 0,
+  pub readonly takings: Takings = Takings {},
   // What has happened lately, oldest first.
   pub readonly journal: List<Entry> = [],
 }
+  // Every coin is in the books, and the player is never in debt.
+  claim @coins == starting_coins + @takings.earned - @takings.spent
+
   // He only ever works on an order that has a place for every panel.
   claim if @job is some(job) {
     job.layout.order == job.customer.order
@@ -75,8 +80,7 @@ pub fn Workshop.buy_bolt(edit self, fabric: Fabric) -> Bool {
   claim @coins == old @coins - if result { fabric.usual_price } else { 0 }
   claim @stock.bought == old @stock.bought + if result { 240 } else { 0 }
 
-  if @coins < fabric.usual_price { return false }
-  @coins -= fabric.usual_price
+  if not @spend(fabric.usual_price) { return false }
   @stock.add_bolt(fabric)
   @review_bench()
   true
@@ -124,6 +128,18 @@ fn Workshop.review_bench(edit self) {
     customer.missing = none
     _ = find_plan(customer.order, after_cutting.pieces) catch e { customer.missing = e.panel.part }
   }
+}
+
+fn Workshop.spend(edit self, cost: Size) -> Bool {
+  if @coins < cost { return false }
+  @coins -= cost
+  @takings.spent += cost
+  true
+}
+
+fn Workshop.earn(edit self, pay: Size) {
+  @coins += pay
+  @takings.earned += pay
 }
 
 fn Workshop.note(edit self, tone: Tone, take text: Text) {

@@ -35,7 +35,9 @@ test "he cuts, sews and is paid by himself" {
   shop.wait(50)
   expect shop.job?.stage == :sewing and shop.stock.panels == 103 and shop.coins == 90
   shop.wait(1)
-  expect shop.job is none and shop.coins == 150 and shop.garments_sold == 1
+  expect shop.job is none
+    and shop.coins == 150
+    and shop.takings == Takings { orders: 1, earned: 60, spent: 60 }
 }
 
 test "he passes over an order that has no place, until the cloth is bought" {
@@ -100,5 +102,5 @@ test "scraps from two garments become patchwork, at no cost in cloth" {
   expect fussy.bench[0].missing == :patch
 
   shop.wait(250)
-  expect shop.garments_sold == 3 and shop.stock.bought == 480
+  expect shop.takings.orders == 3 and shop.takings.from_patchwork == 17 and shop.stock.bought == 480
 }
