@@ -1,5 +1,6 @@
 // Who comes by, what they ask for and what they're willing to pay.
 import random { Rng }
+import ./calendar { Festival }
 import ./cloth { Fabric }
 import ./orders { Garment, GarmentSize, Material, Order, Part }
 
@@ -33,21 +34,30 @@ const wishes: List<Garment> = [
   :quilt,
 ]
 
-const lowest_budget = 80
 const budget_spread = 80
 
-pub fn Visitor.random(edit rng: Rng) -> Visitor {
-  garment = pick(edit rng, wishes)
+// People spend more freely in a festival week.
+fn lowest_budget(festival: Festival?) -> Int {
+  if festival is none { 80 } else { 105 }
+}
+
+pub fn Visitor.random(edit rng: Rng, festival: Festival?) -> Visitor {
+  (garment, fabric): (Garment, Fabric?) = if festival is some(current) and rng.chance(0.5) {
+    (current.garment, current.fabric)
+  } else {
+    (pick(edit rng, wishes), none)
+  }
+
   material: Material = if garment.is_patchwork {
     :scraps
   } else {
-    :cloth(pick(edit rng, fabrics_for(garment)))
+    :cloth(fabric else pick(edit rng, fabrics_for(garment)))
   }
 
   Visitor {
     name: pick(edit rng, names),
     order: Order(garment, pick(edit rng, GarmentSize.all), material),
-    budget: lowest_budget + rng.below(budget_spread),
+    budget: lowest_budget(festival) + rng.below(budget_spread),
   }
 }
 
@@ -68,9 +78,9 @@ fn can_afford(budget: Int, garment: Garment, price: Price) -> Bool {
 }
 
 // Returns the percentage of visitors who agree to this price.
-pub fn share_agreeing(garment: Garment, price: Price) -> Int {
+pub fn share_agreeing(garment: Garment, price: Price, festival: Festival?) -> Int {
   agreeing = List
-    .filled_by(budget_spread, step => lowest_budget + step)
+    .filled_by(budget_spread, step => lowest_budget(festival) + step)
     .count(budget => can_afford(budget, garment, price))
   100 * agreeing / budget_spread
 }

@@ -8,15 +8,25 @@ test "the quote is the price for a medium garment in indigo, and varies with siz
 
 test "the share that's shown is the share of visitors who agree" {
   price = each(40, 60, 80, 100)
+  festival: Festival? = each(none, Festival.mango_fair)
   var rng = random.new(7)
-  visitors =
-    List.filled_by(3000, _ => Visitor.random(edit rng)).filter(one => one.order.garment is :shirt)
+  visitors = List
+    .filled_by(3000, _ => Visitor.random(edit rng, festival))
+    .filter(one => one.order.garment is :shirt)
   agreeing = 100 * visitors.count(one => one.agrees_to(price)) / visitors.size
-  expect (agreeing - share_agreeing(:shirt, price)).abs() <= 4
+  expect (agreeing - share_agreeing(:shirt, price, festival)).abs() <= 4
 }
 
 test "patchwork is asked for in scraps, and nothing else is" (seed: u64) {
   var rng = random.new(seed)
-  order = Visitor.random(edit rng).order
+  order = Visitor.random(edit rng, each(none, some(each(Festival.all)))).order
   expect order.garment.is_patchwork == (order.material is :scraps)
+}
+
+test "about half of a festival's visitors want what it's known for" {
+  var rng = random.new(7)
+  orders = List.filled_by(1000, _ => Visitor.random(edit rng, :harvest_market).order)
+  expect 480
+    <= orders.count(order => order.garment is :bag and order.material == :cloth(:wax))
+    <= 580
 }

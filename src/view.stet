@@ -71,7 +71,10 @@ fn header(columns: Int, app: App) -> Frame {
 
   now = app.shop.now
   pace = if app.is_paused { "paused" } else { "×{app.speed.ticks_per_beat}" }
-  frame.put(32, 0, "Week {week_of(now) + 1}, {weekdays[day_of(now) % 7]}  {pace}", ink(cream, wood))
+  frame.put(30, 0, "Week {week_of(now) + 1}, {weekdays[day_of(now) % 7]}  {pace}", ink(cream, wood))
+  if app.shop.festival() is some(festival) {
+    frame.put(columns - 29, 0, festival.title, ink(gold, wood))
+  }
 
   purse = "{app.shop.coins.with_commas()} coins "
   frame.put(columns - purse.size, 0, purse, ink(gold, wood, bold: true))

@@ -121,3 +121,12 @@ test "the figures in the books add up, at each stage of an order" {
 
   expect figures[..5].sum() == figures[5] and figures[5] == 720 and figures[0] > 0
 }
+
+test "a festival is announced ahead, and named while it lasts" {
+  var player = Player()
+  expect player.screen().contains("Mango Fair is in 7 days. People will want mango stripe shirts.")
+  player.skip_until(shop => shop.festival() is not none)
+  screen = player.screen()
+  expect screen.lines()[0].contains("Week 2, Mon") and screen.lines()[0].contains("Mango Fair")
+  expect screen.lines().any(line => line.contains("mango stripe") and line.contains("dear"))
+}

@@ -1,18 +1,33 @@
 // What happens by itself as time passes.
 part of workshop
 
-const visitors_per_day = 3.3
+const usual_visitors_per_day = 3.3
+const festival_rush = 2.5
 pub const patience = ticks_per_day * 3 / 2
 const cutting_speed = 8
 const sewing_speed = 12
 
 pub fn Workshop.tick(edit self) {
   @now += 1
+  if @now % ticks_per_day == 0 { @start_day() }
   @lose_impatient_customers()
 
   var rng = random.stream(@seed, @now)
-  if rng.chance(visitors_per_day / F64(ticks_per_day)) { @greet(Visitor.random(edit rng)) }
+  if rng.chance(@visitors_per_day() / F64(ticks_per_day)) {
+    @greet(Visitor.random(edit rng, @festival()))
+  }
+
   if @job is none { @take_next_order() } else { @carry_on() }
+}
+
+fn Workshop.visitors_per_day(self) -> F64 {
+  usual_visitors_per_day * if @festival() is none { 1.0 } else { festival_rush }
+}
+
+fn Workshop.start_day(edit self) {
+  if @now % (7 * ticks_per_day) == 0 and @festival() is some(festival) {
+    @note(:good, "{festival.title} begins, and the road is full of people.")
+  }
 }
 
 fn Workshop.lose_impatient_customers(edit self) {

@@ -2,10 +2,11 @@
 part work
 
 import random
-import ./calendar { ticks_per_day }
+import ./calendar { Festival, festival_in, ticks_per_day, week_of }
 import ./cloth { Fabric }
 import ./customers { Customer, Price, Visitor, quote }
 import ./layout { Layout }
+import ./market
 import ./orders { Garment }
 import ./planner { find_plan }
 import ./stock { KeepRule, Stock }
@@ -74,13 +75,19 @@ pub fn Workshop.set_price(edit self, garment: Garment, price: Price) {
   @prices[garment] = price
 }
 
+pub fn Workshop.festival(self) -> Festival? { festival_in(week_of(@now)) }
+
+pub fn Workshop.bolt_price(self, fabric: Fabric) -> Size {
+  market.bolt_price(@seed, week_of(@now), fabric)
+}
+
 // Returns false if there aren't enough coins.
 pub fn Workshop.buy_bolt(edit self, fabric: Fabric) -> Bool {
-  claim result == (old @coins >= fabric.usual_price)
-  claim @coins == old @coins - if result { fabric.usual_price } else { 0 }
+  claim result == (old @coins >= (old self).bolt_price(fabric))
+  claim @coins == old @coins - if result { (old self).bolt_price(fabric) } else { 0 }
   claim @stock.bought == old @stock.bought + if result { 240 } else { 0 }
 
-  if not @spend(fabric.usual_price) { return false }
+  if not @spend(@bolt_price(fabric)) { return false }
   @stock.add_bolt(fabric)
   @review_bench()
   true

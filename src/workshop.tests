@@ -104,3 +104,21 @@ test "scraps from two garments become patchwork, at no cost in cloth" {
   shop.wait(250)
   expect shop.takings.orders == 3 and shop.takings.from_patchwork == 17 and shop.stock.bought == 480
 }
+
+test "a festival week brings a rush" {
+  var usual = 0, festive = 0
+  for seed in 0..10 {
+    var shop = Workshop(u64(seed))
+    for garment in Garment.all { shop.set_price(garment, 999) }
+    for _ in 0..14 * ticks_per_day - 1 {
+      shop.tick()
+      if shop.journal.last() is some(entry)
+          and entry.tick == shop.now
+          and entry.text.contains("too dear") {
+        if shop.festival() is none { usual += 1 } else { festive += 1 }
+      }
+    }
+  }
+
+  expect 180 < usual < 280 and 2 * usual < festive
+}

@@ -1,9 +1,11 @@
 // The market's prices, beside what's on the shelf.
 import extra/tui { Frame }
 import ../app { App }
+import ../calendar { Festival, day_of, next_festival }
 import ../cloth { Fabric }
+import ../workshop { Workshop }
 import ./keys { choose_row, is_typed }
-import ./paint { faint, number, plain, row_title, swatch }
+import ./paint { bad, faint, good, number, plain, row_title, strong, swatch }
 
 pub fn handle_keys(edit app: App) {
   choose_row(edit app, Fabric.all.size)
@@ -19,7 +21,10 @@ pub fn draw(edit frame: Frame, app: App) {
     row = at + 1
     row_title(edit frame, row, fabric.title, at == app.row)
     swatch(edit frame, 17, row, fabric)
-    frame.put(21, row, number(fabric.usual_price, 5), plain)
+    price = app.shop.bolt_price(fabric)
+    frame.put(21, row, number(price, 5), plain)
+    if 10 * price < 9 * fabric.usual_price { frame.put(27, row, "cheap", good) }
+    if 10 * price > 11 * fabric.usual_price { frame.put(27, row, "dear", bad) }
 
     shelf = app.shop.stock.shelf(fabric)
     length = shelf.sum(piece => piece.length)
@@ -29,4 +34,20 @@ pub fn draw(edit frame: Frame, app: App) {
       frame.put(38, row, "{length} long, in {shelf.size.with_noun("piece", "pieces")}", plain)
     }
   }
+
+  frame.put(3, Fabric.all.size + 2, forecast(app.shop), strong)
+}
+
+fn forecast(shop: Workshop) -> Text {
+  if shop.festival() is some(festival) {
+    return "It's {festival.title}! People want {craze(festival)}."
+  }
+
+  (festival, days) = next_festival(day_of(shop.now))
+  "{festival.title} is in {days.with_noun("day", "days")}. People will want {craze(festival)}."
+}
+
+fn craze(festival: Festival) -> Text {
+  material = if festival.fabric is some(fabric) { fabric.title } else { "patchwork" }
+  "{material} {festival.garment.title}s"
 }

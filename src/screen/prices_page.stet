@@ -21,7 +21,7 @@ pub fn draw(edit frame: Frame, app: App) {
   for at, garment in Garment.all {
     row = at + 1
     price = app.shop.price(garment)
-    share = share_agreeing(garment, price)
+    share = share_agreeing(garment, price, app.shop.festival())
     row_title(edit frame, row, garment.title, at == app.row)
     frame.put(14, row, number(price, 5), plain)
     frame.put(21, row, number(garment.usual_price, 5), faint)
