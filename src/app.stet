@@ -3,7 +3,7 @@ import ./workshop { Workshop }
 
 pub table Page | title: Str | keys: Str {
   orders       | "Orders"   | "↑↓ choose  n serve next  x turn away"
-  cloth        | "Cloth"    | "↑↓ choose  b buy a bolt"
+  cloth        | "Cloth"    | "↑↓ choose  b buy a bolt  s standing order"
   prices       | "Prices"   | "↑↓ choose  ←→ by 1  - + by 5"
   basket       | "Basket"   | "↑↓←→ choose  p pin  x throw out"
   books        | "Books"    | ""

@@ -34,7 +34,7 @@ fn Player.watch(edit self, beats: Int) -> Text {
 test "b buys a bolt of the selected cloth" {
   var player = Player()
   screen = player.press("{down}b")
-  expect screen.contains("100 coins") and screen.contains("24 long, in 1 piece")
+  expect screen.contains("100 coins") and screen.contains("24 long")
   expect player.app.shop.stock.shelf(:khaki).size == 1
 }
 
@@ -129,4 +129,10 @@ test "a festival is announced ahead, and named while it lasts" {
   screen = player.screen()
   expect screen.lines()[0].contains("Week 2, Mon") and screen.lines()[0].contains("Mango Fair")
   expect screen.lines().any(line => line.contains("mango stripe") and line.contains("dear"))
+}
+
+test "s starts and stops a standing order" {
+  var player = Player()
+  expect player.press("js").count("yes") == 1 and player.app.shop.standing_orders.has(:khaki)
+  expect player.press("s").count("yes") == 0
 }

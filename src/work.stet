@@ -4,6 +4,10 @@ part of workshop
 const usual_visitors_per_day = 3.3
 const festival_rush = 2.5
 pub const patience = ticks_per_day * 3 / 2
+pub const porters_fee = 5
+const low_shelf_length = 12
+const mends_below_coins = 100
+const ticks_per_mend = 15
 const cutting_speed = 8
 const sewing_speed = 12
 
@@ -18,7 +22,11 @@ pub fn Workshop.tick(edit self) {
   }
 
   if @job is none { @take_next_order() } else { @carry_on() }
+  if @is_mending() and @now % ticks_per_mend == 0 { @earn(1) }
 }
+
+// Mending needs no cloth, so a player who has spent everything can always start again.
+pub fn Workshop.is_mending(self) -> Bool { @job is none and @coins < mends_below_coins }
 
 fn Workshop.visitors_per_day(self) -> F64 {
   usual_visitors_per_day * if @festival() is none { 1.0 } else { festival_rush }
@@ -28,6 +36,33 @@ fn Workshop.start_day(edit self) {
   if @now % (7 * ticks_per_day) == 0 and @festival() is some(festival) {
     @note(:good, "{festival.title} begins, and the road is full of people.")
   }
+
+  for fabric in Fabric.all {
+    if @standing_orders.has(fabric) and @is_running_out(fabric) { @deliver(fabric) }
+  }
+}
+
+// Short lengths can add up and still be no use, so a customer who's held up counts too.
+fn Workshop.is_running_out(self, fabric: Fabric) -> Bool {
+  @stock.shelf(fabric).sum(piece => piece.length) < low_shelf_length or @held_up_by(fabric) > 0
+}
+
+// Returns how many customers are waiting for more of this fabric.
+pub fn Workshop.held_up_by(self, fabric: Fabric) -> Int {
+  @bench.count(
+    customer => customer.order.material == :cloth(fabric) and customer.missing is not none
+  )
+}
+
+fn Workshop.deliver(edit self, fabric: Fabric) {
+  cost = @bolt_price(fabric) + porters_fee
+  if not @spend(cost) {
+    return @note(:bad, "There weren't enough coins for the porter's {fabric.title}.")
+  }
+
+  @stock.add_bolt(fabric)
+  @review_bench()
+  @note(:plain, "The porter brought a bolt of {fabric.title} for {cost}.")
 }
 
 fn Workshop.lose_impatient_customers(edit self) {

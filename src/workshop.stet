@@ -35,6 +35,8 @@ pub type Workshop {
   pub readonly keep_rule: KeepRule = KeepRule { narrowest: 2, smallest_area: 4 },
   // The prices that the player has set.
   prices: Map<Garment, Price> = Map(),
+  // The fabrics that a porter brings each morning, if they're running out.
+  pub readonly standing_orders: Set<Fabric> = Set(),
   pub readonly bench: List<Customer> = [],
   pub readonly job: Job? = none,
   pub readonly takings: Takings = Takings {},
@@ -91,6 +93,14 @@ pub fn Workshop.buy_bolt(edit self, fabric: Fabric) -> Bool {
   @stock.add_bolt(fabric)
   @review_bench()
   true
+}
+
+pub fn Workshop.toggle_standing_order(edit self, fabric: Fabric) {
+  if @standing_orders.has(fabric) {
+    _ = @standing_orders.swap_remove(fabric)
+  } else {
+    @standing_orders.add(fabric)
+  }
 }
 
 pub fn Workshop.basket_room(self) -> Size { 10 }

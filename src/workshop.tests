@@ -122,3 +122,29 @@ test "a festival week brings a rush" {
 
   expect 180 < usual < 280 and 2 * usual < festive
 }
+
+test "the porter brings a standing order in the morning, if it's low and can be paid for" {
+  var shop = Workshop(quiet_seed)
+  for fabric in [Fabric.calico, Fabric.mango, Fabric.wax] { shop.toggle_standing_order(fabric) }
+  _ = shop.buy_bolt(:calico)
+  shop.wait(ticks_per_day - 1)
+  expect shop.stock.bought == 240
+  shop.wait(1)
+  expect shop.stock.pieces.map(piece => piece.fabric) == [:calico, :mango]
+  expect shop.takings.spent == 40 + 75
+  expect shop.journal.last()?.text == "There weren't enough coins for the porter's wax print."
+}
+
+test "a player with no coins and no cloth can buy a bolt again within three days" (seed: u64) {
+  var shop = Workshop(seed)
+  _ = shop.spend(shop.coins)
+  shop.wait(3 * ticks_per_day)
+  expect shop.buy_bolt(:calico)
+}
+
+test "mending alone doesn't make anyone rich" {
+  var shop = Workshop(quiet_seed)
+  _ = shop.spend(shop.coins)
+  shop.wait(10 * ticks_per_day)
+  expect shop.coins == 100
+}

@@ -3,20 +3,21 @@ import extra/tui { Frame }
 import ../app { App }
 import ../calendar { Festival, day_of, next_festival }
 import ../cloth { Fabric }
-import ../workshop { Workshop }
+import ../workshop { Workshop, porters_fee }
 import ./keys { choose_row, is_typed }
 import ./paint { bad, faint, good, number, plain, row_title, strong, swatch }
 
 pub fn handle_keys(edit app: App) {
   choose_row(edit app, Fabric.all.size)
   fabric = Fabric.all[app.row]
+  if is_typed('s') { app.shop.toggle_standing_order(fabric) }
   if is_typed('b') and not app.shop.buy_bolt(fabric) {
     app.notice = "There aren't enough coins for a bolt of {fabric.title}."
   }
 }
 
 pub fn draw(edit frame: Frame, app: App) {
-  frame.put(3, 0, "A bolt is 24×10   Price            On the shelf", faint)
+  frame.put(3, 0, "A bolt is 24×10   Price         On the shelf   Waiting   Standing order", faint)
   for at, fabric in Fabric.all {
     row = at + 1
     row_title(edit frame, row, fabric.title, at == app.row)
@@ -26,15 +27,28 @@ pub fn draw(edit frame: Frame, app: App) {
     if 10 * price < 9 * fabric.usual_price { frame.put(27, row, "cheap", good) }
     if 10 * price > 11 * fabric.usual_price { frame.put(27, row, "dear", bad) }
 
-    shelf = app.shop.stock.shelf(fabric)
-    length = shelf.sum(piece => piece.length)
-    if shelf.is_empty() {
-      frame.put(38, row, "none", faint)
+    length = app.shop.stock.shelf(fabric).sum(piece => piece.length)
+    frame.put(
+      35,
+      row,
+      if length == 0 { "none" } else { "{length} long" },
+      if length == 0 { faint } else { plain },
+    )
+
+    held_up = app.shop.held_up_by(fabric)
+    if held_up > 0 {
+      frame.put(50, row, held_up.with_noun("order", "orders"), bad)
+    }
+
+    if app.shop.standing_orders.has(fabric) {
+      frame.put(60, row, "yes", good)
     } else {
-      frame.put(38, row, "{length} long, in {shelf.size.with_noun("piece", "pieces")}", plain)
+      frame.put(60, row, "no", faint)
     }
   }
 
+  porter = "Each morning, a porter brings a standing order that's low, for {porters_fee} more."
+  frame.put(3, Fabric.all.size + 1, porter, faint)
   frame.put(3, Fabric.all.size + 2, forecast(app.shop), strong)
 }
 

@@ -38,7 +38,9 @@ pub fn draw(shop: Workshop) -> Frame {
 }
 
 fn why_idle(shop: Workshop) -> Str {
-  if shop.bench.is_empty() {
+  if shop.is_mending() {
+    "With no order to cut, he mends for small coins."
+  } else if shop.bench.is_empty() {
     "He's waiting for a customer."
   } else if shop.bench.all(customer => customer.missing is not none) {
     "No order fits the cloth that he has."
