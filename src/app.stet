@@ -7,6 +7,7 @@ pub table Page | title: Str | keys: Str {
   prices       | "Prices"   | "↑↓ choose  ←→ by 1  - + by 5"
   basket       | "Basket"   | "↑↓←→ choose  p pin  x throw out"
   books        | "Books"    | ""
+  tools        | "Tools"    | "↑↓ choose  b buy"
 }
 
 pub table Speed | ticks_per_beat: Int {

@@ -10,6 +10,7 @@ import ./screen/orders_page
 import ./screen/prices_page
 import ./screen/basket_page
 import ./screen/books_page
+import ./screen/tools_page
 import ./screen/paint { bad, blank, cream, faint, gold, ink, paper, plain, wood }
 
 const beat = 100ms
@@ -45,6 +46,7 @@ fn handle_keys(edit app: App) {
     :prices => prices_page.handle_keys(edit app)
     :basket => basket_page.handle_keys(edit app)
     :books => {}
+    :tools => tools_page.handle_keys(edit app)
   }
 }
 
@@ -106,6 +108,7 @@ fn page_body(columns: Int, rows: Int, app: App) -> Frame {
     :prices => prices_page.draw(edit frame, app)
     :basket => basket_page.draw(edit frame, app)
     :books => books_page.draw(edit frame, app)
+    :tools => tools_page.draw(edit frame, app)
   }
 
   frame

@@ -136,3 +136,9 @@ test "s starts and stops a standing order" {
   expect player.press("js").count("yes") == 1 and player.app.shop.standing_orders.has(:khaki)
   expect player.press("s").count("yes") == 0
 }
+
+test "a tool is bought from its page" {
+  var player = Player()
+  expect player.press("6bb").contains("There aren't enough coins for that.")
+  expect player.app.shop.coins == 30 and player.press("4").contains("0 of 15")
+}

@@ -8,8 +8,6 @@ pub const porters_fee = 5
 const low_shelf_length = 12
 const mends_below_coins = 100
 const ticks_per_mend = 15
-const cutting_speed = 8
-const sewing_speed = 12
 
 pub fn Workshop.tick(edit self) {
   @now += 1
@@ -29,7 +27,8 @@ pub fn Workshop.tick(edit self) {
 pub fn Workshop.is_mending(self) -> Bool { @job is none and @coins < mends_below_coins }
 
 fn Workshop.visitors_per_day(self) -> F64 {
-  usual_visitors_per_day * if @festival() is none { 1.0 } else { festival_rush }
+  usual_visitors_per_day * F64(@effect(:sign)) / 100.0
+    * if @festival() is none { 1.0 } else { festival_rush }
 }
 
 fn Workshop.start_day(edit self) {
@@ -107,7 +106,7 @@ fn Workshop.carry_on(edit self) {
   claim if @job is some(job) { old @job is some(was) and job.customer == was.customer }
 
   var job = @job else return
-  job.progress += if job.stage is :cutting { cutting_speed } else { sewing_speed }
+  job.progress += @effect(if job.stage is :cutting { :shears } else { :treadle })
   if job.progress < effort_per_panel * job.layout.marks.size {
     @job = job
   } else if job.stage is :cutting {

@@ -10,6 +10,7 @@ import ./market
 import ./orders { Garment }
 import ./planner { find_plan }
 import ./stock { KeepRule, Stock }
+import ./tools { Level, Tool }
 
 const starting_coins = 150
 const journal_size = 40
@@ -37,6 +38,8 @@ pub type Workshop {
   prices: Map<Garment, Price> = Map(),
   // The fabrics that a porter brings each morning, if they're running out.
   pub readonly standing_orders: Set<Fabric> = Set(),
+  // The tools that have been improved.
+  levels: Map<Tool, Level> = Map(),
   pub readonly bench: List<Customer> = [],
   pub readonly job: Job? = none,
   pub readonly takings: Takings = Takings {},
@@ -103,7 +106,20 @@ pub fn Workshop.toggle_standing_order(edit self, fabric: Fabric) {
   }
 }
 
-pub fn Workshop.basket_room(self) -> Size { 10 }
+pub fn Workshop.level(self, tool: Tool) -> Level { @levels.get(tool) else 0 }
+
+fn Workshop.effect(self, tool: Tool) -> Size { tool.effect(@level(tool)) }
+
+// Returns false if there aren't enough coins, or the tool is at its top level.
+pub fn Workshop.improve(edit self, tool: Tool) -> Bool {
+  cost = tool.cost(@level(tool)) else return false
+  if not @spend(cost) { return false }
+  @levels[tool] = @level(tool) + 1
+  @review_bench()
+  true
+}
+
+pub fn Workshop.basket_room(self) -> Size { @effect(:basket) }
 
 // The rule applies to new offcuts, and leaves what's in the basket alone.
 pub fn Workshop.set_keep_rule(edit self, rule: KeepRule) {

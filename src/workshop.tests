@@ -148,3 +148,17 @@ test "mending alone doesn't make anyone rich" {
   shop.wait(10 * ticks_per_day)
   expect shop.coins == 100
 }
+
+test "the best shears and treadle halve the time for a shirt" {
+  var shop = Workshop(quiet_seed)
+  shop.earn(10_000)
+  for tool in [Tool.shears, Tool.treadle] {
+    expect List.filled_by(4, _ => shop.improve(tool)) == [true, true, true, false]
+  }
+
+  expect shop.takings.spent == 13 * (160 + 140)
+  _ = shop.buy_bolt(:indigo)
+  shop.seat("Ama", :shirt, :cloth(:indigo))
+  shop.wait(63)
+  expect shop.takings.orders == 1
+}
