@@ -12,6 +12,7 @@ import ./screen/basket_page
 import ./screen/books_page
 import ./screen/tools_page
 import ./screen/paint { bad, blank, cream, faint, gold, ink, paper, plain, wood }
+import ./screen/yard
 
 const beat = 100ms
 const notice_time = 4s
@@ -61,6 +62,11 @@ fn draw(edit screen: Frame, app: App) {
   columns = min(screen.columns, most_columns)
   left = (screen.columns - columns) / 2
   screen.put_frame(left, 0, header(columns, app))
+  screen.put_frame(
+    left,
+    1,
+    yard.draw(app.shop, columns - cutting_table.columns, yard_rows, app.speed is :racing),
+  )
   screen.put_frame(left + columns - cutting_table.columns, 1, cutting_table.draw(app.shop))
   screen.put_frame(left, yard_rows + 1, tabs(columns, app.page))
   screen.put_frame(left, yard_rows + 2, page_body(columns, screen.rows - yard_rows - 4, app))

@@ -142,3 +142,12 @@ test "a tool is bought from its page" {
   expect player.press("6bb").contains("There aren't enough coins for that.")
   expect player.app.shop.coins == 30 and player.press("4").contains("0 of 15")
 }
+
+test "the treadle moves while he sews" {
+  var player = Player()
+  _ = player.press("bjbjb")
+  player.skip_until(shop => shop.job?.stage == :sewing)
+  before = yard.draw(player.app.shop, 28, 12).text()
+  _ = player.watch(3)
+  expect yard.draw(player.app.shop, 28, 12).text() != before
+}

@@ -23,6 +23,8 @@ pub data Job { customer: Customer, layout: Layout, stage: Stage, progress: Size 
 
 pub const effort_per_panel = 100
 
+pub fn Job.current_panel(self) -> Size { @progress / effort_per_panel }
+
 pub type Tone = plain | good | bad
 pub data Entry { tick: Size, tone: Tone, text: Text }
 

@@ -51,7 +51,7 @@ fn why_idle(shop: Workshop) -> Str {
 
 fn draw_cutting(edit frame: Frame, job: Job) {
   layout = job.layout
-  mark = layout.marks[job.progress / effort_per_panel]
+  mark = layout.marks[job.current_panel()]
   for (source, left) in pieces_in_view(layout.taken, mark.spot.source) {
     draw_piece(edit frame, job, source, 2 + 2 * left)
   }
@@ -82,7 +82,7 @@ fn pieces_in_view(taken: [Piece], wanted: Size) -> List<(Size, Int)> {
 fn draw_piece(edit frame: Frame, job: Job, source: Size, left: Int) {
   piece = job.layout.taken[source]
   look = look_of(piece.fabric)
-  current = job.progress / effort_per_panel
+  current = job.current_panel()
   for y in 0..piece.width {
     for x in 0..piece.length {
       owner = job.layout.marks.find_where(
@@ -183,7 +183,7 @@ fn draw_scissors(edit frame: Frame, mark: Mark, effort: Int, left: Int) {
 
 fn draw_sewing(edit frame: Frame, job: Job) {
   marks = job.layout.marks
-  current = job.progress / effort_per_panel
+  current = job.current_panel()
   breadth = marks.map(mark => mark.panel.left + mark.panel.width).max() else 0
   height = marks.map(mark => mark.panel.top + mark.panel.height).max() else 0
   (left, top) = (columns / 2 - breadth, 1 + (bolt_width - height) / 2)
