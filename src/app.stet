@@ -8,6 +8,7 @@ pub table Page | title: Str | keys: Str {
   basket       | "Basket"   | "↑↓←→ choose  p pin  x throw out"
   books        | "Books"    | ""
   tools        | "Tools"    | "↑↓ choose  b buy"
+  help         | "Help"     | "1-7 or tab for a page"
 }
 
 pub table Speed | ticks_per_beat: Int {
@@ -18,7 +19,7 @@ pub table Speed | ticks_per_beat: Int {
 
 pub data App {
   shop: Workshop,
-  page: Page = :cloth,
+  page: Page = :help,
   // The selected row of the page.
   row: Size = 0,
   // The selected scrap in the basket.

@@ -11,6 +11,7 @@ import ./screen/prices_page
 import ./screen/basket_page
 import ./screen/books_page
 import ./screen/tools_page
+import ./screen/help_page
 import ./screen/paint { bad, blank, cream, faint, gold, ink, paper, plain, wood }
 import ./screen/yard
 
@@ -35,6 +36,7 @@ pub fn show(edit app: App) {
 fn handle_keys(edit app: App) {
   if is_typed('q') { ui.quit() }
   if is_typed(' ') { app.is_paused = not app.is_paused }
+  if is_typed('?') { app.open(:help) }
   if is_typed('f') { app.change_speed() }
   if ui.is_pressed(:tab) { app.open(Page.all[(Int(app.page) + 1) % Page.all.size]) }
   for at, page in Page.all {
@@ -48,6 +50,7 @@ fn handle_keys(edit app: App) {
     :basket => basket_page.handle_keys(edit app)
     :books => {}
     :tools => tools_page.handle_keys(edit app)
+    :help => {}
   }
 }
 
@@ -115,6 +118,7 @@ fn page_body(columns: Int, rows: Int, app: App) -> Frame {
     :basket => basket_page.draw(edit frame, app)
     :books => books_page.draw(edit frame, app)
     :tools => tools_page.draw(edit frame, app)
+    :help => help_page.draw(edit frame)
   }
 
   frame

@@ -7,7 +7,11 @@ const down = "\x1b[B"
 type Player { app: App, session: ui.Session }
 
 fn Player.new(size: (Int, Int) = (80, 24)) -> Player {
-  var player = Player { app: App { shop: Workshop(1) }, session: ui.Session.new(size) }
+  var player = Player {
+    app: App { shop: Workshop(1), page: :cloth },
+    session: ui.Session.new(size),
+  }
+
   _ = player.screen()
   player
 }
@@ -150,4 +154,18 @@ test "the treadle moves while he sews" {
   before = yard.draw(player.app.shop, 28, 12).text()
   _ = player.watch(3)
   expect yard.draw(player.app.shop, 28, 12).text() != before
+}
+
+test "Tab goes through every page, and ? opens the help" {
+  var player = Player()
+  expect player.press("?").contains("Start here")
+  for page in Page.all {
+    _ = player.press("\t")
+    expect player.app.page == page
+  }
+}
+
+test "while he's idle, the table shows what's on the shelf" {
+  var player = Player()
+  expect player.press("bbb7").contains("calico        72 long")
 }

@@ -29,7 +29,7 @@ fn main() {
   terminal = Exec.stream(child, :input) else panic("it has no terminal")
   var screen = tui.Pane.new(80, 24, 0)
   wait_for(terminal, edit screen, "150 coins")
-  terminal.add("b".bytes)
+  terminal.add("2b".bytes)
   wait_for(terminal, edit screen, "110 coins")
   terminal.add("q".bytes)
 

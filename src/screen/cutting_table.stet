@@ -1,6 +1,6 @@
 // The table, seen from above: cloth being cut, or a garment being sewn.
 import extra/tui { Frame }
-import ../cloth { Piece, bolt_length, bolt_width }
+import ../cloth { Fabric, Piece, bolt_length, bolt_width }
 import ../cuts { Cut, Spot }
 import ../layout { Mark }
 import ../orders { Part }
@@ -18,7 +18,8 @@ const shadow = rgb(0x120c08)
 pub fn draw(shop: Workshop) -> Frame {
   var frame = blank(columns, rows, board)
   job = shop.job else {
-    frame.put(2, 0, "The table is clear.", ink(gold, board))
+    frame.put(2, 0, "The table is clear. On the shelf:", ink(gold, board))
+    draw_shelf(edit frame, shop)
     frame.put(2, rows - 1, why_idle(shop), ink(cream, board))
     return frame
   }
@@ -35,6 +36,22 @@ pub fn draw(shop: Workshop) -> Frame {
   }
 
   frame
+}
+
+// Each fabric is a strip that grows with its length, up to two bolts.
+fn draw_shelf(edit frame: Frame, shop: Workshop) {
+  for at, fabric in Fabric.all {
+    (row, look) = (3 + at, look_of(fabric))
+    length = shop.stock.shelf(fabric).sum(piece => piece.length)
+    frame.put(2, row, fabric.title, ink(cream, board))
+    frame.put(16, row, if length == 0 { "none" } else { "{length} long" }, ink(cream, board))
+    frame.put(
+      26,
+      row,
+      look.weave.repeat(min(length, 2 * bolt_length).ceil_div(4)),
+      ink(look.thread, look.ground),
+    )
+  }
 }
 
 fn why_idle(shop: Workshop) -> Str {
