@@ -1,5 +1,6 @@
 // The chalk marks for one order: the pieces that he has taken out, and where each panel lies on
 // them.
+import bytes { Bytes }
 import ./cloth { Fabric, Piece, total_area }
 import ./cuts { Cut, Spot, Way, cut_corner, cut_keeps_area, frees }
 import ./orders { Material, Order, Panel }
@@ -30,15 +31,20 @@ pub type Layout {
   // Everything lies on real cloth, and no square of it is used twice.
   claim every mark in @marks { lies_on(mark.spot, @taken) }
   claim every offcut in @offcuts { lies_on(offcut, @taken) }
+  // allow(slow-guard): an order has only a few panels
   claim every i in 0..@marks.size {
     every j in 0..i { @marks[i].spot.is_clear_of(@marks[j].spot) }
   }
+  // allow(slow-guard): an order has only a few panels
   claim every i in 0..@offcuts.size {
     every j in 0..i { @offcuts[i].is_clear_of(@offcuts[j]) }
   }
+  // allow(slow-guard): an order has only a few panels
   claim every mark in @marks {
     every offcut in @offcuts { mark.spot.is_clear_of(offcut) }
   }
+
+pub Layout is Bytes
 
 pub spec fn panel_area(marks: [Mark]) -> Int {
   marks.sum(mark => mark.panel.height * mark.panel.width)

@@ -1,42 +1,91 @@
-// tailor
+// tailor [FOLDER]
 //
-// Runs the workshop on the terminal until the player quits.
+// Runs the workshop on the terminal until the player quits, and saves it as it goes.
 import cli
 import io
 import screen_io { ScreenIo }
+import settings
 import terminal
 import extra/term_ui as ui
 import ./app { App }
+import ./saving
 import ./view
 import ./workshop { Workshop }
 
 // Tailor Under the Mango Tree, an idle workshop.
-data Options is cli.Cli {}
+data Options {
+  folder: cli.File?,  // where to keep the workshop, in place of ~/.local/state/mango-tailor
+}
+
+Options is cli.Cli { folder as "FOLDER" }
 
 // How long the program has to finish after a signal such as SIGTERM.
 const time_to_stop = 5s
+const save_interval = 10s
 
-// Takes over the terminal, runs the view until it ends, and then puts the terminal back.
-fn run_on_screen(edit app: App) -> ui.Ending {
+type Failure { message: LogLine }
+
+fn usual_folder() -> Path {
+  settings.path("XDG_STATE_HOME/mango-tailor")
+    else settings.path("HOME/.local/state/mango-tailor")
+    else fail settings.invalid("HOME", "it isn't set")
+}
+
+// The lock keeps a second copy of the program from saving over this one's work.
+fn lock_folder(folder: Path) -> io.Lock {
+  io.make_folders(folder)
+  io.lock("{folder}/", 0s) catch io.Error { reason: :busy, .. } {
+    fail Failure { message: "this workshop is already open in another window" }
+  }
+}
+
+fn load_or_start(folder: Path) -> App {
+  saved = saving.load(folder) catch saving.Unreadable {} {
+    fail Failure {
+      message: "the saved workshop in {folder} is damaged, and has been left as it is",
+    }
+  }
+
+  if saved is some(shop) { return App { shop, page: :orders } }
+  App { shop: Workshop(Random.bytes(8).load_le64(0)) }
+}
+
+// The game goes on after a failure, and the save is tried again.
+fn autosave(folder: Path, edit app: App) {
+  if ui.every("save", save_interval) {
+    saving.save(folder, app.shop) catch e { app.notice = "Not saved: {e}" }
+  }
+}
+
+fn play(folder: Path) -> ui.Ending {
+  _lock = lock_folder(folder)
+  var app = load_or_start(folder)
+  options = ui.Options { uses_mouse: false }
   (ending, received) = terminal.full_screen(time_to_stop, screen => with ScreenIo = screen.io() {
-    ui.run(edit app, (edit draft, edit provider) => with ui.View = edit provider {
+    ui.run(edit app, options, (edit draft, edit provider) => with ui.View = edit provider {
       view.show(edit draft)
+      autosave(folder, edit draft)
     })
-  })
+  }) catch e {
+    fail Failure { message: "can't use the terminal: {e}" }
+  }
 
   // If a signal stopped the program, it exits by that signal once main has returned.
   if received is some(signal) { Signals.exit_with_signal(signal) }
+  saving.save(folder, app.shop) catch e { fail Failure { message: "can't save the workshop: {e}" } }
   ending
 }
 
 fn main() -> u8 {
-  _ = cli.read<Options>("tailor") catch e { return cli.report(e) }
-  var app = App { shop: Workshop(Random.bytes(8).load_le64(0)) }
-  ending = run_on_screen(edit app) catch e {
-    return io.report(1, "tailor: can't use the terminal: {e}")
+  options = cli.read<Options>("tailor") catch e { return cli.report(e) }
+  ending = play(options.folder?.path() else usual_folder()) catch e {
+    return match e {
+      Failure(failure) => io.report(1, "tailor: {failure.message}")
+      io.Error(problem) => io.report(1, "tailor: can't open the workshop: {problem}")
+      settings.Invalid(problem) => io.report(2, "tailor: {problem}")
+    }
   }
 
-  // Save the user's work however it ended, but act on what they chose only after a quit.
   match ending {
     :quit => 0
     :interrupted => 130  // as a shell reports Ctrl-C

@@ -1,38 +1,63 @@
 // These tests run the real main on a fake terminal. Time is simulated, so waiting takes no time.
 import sockets { FakeSignals }
-import system { FakeEnv, FakeLog, FakeStdin, FakeStdout }
+import system { FakeDisk, FakeEnv, FakeLog, FakeStdin, FakeStdout }
 import unix { FakeTerminal }
 
-with Env = FakeEnv.new(),
+with Env = FakeEnv { vars: Map(), arguments: ["game"] },
+  Fs, Disk, FileInfo, FileControl = FakeDisk.new(),
   Log = FakeLog.new(),
   Signals = FakeSignals.new(),
   Stdin = FakeStdin { input: [], stays_open: true },
   Stdout, Console = FakeStdout.new(),
   Terminal = FakeTerminal.new()
 
-test "q quits, and the terminal is put back" {
+fn saved_shop() -> Workshop { saving.load("game") else panic("nothing was saved") }
+
+fn has_logged(words: Str) -> Bool { Log.lines.any(line => line.contains(words)) }
+
+test "q saves and quits, and the next run carries on" {
   // If the q were lost, the program would rightly keep running.
   run_as_written()
   Stdin.after(1s, "2b")
-  Stdin.after(2s, "q")
+  Stdin.after(2050ms, "q")
   expect main() == 0 and Terminal.mode is :normal
-  expect Stdout.out.contains("Mango")
+  first = saved_shop()
+  expect first.stock.bought == 240 and first.now == 20
+
+  Stdin.after(1050ms, "2bq")
+  expect main() == 0
+  expect saved_shop().stock.bought == 480 and saved_shop().now == 30
 }
 
-test "Ctrl-C isn't a success" {
+test "Ctrl-C saves too, but isn't a success" {
   run_as_written()
-  Stdin.after(1s, "\x03")
-  expect main() == 130
+  Stdin.after(1s, "2b\x03")
+  expect main() == 130 and saved_shop().stock.bought == 240
 }
 
-test "the terminal is put back after SIGTERM" {
+test "after SIGTERM, the workshop is saved and the terminal is put back" {
   run_as_written()  // If the signal were lost, the program would rightly keep running.
+  Stdin.after(500ms, "2b")
   Signals.after(1s, :term)
   _ = main()
   expect Terminal.mode is :normal and Signals.exit_signal == :term
+  expect saved_shop().stock.bought == 240
+}
+
+test "a damaged save is left alone" {
+  run_as_written()
+  Fs.files["game/workshop"] = copy "shopping list".bytes
+  expect main() == 1 and has_logged("is damaged") and Fs.files["game/workshop"] == "shopping list"
+}
+
+test "a save that fails is reported, on the screen and at the end" {
+  run_as_written()
+  Fs.free_bytes = 0
+  Stdin.after(11s, "q")
+  expect main() == 1 and Stdout.out.contains("saved:") and has_logged("can't save the workshop")
 }
 
 test "it says so if there's no terminal" {
   Terminal.attached = false
-  expect main() == 1 and Log.lines.any(line => line.contains("can't use the terminal"))
+  expect main() == 1 and has_logged("can't use the terminal")
 }

@@ -1,4 +1,5 @@
 // All the cloth in the workshop, and the books that say where the rest went.
+import bytes { Bytes }
 import ./cloth { Fabric, Piece, Side, total_area }
 import ./layout { Layout, offcut_area, panel_area }
 import ./orders { Order }
@@ -24,6 +25,8 @@ pub type Stock {
 
   // He starts only when every panel has a place.
   claim if @table is some(layout) { layout.marks.size == layout.order.panels.size }
+
+pub Stock is Bytes
 
 spec fn area_on(table: Layout?) -> Int {
   if table is some(layout) { total_area(layout.taken) } else { 0 }

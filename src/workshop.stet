@@ -1,6 +1,7 @@
 // The whole game, and what the player can do to it. Nothing here knows about the screen.
 part work
 
+import bytes { Bytes }
 import random
 import ./calendar { Festival, festival_in, ticks_per_day, week_of }
 import ./cloth { Fabric }
@@ -63,6 +64,8 @@ pub type Workshop {
   } else {
     @stock.table is none
   }
+
+pub Workshop is Bytes { is_saved = true }
 
 // The same seed brings the same visitors at the same times.
 pub fn Workshop.new(seed: u64) -> Workshop {
@@ -156,7 +159,7 @@ pub fn Workshop.turn_away(edit self, seat: Size) {
 
 // Works out which of the waiting orders he could take next. Call this whenever the bench or the
 // cloth changes, since the search is too slow to repeat for every frame.
-fn Workshop.review_bench(edit self) {
+pub fn Workshop.review_bench(edit self) {
   var after_cutting = copy @stock
   if after_cutting.table is not none { _ = after_cutting.clear_table(@keep_rule, @basket_room()) }
   for edit customer in @bench {

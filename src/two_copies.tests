@@ -1,0 +1,33 @@
+// Runs the real main twice at once, on a simulated machine.
+import tasks
+import extra/tui
+import server/scenarios { HostProcess, becomes_true, start_command }
+import ./main
+
+fn shows(game: HostProcess, words: Str) -> Bool {
+  becomes_true(1s, () => {
+    var pane = tui.Pane.new(80, 24, 0)
+    _ = pane.push(game.terminal_output().bytes)
+    pane.frame(0).text().contains(words)
+  })
+}
+
+test "a second copy is turned away, and a killed one has lost only its last few seconds"
+    with scenarios {
+  scenarios.run(main.main, autostart: false, () => {
+    first = start_command("game", has_terminal: true)
+    first.type_text("2 b")
+    expect shows(first, "110 coins")
+
+    second = start_command("game", has_terminal: true)
+    expect second.wait_for_exit(1s) == 1
+
+    _ = tasks.sleep(11s)
+    first.signal(:kill)
+    _ = first.wait_for_exit(1s)
+    third = start_command("game", has_terminal: true)
+    expect shows(third, "110 coins")
+    third.type_text("q")
+    expect third.wait_for_exit(1s) == 0
+  })
+}
