@@ -110,8 +110,8 @@ test "scraps can be chosen, pinned and thrown out" {
 
 test "the rule for keeping scraps can be changed" {
   var player = Player()
-  screen = player.press("4jhhhjlll")
-  expect screen.contains("at least ‹1› wide") and screen.contains("at least ‹7› squares")
+  screen = player.press("4jhlljlll")
+  expect screen.contains("at least ‹3› wide") and screen.contains("at least ‹4› squares")
 }
 
 test "the figures in the books add up, at each stage of an order" {
@@ -168,4 +168,27 @@ test "Tab goes through every page, and ? opens the help" {
 test "while he's idle, the table shows what's on the shelf" {
   var player = Player()
   expect player.press("bbb7").contains("calico        72 long")
+}
+
+test "any keys can be pressed, in a window of any size" (choices: List<u8>, columns: u8, rows: u8) {
+  set_time_limit(120s)
+  var player = Player((Int(columns), Int(rows) / 4))
+  _ = player.press("bjbjb")
+  player.skip_until(shop => shop.stock.basket().size > 0)
+  for choice in choices {
+    events = player.session.active_events()
+    player.session.send_event(events[choice % events.size])
+    expect player.watch(1).contains("Mango Tree") == (columns >= 80 and rows / 4 >= 24)
+  }
+}
+
+test "every page can be drawn all through a festival" {
+  set_time_limit(120s)
+  var player = Player()
+  _ = player.press("sjsjsjsjs")
+  player.skip_until(shop => shop.festival() is not none)
+  while player.app.shop.festival() is not none {
+    for _ in 0..3 { player.app.shop.tick() }
+    expect player.press("\t").lines()[23].contains("q quit")
+  }
 }

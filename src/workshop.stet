@@ -36,7 +36,7 @@ pub type Workshop {
   pub readonly now: Size = 0,
   pub readonly coins: Size,
   pub readonly stock: Stock,
-  pub readonly keep_rule: KeepRule = KeepRule { narrowest: 2, smallest_area: 4 },
+  pub readonly keep_rule: KeepRule = KeepRule {},
   // The prices that the player has set.
   prices: Map<Garment, Price> = Map(),
   // The fabrics that a porter brings each morning, if they're running out.

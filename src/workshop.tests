@@ -1,3 +1,4 @@
+import ./cloth { Side }
 import ./orders { GarmentSize, Material, Order }
 
 // Nobody comes by in the first two days with this seed, so a test can seat its own customers.
@@ -161,4 +162,79 @@ test "the best shears and treadle halve the time for a shirt" {
   shop.seat("Ama", :shirt, :cloth(:indigo))
   shop.wait(63)
   expect shop.takings.orders == 1
+}
+
+type Action =
+  | wait(u8)
+  | buy(Fabric)
+  | toggle_standing_order(Fabric)
+  | invite(Garment, GarmentSize, Fabric)
+  | set_rule(Side, u8)
+  | pin(u8)
+  | throw_out(u8)
+  | move_to_front(u8)
+  | turn_away(u8)
+  | improve(Tool)
+
+fn Workshop.act(edit self, action: Action) {
+  (scraps, seats) = (@stock.basket().size, @bench.size)
+  match action {
+    :wait(ticks) => @wait(ticks)
+    :buy(fabric) => _ = @buy_bolt(fabric)
+    :toggle_standing_order(fabric) => @toggle_standing_order(fabric)
+    :invite(garment, size, fabric) =>
+      @seat("Ama", garment, if garment.is_patchwork { :scraps } else { :cloth(fabric) }, size)
+    :set_rule(narrowest, area) => @set_keep_rule(KeepRule { narrowest, smallest_area: area })
+    :pin(at) => if scraps > 0 { @toggle_pin(at % scraps) }
+    :throw_out(at) => if scraps > 0 { @throw_out(at % scraps) }
+    :move_to_front(at) => if seats > 0 { @move_to_front(at % seats) }
+    :turn_away(at) => if seats > 0 { @turn_away(at % seats) }
+    :improve(tool) => _ = @improve(tool)
+  }
+}
+
+// Leaves him to run the shop, with every fabric on order.
+fn left_alone(
+  seed: u64,
+  weeks: Int,
+  rule: KeepRule = KeepRule {},
+  price_percent: Int = 100,
+) -> Workshop {
+  var shop = Workshop(seed)
+  shop.set_keep_rule(rule)
+  for fabric in Fabric.all { shop.toggle_standing_order(fabric) }
+  for garment in Garment.all {
+    shop.set_price(garment, garment.usual_price * price_percent / 100)
+  }
+
+  shop.wait(weeks * 7 * ticks_per_day)
+  shop
+}
+
+test "whatever the player does, the bench tells the truth and the basket never overflows" (
+  actions: List<Action>,
+) {
+  set_time_limit(120s)
+  var shop = left_alone(1, weeks: 2)
+  shop.earn(500)
+  for action in actions {
+    shop.act(action)
+    var reviewed = copy shop
+    reviewed.review_bench()
+    expect shop.bench == reviewed.bench and shop.bench.size <= 5
+    expect shop.stock.basket().size <= 10 + 5 * shop.level(:basket)
+  }
+}
+
+test "a well-kept basket earns more than keeping everything, which earns more than keeping nothing" {
+  set_time_limit(120s)
+  rules = [KeepRule { narrowest: 2, smallest_area: 6 }, KeepRule {}, KeepRule { narrowest: 10 }]
+  coins = rules.map(rule => [u64(1), 2, 3].sum(seed => left_alone(seed, 9, rule).coins))
+  expect coins[0] > coins[1] > coins[2] > 3 * starting_coins
+}
+
+test "the best price is neither the lowest nor the highest" {
+  set_time_limit(120s)
+  coins = [60, 120, 170].map(percent => left_alone(1, 9, price_percent: percent).coins)
+  expect coins[0] < coins[1] and coins[1] > coins[2]
 }
