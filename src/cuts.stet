@@ -14,15 +14,6 @@ pub spec fn Spot.covers(self, x: Int, y: Int) -> Bool {
   @x <= x < @x + @piece.length and @y <= y < @y + @piece.width
 }
 
-pub spec fn Spot.is_within(self, outer: Spot) -> Bool {
-  @source == outer.source
-    and @piece.fabric == outer.piece.fabric
-    and outer.x <= @x
-    and @x + @piece.length <= outer.x + outer.piece.length
-    and outer.y <= @y
-    and @y + @piece.width <= outer.y + outer.piece.width
-}
-
 pub spec fn Spot.is_clear_of(self, other: Spot) -> Bool {
   @source != other.source
     or @x + @piece.length <= other.x

@@ -79,7 +79,9 @@ spec fn has_right_cloth(mark: Mark, material: Material) -> Bool {
 
 spec fn lies_on(spot: Spot, taken: [Piece]) -> Bool {
   spot.source < taken.size
-    and spot.is_within(Spot { source: spot.source, x: 0, y: 0, piece: taken[spot.source] })
+    and spot.piece.fabric == taken[spot.source].fabric
+    and spot.x + spot.piece.length <= taken[spot.source].length
+    and spot.y + spot.piece.width <= taken[spot.source].width
 }
 
 pub fn Layout.new(order: Order) -> Layout { Layout { order } }
@@ -88,6 +90,11 @@ pub fn Layout.is_complete(self) -> Bool { @marks.size == @order.panels.size }
 
 // Says whether the next panel could be cut from this piece.
 pub fn Layout.suits(self, piece: Piece) -> Bool {
+  claim result
+    == (@marks.size < @order.panels.size
+      and may_follow(@marks, @order.material, piece)
+      and any upright: Way { fits(@order.panels[@marks.size], upright, piece) })
+
   panel = @order.panels.get(@marks.size) else return false
   is_right_cloth = match @order.material {
     :cloth(fabric) => piece.fabric == fabric
@@ -96,6 +103,11 @@ pub fn Layout.suits(self, piece: Piece) -> Bool {
   }
 
   is_right_cloth and (fits(panel, :lengthwise, piece) or fits(panel, :crosswise, piece))
+}
+
+spec fn may_follow(marks: [Mark], material: Material, piece: Piece) -> Bool {
+  if material is :cloth(fabric) { return piece.fabric == fabric }
+  piece.is_scrap() and (marks.size == 0 or marks[marks.size - 1].spot.piece.fabric != piece.fabric)
 }
 
 fn fits(panel: Panel, upright: Way, piece: Piece) -> Bool {
@@ -118,6 +130,7 @@ fn fits(panel: Panel, upright: Way, piece: Piece) -> Bool {
 pub fn Layout.mark_next(edit self, edit stock: List<Piece>, upright: Way, first_cut: Way) -> Bool {
   claim @order == old @order
   claim total_area(stock) + total_area(@taken) == total_area(old stock) + total_area(old @taken)
+  claim is_permutation(stock + @taken, old stock + old @taken)
   claim @marks.size == old @marks.size + if result { 1 } else { 0 }
 
   // No smaller piece would have done.
@@ -183,6 +196,9 @@ fn Layout.mark_on(edit self, at: Size, upright: Way, first_cut: Way) {
 
   claim @order == old @order and @taken == old @taken and @marks.size == old @marks.size + 1
   claim @marks[@marks.size - 1].from == (old @offcuts)[at]
+
+  // What lies loose afterward is just what the cuts took off.
+  claim @offcuts == (old @offcuts).without(at) + @marks[@marks.size - 1].cuts.map(cut => cut.far())
 
   panel = @order.panels[@marks.size]
   from = @offcuts.remove(at)

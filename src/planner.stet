@@ -18,6 +18,9 @@ pub fn find_plan(order: Order, stock: [Piece]) -> Plan {
 
   claim if succeeds { result.area() == total_area(stock) }
 
+  // The plan uses pieces that he really has, and each of them once.
+  claim if succeeds { is_permutation(result.pieces(), stock) }
+
   var furthest: Size = 0
   start = Plan { layout: Layout(order), untouched: copy stock }
   complete(start, edit furthest) else fail NoPlace { panel: order.panels[furthest] }
@@ -25,12 +28,16 @@ pub fn find_plan(order: Order, stock: [Piece]) -> Plan {
 
 spec fn Plan.area(self) -> Int { total_area(@layout.taken) + total_area(@untouched) }
 
+spec fn Plan.pieces(self) -> [Piece] { @untouched + @layout.taken }
+
 fn complete(plan: Plan, edit furthest: Size) -> Plan? {
   claim if result is some(done) {
     done.layout.is_complete()
       and done.layout.order == plan.layout.order
       and done.area() == plan.area()
   }
+
+  claim if result is some(done) { is_permutation(done.pieces(), plan.pieces()) }
 
   if plan.layout.is_complete() { return plan }
   furthest = max(furthest, plan.layout.marks.size)
@@ -46,6 +53,8 @@ fn next_steps(plan: Plan) -> List<Plan> {
   claim every next in result {
     next.layout.order == plan.layout.order and next.area() == plan.area()
   }
+
+  claim every next in result { is_permutation(next.pieces(), plan.pieces()) }
 
   var steps = List<Plan>()
   for upright in Way.all {

@@ -10,6 +10,9 @@ const mends_below_coins = 100
 const ticks_per_mend = 15
 
 pub fn Workshop.tick(edit self) {
+  // Only the player throws out a scrap regardless of its pin.
+  claim Stock.throw_out never called and Stock.toggle_pin never called
+
   @now += 1
   if @now % ticks_per_day == 0 { @start_day() }
   @lose_impatient_customers()
