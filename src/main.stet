@@ -47,7 +47,7 @@ fn load_or_start(folder: Path) -> App {
   }
 
   if saved is some(shop) { return App { shop, page: :orders } }
-  App { shop: Workshop(Random.bytes(8).load_le64(0)) }
+  App { shop: Workshop.opening_day(Random.bytes(8).load_le64(0)) }
 }
 
 // The game goes on after a failure, and the save is tried again.

@@ -22,17 +22,17 @@ test "q saves and quits, and the next run carries on" {
   Stdin.after(2050ms, "q")
   expect main() == 0 and Terminal.mode is :normal
   first = saved_shop()
-  expect first.stock.bought == 240 and first.now == 20
+  expect first.stock.bought == 480 and first.now == 20
 
   Stdin.after(1050ms, "2bq")
   expect main() == 0
-  expect saved_shop().stock.bought == 480 and saved_shop().now == 30
+  expect saved_shop().stock.bought == 720 and saved_shop().now == 30
 }
 
 test "Ctrl-C saves too, but isn't a success" {
   run_as_written()
   Stdin.after(1s, "2b\x03")
-  expect main() == 130 and saved_shop().stock.bought == 240
+  expect main() == 130 and saved_shop().stock.bought == 480
 }
 
 test "after SIGTERM, the workshop is saved and the terminal is put back" {
@@ -41,7 +41,7 @@ test "after SIGTERM, the workshop is saved and the terminal is put back" {
   Signals.after(1s, :term)
   _ = main()
   expect Terminal.mode is :normal and Signals.exit_signal == :term
-  expect saved_shop().stock.bought == 240
+  expect saved_shop().stock.bought == 480
 }
 
 test "a damaged save is left alone" {

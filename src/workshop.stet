@@ -8,7 +8,7 @@ import ./cloth { Fabric }
 import ./customers { Customer, Price, Visitor, quote }
 import ./layout { Layout }
 import ./market
-import ./orders { Garment }
+import ./orders { Garment, Order }
 import ./planner { find_plan }
 import ./stock { KeepRule, Stock }
 import ./tools { Level, Tool }
@@ -70,6 +70,14 @@ pub Workshop is Bytes { is_saved = true }
 // The same seed brings the same visitors at the same times.
 pub fn Workshop.new(seed: u64) -> Workshop {
   Workshop { seed, coins: starting_coins, stock: Stock.new() }
+}
+
+// A new game has a bolt and a customer already, so there's something to watch from the start.
+pub fn Workshop.opening_day(seed: u64) -> Workshop {
+  var shop = Workshop(seed)
+  shop.stock.add_bolt(:indigo)
+  shop.greet(Visitor { name: "Abena", order: Order(:shirt, :medium, :cloth(:indigo)), budget: 100 })
+  shop
 }
 
 pub fn Workshop.price(self, garment: Garment) -> Price {

@@ -1,5 +1,5 @@
 import ./cloth { Side }
-import ./orders { GarmentSize, Material, Order }
+import ./orders { GarmentSize, Material }
 
 // Nobody comes by in the first two days with this seed, so a test can seat its own customers.
 const quiet_seed = 1064
@@ -25,6 +25,12 @@ test "a bolt is bought only if there are coins for it" {
   expect shop.buy_bolt(:wax) and shop.coins == 60
   expect not shop.buy_bolt(:wax) and shop.coins == 60
   expect shop.stock.shelf(:wax).size == 1 and shop.stock.bought == 240
+}
+
+test "on opening day, he starts a shirt at once" (seed: u64) {
+  var shop = Workshop.opening_day(seed)
+  shop.tick()
+  expect shop.job?.customer.name == "Abena" and shop.coins == 150
 }
 
 test "he cuts, sews and is paid by himself" {

@@ -1,6 +1,4 @@
 // Types into the built program, PROGRAM, on a terminal of its own, and checks what it draws.
-//
-// Keep this to starting, a key or two and quitting. Test whole screens with a ui.Session.
 import exec
 import net
 import settings
@@ -15,7 +13,8 @@ fn wait_for(terminal: net.Conn, edit screen: tui.Pane, text: Str) {
   }
 }
 
-fn main() {
+// Starts the program, and at each step waits for some text and then types some keys.
+fn play(steps: [(Str, Str)]) {
   program = settings.program("PROGRAM") else panic("PROGRAM isn't set")
   options = exec.Start {
     input: :terminal,
@@ -28,12 +27,19 @@ fn main() {
   :started(child) = exec.start("{program} game", options) else panic("it didn't start")
   terminal = Exec.stream(child, :input) else panic("it has no terminal")
   var screen = tui.Pane.new(80, 24, 0)
-  wait_for(terminal, edit screen, "150 coins")
-  terminal.add("2b".bytes)
-  wait_for(terminal, edit screen, "110 coins")
-  terminal.add("q".bytes)
+  for (text, keys) in steps {
+    wait_for(terminal, edit screen, text)
+    terminal.add(keys.bytes)
+  }
 
   // Read to the end, since it can't end while the terminal's buffer is full.
   while tasks.limit_waits(10s, () => terminal.next()) is not none {}
   if not exec.wait_for_end(child) is :exited(0) { panic("it didn't end cleanly") }
+}
+
+fn main() {
+  play([("150 coins", "2b"), ("110 coins", "1f"), ("Abena paid 60", "3+q")])
+
+  // The second run finds the price that the first one set.
+  play([("Tailor Under the Mango Tree", "3"), ("65     60", "q")])
 }

@@ -121,7 +121,7 @@ fn draw_piece(edit frame: Frame, job: Job, source: Size, left: Int) {
     if mark.spot.source != source { continue }
     spot = mark.spot
     ground = panel_look(look, at - current).ground
-    label = mark.panel.part.name.first_bytes(2 * spot.piece.length)
+    label = mark.panel.part.name.first_bytes(2 * spot.piece.length - 1)
     frame.put(
       left + 2 * spot.x,
       1 + spot.y,
