@@ -41,7 +41,8 @@ fn lowest_budget(festival: Festival?) -> Int {
   if festival is none { 80 } else { 105 }
 }
 
-pub fn Visitor.random(edit rng: Rng, festival: Festival?) -> Visitor {
+// The visitor won't have the name of anyone who is `present`.
+pub fn Visitor.random(edit rng: Rng, festival: Festival?, present: [Text] = []) -> Visitor {
   (garment, fabric): (Garment, Fabric?) = if festival is some(current) and rng.chance(0.5) {
     (current.garment, current.fabric)
   } else {
@@ -55,7 +56,7 @@ pub fn Visitor.random(edit rng: Rng, festival: Festival?) -> Visitor {
   }
 
   Visitor {
-    name: pick(edit rng, names),
+    name: pick(edit rng, names.filter(name => not present.has(name))),
     order: Order(garment, pick(edit rng, GarmentSize.all), material),
     budget: lowest_budget(festival) + rng.below(budget_spread),
   }

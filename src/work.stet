@@ -19,7 +19,7 @@ pub fn Workshop.tick(edit self) {
 
   var rng = random.stream(@seed, @now)
   if rng.chance(@visitors_per_day() / F64(ticks_per_day)) {
-    @greet(Visitor.random(edit rng, @festival()))
+    @greet(Visitor.random(edit rng, @festival(), @names_present()))
   }
 
   if @job is none { @take_next_order() } else { @carry_on() }
@@ -28,6 +28,12 @@ pub fn Workshop.tick(edit self) {
 
 // Mending needs no cloth, so a player who has spent everything can always start again.
 pub fn Workshop.is_mending(self) -> Bool { @job is none and @coins < mends_below_coins }
+
+fn Workshop.names_present(self) -> List<Text> {
+  var names = @bench.map(customer => customer.name)
+  if @job is some(job) { names.push(job.customer.name) }
+  names
+}
 
 fn Workshop.visitors_per_day(self) -> F64 {
   usual_visitors_per_day * F64(@effect(:sign)) / 100.0

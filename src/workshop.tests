@@ -244,3 +244,11 @@ test "the best price is neither the lowest nor the highest" {
   coins = [60, 120, 170].map(percent => left_alone(1, 9, price_percent: percent).coins)
   expect coins[0] < coins[1] and coins[1] > coins[2]
 }
+
+test "no two people in the yard have the same name" {
+  var shop = left_alone(1, weeks: 1)
+  for _ in 0..7 * ticks_per_day {
+    shop.tick()
+    expect Set.of(shop.names_present()).size == shop.names_present().size
+  }
+}
