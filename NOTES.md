@@ -18,3 +18,27 @@
 5. He never throws out a scrap that I've pinned.
 6. A customer pays the price that was agreed, once. I'm never in debt, and never stuck for good.
 7. My saved workshop is never damaged or replaced by a new one.
+
+## Other rules that a player would notice
+- A square is 10 cm, and a bolt is 24 long and 10 wide. Stripes run along its length.
+- What's left of a bolt stays on the shelf if it has its full width and is at least 6 long. Anything
+  else is a scrap.
+- He cuts the largest panel first. Of pieces with the same area, he takes one that's on the table,
+  and otherwise the oldest. On cloth without stripes, a panel may be turned either way.
+- He has one order at a time, and cloth isn't set aside for those who wait. So "every panel fits"
+  is true of each order alone, given what will be left of the cloth that's being cut.
+- Patchwork comes only from scraps, and each patch is in another fabric than the one cut before it.
+- A pin doesn't stop him from cutting a scrap, and what's left of it isn't pinned.
+- The rule for keeping scraps applies only to new offcuts. A new game keeps them all.
+- The bench has five seats. A customer waits for a day and a half, but never leaves once he starts.
+- A price is from 1 to 999, and is for a medium garment. The quote varies with size and fabric, and
+  is fixed when the customer sits down.
+- A day is 30 seconds at normal speed. Weeks 2, 5, 8 and so on are festivals, with two and a half
+  times the visitors, who pay more. Half of them want the festival's own garment.
+- Cloth prices change each Monday. A festival's own fabric is dear during it.
+- A standing order brings one bolt at dawn, if there's less than half a bolt on the shelf or a
+  customer is held up, and if it can be paid for.
+- While he has no order and the player has under 100 coins, he mends clothes for 20 coins a day.
+- A new game has 150 coins, a bolt of indigo and one customer. The books count that bolt as bought.
+- The game is saved every 10 seconds and at the end. It won't start if the save is damaged, or if
+  another copy has that folder open.
