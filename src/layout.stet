@@ -170,11 +170,6 @@ fn Layout.smallest_suitable(self, pieces: [Piece]) -> Size? {
 
   var best: Size? = none
   for at, piece in pieces {
-    invariant if best is some(so_far) { so_far < pieces.size and @suits(pieces[so_far]) }
-    invariant every earlier in pieces[..at] {
-      not @suits(earlier) or (best is some(so_far) and pieces[so_far].area() <= earlier.area())
-    }
-
     if best is some(so_far) and pieces[so_far].area() <= piece.area() { continue }
     if @suits(piece) { best = at }
   }

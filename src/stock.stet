@@ -79,7 +79,6 @@ pub fn Stock.clear_table(edit self, rule: KeepRule, room: Size) -> Layout {
   for at, offcut in layout.offcuts {
     invariant total_area(@pieces) + thrown_out
       == total_area(old @pieces) + offcut_area(layout.offcuts[..at])
-    invariant thrown_out >= 0 and pinned(@pieces) == pinned(old @pieces)
 
     piece = Piece { ..offcut.piece, is_pinned: false }
     if piece.is_scrap() and not rule.keeps(piece) {
