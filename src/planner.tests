@@ -1,8 +1,9 @@
 import random
-import ./cloth { Fabric }
+import ./cloth { Fabric, Side }
 import ./cuts { Spot }
 import ./helpers { order_of, piece }
-import ./orders { Garment, GarmentSize, Material }
+import ./orders { Garment, GarmentSize, Material, Stripes }
+import ./slow_cutter { panels_placed, squares, would_do }
 
 test "every garment in every size and fabric can be cut from one new bolt" {
   fabric = each(Fabric.all)
@@ -56,6 +57,74 @@ test "plans from random baskets can be followed with real scissors" {
   expect 100 < found < 300
 }
 
+test "he refuses an order only if every way that he tries would fail" (seed: u64) {
+  var rng = random.new(seed)
+  for _ in 0..10 {
+    stock = random_stock(edit rng)
+    garment = Garment.all[rng.below(Garment.all.size)]
+    material: Material = if garment.is_patchwork { :scraps } else { :cloth(stock[0].fabric) }
+    check_against_slow_cutter(Order(garment, GarmentSize.all[rng.below(3)], material), stock)
+  }
+}
+
+// One piece is only just enough for these, so the turns and the order of the cuts decide.
+test "he finds every tight layout of three panels that the slow cutter does" {
+  (fabric, stripes) = each(
+    (Fabric.khaki, Stripes.down),
+    (Fabric.indigo, Stripes.down),
+    (Fabric.indigo, Stripes.across),
+    (Fabric.indigo, Stripes.any_way),
+  )
+  shapes: List<(Side, Side, Stripes)> =
+    [(1, 4), (2, 2), (2, 3), (3, 1), (4, 2), (5, 1)].map(((high, wide)) => (high, wide, stripes))
+  stock = [piece(fabric, each(4, 5), each(3, 4))]
+  for first in shapes {
+    for second in shapes {
+      for third in shapes {
+        check_against_slow_cutter(order_of(:cloth(fabric), [first, second, third]), stock)
+      }
+    }
+  }
+}
+
+test "he doesn't pass over a smaller piece, even if that loses the order" {
+  // The first patch would have to come from the larger scrap, to leave the calico for the second.
+  order = order_of(:scraps, [(2, 2, :any_way), (1, 4, :any_way)])
+  expect find_plan(order, [piece(:calico, 2, 4), piece(:wax, 3, 3)]) fails NoPlace { .. }
+}
+
+test "of pieces with the same area, he takes one on the table, and otherwise the oldest" {
+  order = order_of(:cloth(:indigo), [(4, 4, :down), (2, 2, :down)])
+  (long, wide) = (piece(:indigo, 3, 2), piece(:indigo, 2, 3))
+  expect find_plan(order, [piece(:indigo, 4, 2), piece(:indigo, 6, 4)]).layout.taken.size == 1
+  expect find_plan(order, [long, wide, piece(:indigo, 4, 4)]).untouched == [wide]
+  expect find_plan(order, [wide, long, piece(:indigo, 4, 4)]).untouched == [long]
+}
+
+// Mostly scraps, and now and then a length from the shelf.
+fn random_stock(edit rng: random.Rng) -> List<Piece> {
+  fabrics = [Fabric.khaki, Fabric.indigo, Fabric.mango][..rng.between(1, 3)]
+  List.filled_by(rng.between(1, 10), _ => {
+    fabric = fabrics[rng.below(fabrics.size)]
+    if rng.chance(0.15) {
+      piece(fabric, rng.between(5, 16), 10)
+    } else {
+      piece(fabric, rng.between(1, 9), rng.between(1, 9))
+    }
+  })
+}
+
+fn check_against_slow_cutter(order: Order, stock: [Piece]) {
+  placed = panels_placed(order, stock)
+  plan = find_plan(order, stock) catch e {
+    expect order.panels.get(placed) == e.panel
+    return
+  }
+
+  expect placed == order.panels.size
+  check_with_scissors(plan, stock)
+}
+
 // A loose rectangle of cloth: which piece it came from, and its left, top, right and bottom edges.
 type Loose = (Int, Int, Int, Int, Int)
 
@@ -64,7 +133,8 @@ fn loose(spot: Spot) -> Loose {
 }
 
 // Follows the plan as a person would, using none of the program's geometry. Each cut has to go
-// right through a rectangle that's lying loose, and each panel has to come free at the right size.
+// right through a rectangle that's lying loose, and each panel has to come free at the right size,
+// from the smallest piece that suited it.
 fn check_with_scissors(plan: Plan, stock: [Piece]) {
   layout = plan.layout
   expect (layout.taken + plan.untouched).sorted_by(piece_key) == stock.sorted_by(piece_key)
@@ -72,7 +142,20 @@ fn check_with_scissors(plan: Plan, stock: [Piece]) {
 
   var lying = List<Loose>()
   for source, whole in layout.taken { lying.push((source, 0, 0, whole.length, whole.width)) }
+  var last_fabric: Fabric? = none
   for mark in layout.marks {
+    // The pieces that he takes out for later panels are lying here too.
+    at_hand = plan.untouched + lying.map(((source, left, top, right, bottom)) => {
+      piece(layout.taken[source].fabric, right - left, bottom - top)
+    })
+
+    suitable =
+      at_hand.filter(each => would_do(each, mark.panel, layout.order.material, last_fabric))
+    expect lying.has(loose(mark.from))
+    expect would_do(mark.from.piece, mark.panel, layout.order.material, last_fabric)
+    expect suitable.map(squares).min() == squares(mark.from.piece)
+    last_fabric = mark.from.piece.fabric
+
     for cut in mark.cuts {
       (source, left, top, right, bottom) = pick_up(edit lying, loose(cut.through))
       if cut.way is :crosswise {
