@@ -3,13 +3,49 @@ import ./cloth { Fabric, Side }
 import ./cuts { Spot }
 import ./helpers { order_of, piece }
 import ./orders { Garment, GarmentSize, Material, Stripes }
-import ./slow_cutter { panels_placed, squares, would_do }
+import ./slow_cutter { fits_among_any_scraps, panels_placed, squares, would_do }
 
 test "every garment in every size and fabric can be cut from one new bolt" {
   fabric = each(Fabric.all)
   order =
     Order(each(Garment.shirt, Garment.uniform, Garment.bag), each(GarmentSize.all), :cloth(fabric))
   check_with_scissors(find_plan(order, [Piece.bolt(fabric)]), [Piece.bolt(fabric)])
+}
+
+test "no scraps can keep the slow cutter from fitting a garment on a new bolt" {
+  fabric = each(Fabric.all)
+  order = Order(
+    each(Garment.all.filter(one => not one.is_patchwork)),
+    each(GarmentSize.all),
+    :cloth(fabric),
+  )
+  expect fits_among_any_scraps(order.panels, order.material, [Piece.bolt(fabric)])
+}
+
+test "a new bolt is enough among scraps that draw away any of the panels" (seed: u64) {
+  var rng = random.new(seed)
+  fabric = Fabric.all[rng.below(Fabric.all.size)]
+  garment = [Garment.shirt, Garment.uniform, Garment.bag][rng.below(3)]
+  order = Order(garment, GarmentSize.all[rng.below(3)], :cloth(fabric))
+  for chosen in 0..1 << order.panels.size {
+    var stock: List<Piece> = [Piece.bolt(fabric)]
+    for at, panel in order.panels {
+      if (chosen >> at) % 2 == 1 { stock.push(awkward_scrap(edit rng, fabric, panel)) }
+    }
+
+    rng.shuffle(edit stock)
+    check_with_scissors(find_plan(order, stock), stock)
+  }
+}
+
+// It's within a square or so of the panel's size, and may be the wrong way round.
+fn awkward_scrap(edit rng: random.Rng, fabric: Fabric, panel: Panel) -> Piece {
+  (high, wide) = (panel.height + rng.below(2), panel.width + rng.below(2))
+  if rng.chance(0.2) == (panel.stripes is :across) {
+    piece(fabric, high, wide)
+  } else {
+    piece(fabric, wide, high)
+  }
 }
 
 test "enough area isn't enough if the shape is wrong" {

@@ -38,6 +38,20 @@ fn most_placed(
   most
 }
 
+// Says that these panels can be placed whatever else is in stock, if `bolt` is what's left of one
+// new bolt. Other pieces can only draw a panel away from the bolt, so at each panel this asks for a
+// way to finish both if it's drawn away and if it isn't.
+pub fn fits_among_any_scraps(panels: [Panel], material: Material, bolt: [Piece]) -> Bool {
+  panel = panels.first() else return true
+  chosen = smallest_for(bolt, panel, material, none) else return false
+  var left = copy bolt
+  from = left.remove(chosen)
+  fits_among_any_scraps(panels[1..], material, bolt)
+    and ways_to_cut(from, panel).any(offcuts => {
+      fits_among_any_scraps(panels[1..], material, left + offcuts)
+    })
+}
+
 fn smallest_for(pieces: [Piece], panel: Panel, material: Material, last_fabric: Fabric?) -> Int? {
   suitable = pieces.filter(each => would_do(each, panel, material, last_fabric))
   least = try suitable.map(squares).min()
