@@ -90,10 +90,7 @@ pub fn Layout.is_complete(self) -> Bool { @marks.size == @order.panels.size }
 
 // Says whether the next panel could be cut from this piece.
 pub fn Layout.suits(self, piece: Piece) -> Bool {
-  claim result
-    == (@marks.size < @order.panels.size
-      and may_follow(@marks, @order.material, piece)
-      and any upright: Way { fits(@order.panels[@marks.size], upright, piece) })
+  claim result == would_suit(@order, @marks, piece)
 
   panel = @order.panels.get(@marks.size) else return false
   is_right_cloth = match @order.material {
@@ -105,17 +102,27 @@ pub fn Layout.suits(self, piece: Piece) -> Bool {
   is_right_cloth and (fits(panel, :lengthwise, piece) or fits(panel, :crosswise, piece))
 }
 
+// Says that the panel which comes after these marks could be cut from this piece.
+pub spec fn would_suit(order: Order, marks: [Mark], piece: Piece) -> Bool {
+  marks.size < order.panels.size
+    and may_follow(marks, order.material, piece)
+    and any upright: Way { can_lie(order.panels[marks.size], upright, piece) }
+}
+
 spec fn may_follow(marks: [Mark], material: Material, piece: Piece) -> Bool {
   if material is :cloth(fabric) { return piece.fabric == fabric }
   piece.is_scrap() and (marks.size == 0 or marks[marks.size - 1].spot.piece.fabric != piece.fabric)
 }
 
+spec fn can_lie(panel: Panel, upright: Way, piece: Piece) -> Bool {
+  has_right_stripes(panel, upright, piece.fabric) and match upright {
+    :lengthwise => panel.height <= piece.length and panel.width <= piece.width
+    :crosswise => panel.height <= piece.width and panel.width <= piece.length
+  }
+}
+
 fn fits(panel: Panel, upright: Way, piece: Piece) -> Bool {
-  claim result
-    == (match upright {
-      :lengthwise => panel.height <= piece.length and panel.width <= piece.width
-      :crosswise => panel.height <= piece.width and panel.width <= piece.length
-    } and has_right_stripes(panel, upright, piece.fabric))
+  claim result == can_lie(panel, upright, piece)
 
   (length, width, spoiled) = match upright {
     :lengthwise => (panel.height, panel.width, panel.stripes is :across)
@@ -123,6 +130,25 @@ fn fits(panel: Panel, upright: Way, piece: Piece) -> Bool {
   }
 
   length <= piece.length and width <= piece.width and not (spoiled and piece.fabric.is_striped)
+}
+
+// How many pieces like this one are in `stock` or among the offcuts.
+pub spec fn Layout.at_hand(self, stock: [Piece], piece: Piece) -> Int {
+  stock.count_of(piece) + @offcuts.count(spot => spot.piece == piece)
+}
+
+// Says that `used` is at hand and suits the next panel, and that no smaller piece at hand does.
+pub spec fn Layout.is_best_at_hand(self, stock: [Piece], used: Piece) -> Bool {
+  @at_hand(stock, used) > 0 and would_suit(@order, @marks, used) and every piece: Piece {
+    if @at_hand(stock, piece) > 0 and would_suit(@order, @marks, piece) {
+      used.length * used.width <= piece.length * piece.width
+    }
+  }
+}
+
+// How many more pieces like this one there are once a panel has been cut.
+pub spec fn gain(mark: Mark, piece: Piece) -> Int {
+  mark.cuts.count(cut => cut.far().piece == piece) - if mark.from.piece == piece { 1 } else { 0 }
 }
 
 // Marks the next panel on the smallest piece that suits it, among the offcuts so far and `stock`.
@@ -133,13 +159,17 @@ pub fn Layout.mark_next(edit self, edit stock: List<Piece>, upright: Way, first_
   claim is_permutation(stock + @taken, old stock + old @taken)
   claim @marks.size == old @marks.size + if result { 1 } else { 0 }
 
+  // He uses up one loose piece, and gains what the cuts take off it.
+  claim if result {
+    @marks == old @marks + [@marks[@marks.size - 1]] and every piece: Piece {
+      @at_hand(stock, piece)
+        == (old self).at_hand(old stock, piece) + gain(@marks[@marks.size - 1], piece)
+    }
+  }
+
   // No smaller piece would have done.
   claim if result {
-    used = @marks[@marks.size - 1].from.piece
-    (every piece in old stock { not (old self).suits(piece) or used.area() <= piece.area() })
-      and every spot in old @offcuts {
-        not (old self).suits(spot.piece) or used.area() <= spot.piece.area()
-      }
+    (old self).is_best_at_hand(old stock, @marks[@marks.size - 1].from.piece)
   }
 
   on_table = @smallest_suitable(@offcuts.map(spot => spot.piece))
@@ -179,7 +209,7 @@ fn Layout.smallest_suitable(self, pieces: [Piece]) -> Size? {
 
 fn Layout.take_out(edit self, piece: Piece) {
   claim @order == old @order and @marks == old @marks and @taken == old @taken + [piece]
-  claim @offcuts.size > 0 and @offcuts[@offcuts.size - 1].piece == piece
+  claim @offcuts == old @offcuts + [Spot { source: old @taken.size, x: 0, y: 0, piece }]
 
   @offcuts.push(Spot { source: @taken.size, x: 0, y: 0, piece })
   @taken.push(piece)
@@ -190,6 +220,7 @@ fn Layout.mark_on(edit self, at: Size, upright: Way, first_cut: Way) {
   proved require fits(@order.panels[@marks.size], upright, @offcuts[at].piece)
 
   claim @order == old @order and @taken == old @taken and @marks.size == old @marks.size + 1
+  claim @marks == old @marks + [@marks[@marks.size - 1]]
   claim @marks[@marks.size - 1].from == (old @offcuts)[at]
 
   // What lies loose afterward is just what the cuts took off.

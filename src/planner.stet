@@ -2,7 +2,7 @@
 // only chooses which way each panel lies and which of its two cuts comes first.
 import ./cloth { Piece, total_area }
 import ./cuts { Way }
-import ./layout { Layout }
+import ./layout { Layout, Mark, gain, would_suit }
 import ./orders { Order, Panel }
 
 // `untouched` is the stock that the layout doesn't use.
@@ -21,16 +21,74 @@ pub fn find_plan(order: Order, stock: [Piece]) -> Plan {
   // The plan uses pieces that he really has, and each of them once.
   claim if succeeds { is_permutation(result.pieces(), stock) }
 
+  claim if succeeds { uses_smallest_pieces(order, stock, result.layout.marks) }
+
   var furthest: Size = 0
   start = Plan { layout: Layout(order), untouched: copy stock }
-  complete(start, edit furthest) else fail NoPlace { panel: order.panels[furthest] }
+  complete(start, edit furthest, proof_only(stock))
+    else fail NoPlace { panel: order.panels[furthest] }
 }
 
 spec fn Plan.area(self) -> Int { total_area(@layout.taken) + total_area(@untouched) }
 
 spec fn Plan.pieces(self) -> [Piece] { @untouched + @layout.taken }
 
-fn complete(plan: Plan, edit furthest: Size) -> Plan? {
+// How many pieces like this one lie loose, in stock or on the table, once these panels have been
+// cut from `stock`. It goes by the cuts alone, and not by what the layout says is left.
+spec fn loose_after(stock: [Piece], marks: [Mark], piece: Piece) -> Int {
+  stock.count_of(piece) + marks.sum(mark => gain(mark, piece))
+}
+
+// Says that `used` lies loose after these marks and suits the next panel, and no smaller piece
+// does.
+spec fn is_smallest(order: Order, stock: [Piece], marks: [Mark], used: Piece) -> Bool {
+  loose_after(stock, marks, used) > 0 and would_suit(order, marks, used) and every piece: Piece {
+    if loose_after(stock, marks, piece) > 0 and would_suit(order, marks, piece) {
+      used.length * used.width <= piece.length * piece.width
+    }
+  }
+}
+
+// Says that each panel is cut from the smallest piece that suits it when its turn comes, among all
+// of `stock` and the earlier panels' offcuts.
+pub spec fn uses_smallest_pieces(order: Order, stock: [Piece], marks: [Mark]) -> Bool {
+  every i in 0..marks.size { is_smallest(order, stock, marks[..i], marks[i].from.piece) }
+}
+
+// Says that a plan has kept that rule so far, and has lost sight of no piece.
+spec fn Plan.follows_from(self, stock: [Piece]) -> Bool {
+  opaque
+  uses_smallest_pieces(@layout.order, stock, @layout.marks) and every piece: Piece {
+    @layout.at_hand(@untouched, piece) == loose_after(stock, @layout.marks, piece)
+  }
+}
+
+proof fn step_follows(plan: Plan, next: Plan, mark: Mark, stock: [Piece]) {
+  require plan.follows_from(stock)
+  require next.layout.order == plan.layout.order and next.layout.marks == plan.layout.marks + [mark]
+  require every piece: Piece {
+    next.layout.at_hand(next.untouched, piece)
+      == plan.layout.at_hand(plan.untouched, piece) + gain(mark, piece)
+  }
+
+  require plan.layout.is_best_at_hand(plan.untouched, mark.from.piece)
+
+  claim next.follows_from(stock)
+
+  (order, earlier, marks) = (plan.layout.order, plan.layout.marks, next.layout.marks)
+  prove is_smallest(order, stock, earlier, mark.from.piece)
+  prove marks[..earlier.size] == earlier
+  prove every i in 0..earlier.size { marks[..i] == earlier[..i] and marks[i] == earlier[i] }
+  prove uses_smallest_pieces(order, stock, marks)
+  prove every piece: Piece {
+    loose_after(stock, marks, piece) == loose_after(stock, earlier, piece) + gain(mark, piece)
+  }
+}
+
+fn complete(plan: Plan, edit furthest: Size, stock: ProofOnly<[Piece]>) -> Plan? {
+  proved require plan.follows_from(stock)
+
+  claim if result is some(done) { done.follows_from(stock) }
   claim if result is some(done) {
     done.layout.is_complete()
       and done.layout.order == plan.layout.order
@@ -41,15 +99,18 @@ fn complete(plan: Plan, edit furthest: Size) -> Plan? {
 
   if plan.layout.is_complete() { return plan }
   furthest = max(furthest, plan.layout.marks.size)
-  for next in next_steps(plan) {
-    if complete(next, edit furthest) is some(done) { return done }
+  for next in next_steps(plan, stock) {
+    if complete(next, edit furthest, stock) is some(done) { return done }
   }
 
   none
 }
 
 // Returns the ways to mark the next panel that leave different shapes, with the tidiest first.
-fn next_steps(plan: Plan) -> List<Plan> {
+fn next_steps(plan: Plan, stock: ProofOnly<[Piece]>) -> List<Plan> {
+  proved require plan.follows_from(stock)
+
+  claim every next in result { next.follows_from(stock) }
   claim every next in result {
     next.layout.order == plan.layout.order and next.area() == plan.area()
   }
@@ -58,9 +119,14 @@ fn next_steps(plan: Plan) -> List<Plan> {
 
   var steps = List<Plan>()
   for upright in Way.all {
+    invariant every step in steps { step.follows_from(stock) }
+
     for first_cut in [Way.crosswise, Way.lengthwise] {
+      invariant every step in steps { step.follows_from(stock) }
+
       var next = copy plan
       if not next.layout.mark_next(edit next.untouched, upright, first_cut) { break }
+      proof step_follows(plan, next, next.layout.marks[next.layout.marks.size - 1], stock)
       if not steps.any(other => other.layout.offcuts == next.layout.offcuts) { steps.push(next) }
     }
   }

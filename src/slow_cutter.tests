@@ -46,10 +46,8 @@ pub fn fits_among_any_scraps(panels: [Panel], material: Material, bolt: [Piece])
   chosen = smallest_for(bolt, panel, material, none) else return false
   var left = copy bolt
   from = left.remove(chosen)
-  fits_among_any_scraps(panels[1..], material, bolt)
-    and ways_to_cut(from, panel).any(offcuts => {
-      fits_among_any_scraps(panels[1..], material, left + offcuts)
-    })
+  fits_among_any_scraps(panels[1..], material, bolt) and ways_to_cut(from, panel)
+    .any(offcuts => { fits_among_any_scraps(panels[1..], material, left + offcuts) })
 }
 
 fn smallest_for(pieces: [Piece], panel: Panel, material: Material, last_fabric: Fabric?) -> Int? {
