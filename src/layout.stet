@@ -159,6 +159,16 @@ pub fn Layout.mark_next(edit self, edit stock: List<Piece>, upright: Way, first_
   claim is_permutation(stock + @taken, old stock + old @taken)
   claim @marks.size == old @marks.size + if result { 1 } else { 0 }
 
+  // He refuses only if nothing suits the panel, or it can't lie this way on the best piece.
+  claim if not result { self == old self and stock == old stock }
+  claim if not result and any piece: Piece {
+    @at_hand(stock, piece) > 0 and would_suit(@order, @marks, piece)
+  } {
+    any best: Piece {
+      @is_best_at_hand(stock, best) and not can_lie(@order.panels[@marks.size], upright, best)
+    }
+  }
+
   // He uses up one loose piece, and gains what the cuts take off it.
   claim if result {
     @marks == old @marks + [@marks[@marks.size - 1]] and every piece: Piece {

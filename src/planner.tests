@@ -176,6 +176,14 @@ fn check_with_scissors(plan: Plan, stock: [Piece]) {
   expect (layout.taken + plan.untouched).sorted_by(piece_key) == stock.sorted_by(piece_key)
   expect layout.marks.map(mark => mark.panel) == layout.order.panels
 
+  // The rest stays in order of age, and of two that are alike, it's the older that's taken.
+  var rest = copy stock
+  for taken in layout.taken {
+    rest.remove(rest.find(taken) else panic("it wasn't in stock"))
+  }
+
+  expect plan.untouched == rest
+
   var lying = List<Loose>()
   for source, whole in layout.taken { lying.push((source, 0, 0, whole.length, whole.width)) }
   var last_fabric: Fabric? = none

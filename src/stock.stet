@@ -1,9 +1,10 @@
 // All the cloth in the workshop, and the books that say where the rest went.
 import bytes { Bytes }
 import ./cloth { Fabric, Piece, Side, total_area }
+import ./cuts { Spot }
 import ./layout { Layout, offcut_area, panel_area }
 import ./orders { Order }
-import ./planner { find_plan }
+import ./planner { find_plan, uses_smallest_pieces }
 
 // Which scraps are worth keeping.
 pub data KeepRule { narrowest: Side = 1, smallest_area: Size = 1 }
@@ -34,6 +35,41 @@ spec fn area_on(table: Layout?) -> Int {
 
 spec fn pinned(pieces: [Piece]) -> [Piece] { pieces.filter(piece => piece.is_pinned) }
 
+// These say again what the notes mean by a scrap, so that a slip in the code can't hide in a claim.
+spec fn belongs_on_shelf(piece: Piece) -> Bool { piece.width >= 10 and piece.length >= 6 }
+
+pub spec fn lengths(pieces: [Piece]) -> [Piece] { pieces.filter(piece => belongs_on_shelf(piece)) }
+
+pub spec fn scraps(pieces: [Piece]) -> [Piece] {
+  pieces.filter(piece => not belongs_on_shelf(piece))
+}
+
+// The scraps that may be thrown out to make room.
+spec fn spare(pieces: [Piece]) -> [Piece] {
+  pieces.filter(piece => not belongs_on_shelf(piece) and not piece.is_pinned)
+}
+
+// The offcuts that he puts away, each with the fabric, shape and stripes that it had on the table.
+spec fn put_away(offcuts: [Spot], rule: KeepRule) -> [Piece] {
+  offcuts
+    .map(spot => Piece { ..spot.piece, is_pinned: false })
+    .filter(
+      piece => belongs_on_shelf(piece)
+        or (piece.length >= rule.narrowest
+          and piece.width >= rule.narrowest
+          and piece.length * piece.width >= rule.smallest_area)
+    )
+}
+
+// Says that `after` is `before`, less just enough of its oldest spare scraps to fit in the basket.
+spec fn is_thinned(before: [Piece], after: [Piece], room: Int) -> Bool {
+  excess = min(max(scraps(before).size - room, 0), spare(before).size)
+  lengths(after) == lengths(before)
+    and pinned(after) == pinned(before)
+    and spare(after) == spare(before)[excess..]
+    and scraps(after).size == scraps(before).size - excess
+}
+
 pub fn Stock.new() -> Stock { Stock {} }
 
 // Returns the lengths of this fabric that are on the shelf.
@@ -41,7 +77,11 @@ pub fn Stock.shelf(self, fabric: Fabric) -> List<Piece> {
   @pieces.filter(piece => piece.fabric == fabric and not piece.is_scrap())
 }
 
-pub fn Stock.basket(self) -> List<Piece> { @pieces.filter(piece => piece.is_scrap()) }
+pub fn Stock.basket(self) -> List<Piece> {
+  claim result == scraps(@pieces)
+
+  @pieces.filter(piece => piece.is_scrap())
+}
 
 pub fn Stock.add_bolt(edit self, fabric: Fabric) {
   claim @pieces == old @pieces + [Piece { fabric, length: 24, width: 10 }]
@@ -58,6 +98,10 @@ pub fn Stock.lay_out(edit self, order: Order) {
 
   claim if succeeds { @table is some(layout) and layout.order == order }
   claim if fails { self == old self }
+
+  // Each piece either stays or is on the table, just as it was.
+  claim if @table is some(layout) { is_permutation(@pieces + layout.taken, old @pieces) }
+  claim if @table is some(layout) { uses_smallest_pieces(order, old @pieces, layout.marks) }
   claim @bought == old @bought and @panels == old @panels and @waste == old @waste
 
   plan = find_plan(order, @pieces)
@@ -73,12 +117,14 @@ pub fn Stock.clear_table(edit self, rule: KeepRule, room: Size) -> Layout {
   claim old @table == some(result) and @table is none
   claim @bought == old @bought and @panels == old @panels + panel_area(result.marks)
   claim pinned(@pieces) == pinned(old @pieces)
+  claim is_thinned(old @pieces + put_away(result.offcuts, rule), @pieces, room)
 
   layout = @table.take() else panic("the table is empty")
   var thrown_out = 0
   for at, offcut in layout.offcuts {
     invariant total_area(@pieces) + thrown_out
       == total_area(old @pieces) + offcut_area(layout.offcuts[..at])
+    invariant @pieces == old @pieces + put_away(layout.offcuts[..at], rule)
 
     piece = Piece { ..offcut.piece, is_pinned: false }
     if piece.is_scrap() and not rule.keeps(piece) {
@@ -96,18 +142,34 @@ pub fn Stock.clear_table(edit self, rule: KeepRule, room: Size) -> Layout {
 // Returns the area that was thrown out.
 fn make_room(edit pieces: List<Piece>, room: Size) -> Int {
   claim result >= 0 and total_area(pieces) + result == total_area(old pieces)
-  claim pinned(pieces) == pinned(old pieces)
+  claim is_thinned(old pieces, pieces, room)
 
   var thrown_out = 0
+  spec var gone = 0
   while pieces.count(piece => piece.is_scrap()) > room {
     invariant thrown_out >= 0 and total_area(pieces) + thrown_out == total_area(old pieces)
     invariant pinned(pieces) == pinned(old pieces)
+    invariant lengths(pieces) == lengths(old pieces)
+    invariant 0 <= gone <= spare(old pieces).size and spare(pieces) == spare(old pieces)[gone..]
+    invariant scraps(pieces).size == scraps(old pieces).size - gone
+    invariant gone == 0 or scraps(pieces).size >= room
 
     oldest = pieces.find_where(piece => piece.is_scrap() and not piece.is_pinned) else break
+    proof losing_oldest_spare(pieces, oldest)
     thrown_out += pieces.remove(oldest).area()
+    spec gone += 1
   }
 
   thrown_out
+}
+
+proof fn losing_oldest_spare(pieces: [Piece], at: Size) {
+  require at < pieces.size and not belongs_on_shelf(pieces[at]) and not pieces[at].is_pinned
+  require every i in 0..at { belongs_on_shelf(pieces[i]) or pieces[i].is_pinned }
+
+  claim pinned(pieces.without(at)) == pinned(pieces)
+  claim lengths(pieces.without(at)) == lengths(pieces)
+  claim spare(pieces).size > 0 and spare(pieces.without(at)) == spare(pieces)[1..]
 }
 
 // Returns where the basket's scrap with this number is in `pieces`.
