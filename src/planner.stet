@@ -3,7 +3,7 @@
 import ./cloth { Piece, total_area }
 import ./cuts { Way }
 import ./layout { Layout, Mark, gain, would_suit }
-import ./orders { Order, Panel }
+import ./orders { Order, Panel, Part }
 
 // `untouched` is the stock that the layout doesn't use.
 pub data Plan { layout: Layout, untouched: List<Piece> }
@@ -27,6 +27,12 @@ pub fn find_plan(order: Order, stock: [Piece]) -> Plan {
   start = Plan { layout: Layout(order), untouched: copy stock }
   complete(start, edit furthest, proof_only(stock))
     else fail NoPlace { panel: order.panels[furthest] }
+}
+
+// Returns the part that he can't find a place for, or none if he could take the order.
+pub fn missing_part(order: Order, stock: [Piece]) -> Part? {
+  _ = find_plan(order, stock) catch e { return e.panel.part }
+  none
 }
 
 spec fn Plan.area(self) -> Int { total_area(@layout.taken) + total_area(@untouched) }

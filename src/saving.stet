@@ -8,6 +8,8 @@ pub data Unreadable {}
 
 // Returns none if nothing has been saved.
 pub fn load(folder: Path) -> Workshop? {
+  claim if succeeds and result is some(shop) { shop.is_reviewed() }
+
   saved = io.read("{folder}/workshop") catch io.Error { reason: :missing, .. } { return none }
   var shop = decode(saved) else fail Unreadable {}
 

@@ -4,7 +4,7 @@ import ./cloth { Fabric, Piece, Side, total_area }
 import ./cuts { Spot }
 import ./layout { Layout, offcut_area, panel_area }
 import ./orders { Order }
-import ./planner { find_plan, uses_smallest_pieces }
+import ./planner { find_plan, missing_part, uses_smallest_pieces }
 
 // Which scraps are worth keeping.
 pub data KeepRule { narrowest: Side = 1, smallest_area: Size = 1 }
@@ -97,6 +97,7 @@ pub fn Stock.lay_out(edit self, order: Order) {
   require @table is none
 
   claim if succeeds { @table is some(layout) and layout.order == order }
+  claim fails == (missing_part(order, old @pieces) is not none)
   claim if fails { self == old self }
 
   // Each piece either stays or is on the table, just as it was.
@@ -137,6 +138,13 @@ pub fn Stock.clear_table(edit self, rule: KeepRule, room: Size) -> Layout {
   @waste += thrown_out + make_room(edit @pieces, room)
   @panels += layout.marks.sum(mark => mark.panel.height * mark.panel.width)
   layout
+}
+
+// Returns the pieces that he'll have once the table is clear.
+pub fn Stock.pieces_after_cutting(self, rule: KeepRule, room: Size) -> List<Piece> {
+  var after = copy self
+  if after.table is not none { _ = after.clear_table(rule, room) }
+  after.pieces
 }
 
 // Returns the area that was thrown out.

@@ -13,6 +13,9 @@ pub fn Workshop.tick(edit self) {
   // Only the player throws out a scrap regardless of its pin.
   claim Stock.throw_out never called and Stock.toggle_pin never called
 
+  // So he never reaches the panic in take_next_order.
+  claim if (old self).is_reviewed() { Stock.lay_out never failed }
+
   @now += 1
   if @now % ticks_per_day == 0 { @start_day() }
   @lose_impatient_customers()
@@ -97,6 +100,8 @@ fn Workshop.greet(edit self, visitor: Visitor) {
 // He takes the first order on the bench that he can find a place for.
 fn Workshop.take_next_order(edit self) {
   require @job is none
+
+  claim if (old self).is_reviewed() { Stock.lay_out never failed }
 
   seat = @bench.find_where(customer => customer.missing is none) else return
   @stock.lay_out(@bench[seat].order) catch _ {

@@ -9,7 +9,7 @@ import ./customers { Customer, Price, Visitor, quote }
 import ./layout { Layout }
 import ./market
 import ./orders { Garment, Order }
-import ./planner { find_plan }
+import ./planner { missing_part }
 import ./stock { KeepRule, Stock }
 import ./tools { Level, Tool }
 
@@ -65,15 +65,33 @@ pub type Workshop {
     @stock.table is none
   }
 
+  // Nothing leaves the bench's marks stale. This isn't a claim on the value, since a save from a
+  // version that searched in another way has to load.
+  claim every method {
+    if (old self).is_reviewed() { @is_reviewed() }
+  }
+
 pub Workshop is Bytes { is_saved = true }
+
+// Says that "every panel fits" is shown for just those orders that he could lay out next.
+pub spec fn Workshop.is_reviewed(self) -> Bool {
+  every customer in @bench {
+    customer.missing
+      == missing_part(customer.order, @stock.pieces_after_cutting(@keep_rule, @basket_room()))
+  }
+}
 
 // The same seed brings the same visitors at the same times.
 pub fn Workshop.new(seed: u64) -> Workshop {
+  claim result.is_reviewed()
+
   Workshop { seed, coins: starting_coins, stock: Stock.new() }
 }
 
 // A new game has a bolt and a customer already, so there's something to watch from the start.
 pub fn Workshop.opening_day(seed: u64) -> Workshop {
+  claim result.is_reviewed()
+
   var shop = Workshop(seed)
   shop.stock.add_bolt(:indigo)
   shop.greet(Visitor { name: "Abena", order: Order(:shirt, :medium, :cloth(:indigo)), budget: 100 })
@@ -168,12 +186,10 @@ pub fn Workshop.turn_away(edit self, seat: Size) {
 // Works out which of the waiting orders he could take next. Call this whenever the bench or the
 // cloth changes, since the search is too slow to repeat for every frame.
 pub fn Workshop.review_bench(edit self) {
-  var after_cutting = copy @stock
-  if after_cutting.table is not none { _ = after_cutting.clear_table(@keep_rule, @basket_room()) }
-  for edit customer in @bench {
-    customer.missing = none
-    _ = find_plan(customer.order, after_cutting.pieces) catch e { customer.missing = e.panel.part }
-  }
+  claim @is_reviewed()
+
+  pieces = @stock.pieces_after_cutting(@keep_rule, @basket_room())
+  for edit customer in @bench { customer.missing = missing_part(customer.order, pieces) }
 }
 
 fn Workshop.spend(edit self, cost: Size) -> Bool {

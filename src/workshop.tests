@@ -1,5 +1,6 @@
 import ./cloth { Side }
 import ./orders { GarmentSize, Material }
+import ./slow_cutter { panels_placed }
 
 // Nobody comes by in the first two days with this seed, so a test can seat its own customers.
 const quiet_seed = 1064
@@ -218,10 +219,11 @@ fn left_alone(
 }
 
 test "whatever the player does, the bench tells the truth and the basket never overflows" (
+  seed: u64,
   actions: List<Action>,
 ) {
   set_time_limit(120s)
-  var shop = left_alone(1, weeks: 2)
+  var shop = left_alone(seed, weeks: 2)
   shop.earn(500)
   for action in actions {
     shop.act(action)
@@ -229,6 +231,17 @@ test "whatever the player does, the bench tells the truth and the basket never o
     reviewed.review_bench()
     expect shop.bench == reviewed.bench and shop.bench.size <= 5
     expect shop.stock.basket().size <= 10 + 5 * shop.level(:basket)
+    check_bench_against_slow_cutter(shop)
+  }
+}
+
+// Lets him finish cutting, and then sees which orders the cloth that's really left would allow.
+fn check_bench_against_slow_cutter(shop: Workshop) {
+  var later = copy shop
+  while later.stock.table is not none { later.carry_on() }
+  for customer in shop.bench {
+    placed = panels_placed(customer.order, later.stock.pieces)
+    expect customer.missing == customer.order.panels.get(placed)?.part
   }
 }
 
