@@ -10,6 +10,9 @@ pub type Price = Int where 1 <= it <= 999
 // `price` is what was agreed for the whole order. `missing` is a panel that he has no place for.
 pub data Customer { name: Text, order: Order, price: Size, leaves_at: Size, missing: Part? = none }
 
+// What was agreed with a customer, which is everything but whether the panels fit just now.
+pub spec fn Customer.deal(self) -> Customer { Customer { ..self, missing: none } }
+
 // Someone who has asked about an order, and would pay up to `budget` percent of the usual price.
 pub data Visitor { name: Text, order: Order, budget: Int }
 

@@ -16,6 +16,24 @@ pub fn Workshop.tick(edit self) {
   // So he never reaches the panic in take_next_order.
   claim if (old self).is_reviewed() { Stock.lay_out never failed }
 
+  // A deal stays as it was agreed, on the bench and as he takes it, and isn't repeated or kept once
+  // it's paid. The only new one is that of a visitor who has just been quoted the going price.
+  claim every deal: Customer {
+    @unpaid(deal)
+        + (if @job is none and old @job is some(was) and was.customer.deal() == deal {
+          1
+        } else {
+          0
+        })
+      <= (old self).unpaid(deal) + if @is_on_offer(deal) { 1 } else { 0 }
+  }
+
+  // He finishes what he starts, and is paid then. All else that he earns is a coin for mending.
+  claim if old @job is some(was) and @job is some(job) { job.customer == was.customer }
+  claim 0
+    <= @takings.earned - old @takings.earned - fee(old @job, @job)
+    <= if @job is none and @now % 15 == 0 { 1 } else { 0 }
+
   @now += 1
   if @now % ticks_per_day == 0 { @start_day() }
   @lose_impatient_customers()
@@ -27,6 +45,16 @@ pub fn Workshop.tick(edit self) {
 
   if @job is none { @take_next_order() } else { @carry_on() }
   if @is_mending() and @now % ticks_per_mend == 0 { @earn(1) }
+}
+
+// Says that a visitor who sat down now would get these terms.
+spec fn Workshop.is_on_offer(self, deal: Customer) -> Bool {
+  deal.leaves_at == @now + patience and deal.price == quote(deal.order, @price(deal.order.garment))
+}
+
+// What falls due when his job goes from `before` to `after`.
+spec fn fee(before: Job?, after: Job?) -> Int {
+  if before is some(job) and after is none { job.customer.price } else { 0 }
 }
 
 // Mending needs no cloth, so a player who has spent everything can always start again.
@@ -44,6 +72,8 @@ fn Workshop.visitors_per_day(self) -> F64 {
 }
 
 fn Workshop.start_day(edit self) {
+  claim deals(@bench) == deals(old @bench) and @takings.earned == old @takings.earned
+
   if @now % (7 * ticks_per_day) == 0 and @festival() is some(festival) {
     @note(:good, "{festival.title} begins, and the road is full of people.")
   }
@@ -77,13 +107,24 @@ fn Workshop.deliver(edit self, fabric: Fabric) {
 }
 
 fn Workshop.lose_impatient_customers(edit self) {
+  claim @bench == (old @bench).filter(customer => customer.leaves_at > @now)
+  claim every deal: Customer { @waiting(deal) <= (old self).waiting(deal) }
+
   while @bench.find_where(customer => customer.leaves_at <= @now) is some(seat) {
+    invariant @now == old @now
+    invariant @bench.filter(customer => customer.leaves_at > @now)
+      == (old @bench).filter(customer => customer.leaves_at > @now)
+
     gone = @bench.remove(seat)
     @note(:bad, "{gone.name} gave up waiting for a {gone.order.title()}.")
   }
 }
 
 fn Workshop.greet(edit self, visitor: Visitor) {
+  claim every deal: Customer {
+    @waiting(deal) <= (old self).waiting(deal) + if @is_on_offer(deal) { 1 } else { 0 }
+  }
+
   (name, order) = (visitor.name, visitor.order)
   asked = @price(order.garment)
   price = quote(order, asked)
@@ -102,6 +143,13 @@ fn Workshop.take_next_order(edit self) {
   require @job is none
 
   claim if (old self).is_reviewed() { Stock.lay_out never failed }
+  claim every deal: Customer { @unpaid(deal) == (old self).unpaid(deal) }
+
+  // The smallest piece is the smallest in the whole workshop.
+  claim if @job is some(job) {
+    uses_smallest_pieces(job.customer.order, old @stock.pieces, job.layout.marks)
+      and is_permutation(@stock.pieces + job.layout.taken, old @stock.pieces)
+  }
 
   seat = @bench.find_where(customer => customer.missing is none) else return
   @stock.lay_out(@bench[seat].order) catch _ {
@@ -115,8 +163,8 @@ fn Workshop.take_next_order(edit self) {
 
 fn Workshop.carry_on(edit self) {
   // The agreed price is paid when the job ends, and at no other time.
-  claim @coins
-    == old @coins + if old @job is some(was) and @job is none { was.customer.price } else { 0 }
+  claim @coins == old @coins + fee(old @job, @job)
+  claim @takings.earned == old @takings.earned + fee(old @job, @job)
   claim if @job is some(job) { old @job is some(was) and job.customer == was.customer }
 
   var job = @job else return

@@ -9,7 +9,7 @@ import ./customers { Customer, Price, Visitor, quote }
 import ./layout { Layout }
 import ./market
 import ./orders { Garment, Order }
-import ./planner { missing_part }
+import ./planner { missing_part, uses_smallest_pieces }
 import ./stock { KeepRule, Stock }
 import ./tools { Level, Tool }
 
@@ -71,6 +71,13 @@ pub type Workshop {
     if (old self).is_reviewed() { @is_reviewed() }
   }
 
+  // Nothing that the player does alters a deal, repeats one, or gets one paid.
+  claim every pub method except [tick] {
+    @job == old @job
+      and @takings.earned == old @takings.earned
+      and every deal: Customer { @waiting(deal) <= (old self).waiting(deal) }
+  }
+
 pub Workshop is Bytes { is_saved = true }
 
 // Says that "every panel fits" is shown for just those orders that he could lay out next.
@@ -79,6 +86,16 @@ pub spec fn Workshop.is_reviewed(self) -> Bool {
     customer.missing
       == missing_part(customer.order, @stock.pieces_after_cutting(@keep_rule, @basket_room()))
   }
+}
+
+spec fn deals(bench: [Customer]) -> [Customer] { bench.map(customer => customer.deal()) }
+
+// How many on the bench have this deal.
+spec fn Workshop.waiting(self, deal: Customer) -> Int { deals(@bench).count_of(deal) }
+
+// How many have this deal, on the bench or being served.
+spec fn Workshop.unpaid(self, deal: Customer) -> Int {
+  @waiting(deal) + if @job is some(job) and job.customer.deal() == deal { 1 } else { 0 }
 }
 
 // The same seed brings the same visitors at the same times.
@@ -187,6 +204,7 @@ pub fn Workshop.turn_away(edit self, seat: Size) {
 // cloth changes, since the search is too slow to repeat for every frame.
 pub fn Workshop.review_bench(edit self) {
   claim @is_reviewed()
+  claim deals(@bench) == deals(old @bench)
 
   pieces = @stock.pieces_after_cutting(@keep_rule, @basket_room())
   for edit customer in @bench { customer.missing = missing_part(customer.order, pieces) }
