@@ -61,6 +61,16 @@ pub spec fn uses_smallest_pieces(order: Order, stock: [Piece], marks: [Mark]) ->
   every i in 0..marks.size { is_smallest(order, stock, marks[..i], marks[i].from.piece) }
 }
 
+pub proof fn order_of_stock_is_ignored(order: Order, stock: [Piece], same: [Piece], marks: [Mark]) {
+  require is_permutation(same, stock) and uses_smallest_pieces(order, stock, marks)
+
+  claim uses_smallest_pieces(order, same, marks)
+
+  prove every piece: Piece { same.count_of(piece) == stock.count_of(piece) } by {
+    permutation_count_of(same, stock, piece)
+  }
+}
+
 // Says that a plan has kept that rule so far, and has lost sight of no piece.
 spec fn Plan.follows_from(self, stock: [Piece]) -> Bool {
   opaque

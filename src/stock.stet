@@ -33,7 +33,7 @@ spec fn area_on(table: Layout?) -> Int {
   if table is some(layout) { total_area(layout.taken) } else { 0 }
 }
 
-spec fn pinned(pieces: [Piece]) -> [Piece] { pieces.filter(piece => piece.is_pinned) }
+pub spec fn pinned(pieces: [Piece]) -> [Piece] { pieces.filter(piece => piece.is_pinned) }
 
 // These say again what the notes mean by a scrap, so that a slip in the code can't hide in a claim.
 spec fn belongs_on_shelf(piece: Piece) -> Bool { piece.width >= 10 and piece.length >= 6 }
@@ -50,7 +50,7 @@ spec fn spare(pieces: [Piece]) -> [Piece] {
 }
 
 // The offcuts that he puts away, each with the fabric, shape and stripes that it had on the table.
-spec fn put_away(offcuts: [Spot], rule: KeepRule) -> [Piece] {
+pub spec fn put_away(offcuts: [Spot], rule: KeepRule) -> [Piece] {
   offcuts
     .map(spot => Piece { ..spot.piece, is_pinned: false })
     .filter(
@@ -62,7 +62,7 @@ spec fn put_away(offcuts: [Spot], rule: KeepRule) -> [Piece] {
 }
 
 // Says that `after` is `before`, less just enough of its oldest spare scraps to fit in the basket.
-spec fn is_thinned(before: [Piece], after: [Piece], room: Int) -> Bool {
+pub spec fn is_thinned(before: [Piece], after: [Piece], room: Int) -> Bool {
   excess = min(max(scraps(before).size - room, 0), spare(before).size)
   lengths(after) == lengths(before)
     and pinned(after) == pinned(before)
@@ -163,6 +163,7 @@ fn make_room(edit pieces: List<Piece>, room: Size) -> Int {
     invariant gone == 0 or scraps(pieces).size >= room
 
     oldest = pieces.find_where(piece => piece.is_scrap() and not piece.is_pinned) else break
+    proof losing_a_scrap(pieces, oldest)
     proof losing_oldest_spare(pieces, oldest)
     thrown_out += pieces.remove(oldest).area()
     spec gone += 1
@@ -171,22 +172,51 @@ fn make_room(edit pieces: List<Piece>, room: Size) -> Int {
   thrown_out
 }
 
+proof fn losing_a_scrap(pieces: [Piece], at: Size) {
+  require at < pieces.size
+
+  claim if not belongs_on_shelf(pieces[at]) { lengths(pieces.without(at)) == lengths(pieces) }
+
+  (before, after) = (pieces[..at], pieces[at + 1..])
+  prove pieces == before + [pieces[at]] + after and pieces.without(at) == before + after
+  prove lengths(before + after) == lengths(before) + lengths(after)
+  prove lengths(before + [pieces[at]] + after)
+    == lengths(before) + lengths([pieces[at]]) + lengths(after)
+}
+
 proof fn losing_oldest_spare(pieces: [Piece], at: Size) {
   require at < pieces.size and not belongs_on_shelf(pieces[at]) and not pieces[at].is_pinned
   require every i in 0..at { belongs_on_shelf(pieces[i]) or pieces[i].is_pinned }
 
   claim pinned(pieces.without(at)) == pinned(pieces)
-  claim lengths(pieces.without(at)) == lengths(pieces)
   claim spare(pieces).size > 0 and spare(pieces.without(at)) == spare(pieces)[1..]
 }
 
 // Returns where the basket's scrap with this number is in `pieces`.
 pub fn Stock.position_of_scrap(self, scrap: Size) -> Size {
-  List.filled_by(@pieces.size, at => at).filter(at => @pieces[at].is_scrap())[scrap]
+  claim result < @pieces.size and not belongs_on_shelf(@pieces[result])
+  claim scraps(@pieces[..result]).size == scrap
+
+  var passed = 0
+  for at, piece in @pieces {
+    invariant passed == scraps(@pieces[..at]).size
+
+    if not piece.is_scrap() { continue }
+    if passed == scrap { return at }
+    passed += 1
+  }
+
+  panic("the basket has no such scrap")
+}
+
+pub spec fn with_pin_toggled(piece: Piece) -> Piece {
+  Piece { ..piece, is_pinned: not piece.is_pinned }
 }
 
 pub fn Stock.toggle_pin(edit self, at: Size) {
   require at < @pieces.size
+
+  claim @pieces == (old @pieces).with_item_at(at, with_pin_toggled((old @pieces)[at]))
 
   @pieces[at].is_pinned = not @pieces[at].is_pinned
 }
@@ -194,5 +224,9 @@ pub fn Stock.toggle_pin(edit self, at: Size) {
 pub fn Stock.throw_out(edit self, at: Size) {
   require at < @pieces.size
 
+  claim @pieces == (old @pieces).without(at)
+  claim if not belongs_on_shelf((old @pieces)[at]) { lengths(@pieces) == lengths(old @pieces) }
+
+  proof losing_a_scrap(@pieces, at)
   @waste += @pieces.remove(at).area()
 }

@@ -16,6 +16,23 @@ pub fn Workshop.tick(edit self) {
   // So he never reaches the panic in take_next_order.
   claim if (old self).is_reviewed() { Stock.lay_out never failed }
 
+  // When he takes an order, the smallest piece is the smallest in the whole workshop.
+  claim if old @job is none and @job is some(job) {
+    uses_smallest_pieces(job.customer.order, @stock.pieces + job.layout.taken, job.layout.marks)
+  }
+
+  // A pinned scrap leaves the basket only to be cut.
+  claim if old @job is none and @job is some(job) {
+    is_permutation(pinned(@stock.pieces + job.layout.taken), pinned(old @stock.pieces))
+  } else {
+    pinned(@stock.pieces) == pinned(old @stock.pieces)
+  }
+
+  // He doesn't stay idle while an order fits.
+  claim if old @job is none and @job is none {
+    every customer in @bench { customer.missing is not none }
+  }
+
   // A deal stays as it was agreed, on the bench and as he takes it, and isn't repeated or kept once
   // it's paid. The only new one is that of a visitor who has just been quoted the going price.
   claim every deal: Customer {
@@ -73,6 +90,7 @@ fn Workshop.visitors_per_day(self) -> F64 {
 
 fn Workshop.start_day(edit self) {
   claim deals(@bench) == deals(old @bench) and @takings.earned == old @takings.earned
+  claim pinned(@stock.pieces) == pinned(old @stock.pieces)
 
   if @now % (7 * ticks_per_day) == 0 and @festival() is some(festival) {
     @note(:good, "{festival.title} begins, and the road is full of people.")
@@ -145,10 +163,11 @@ fn Workshop.take_next_order(edit self) {
   claim if (old self).is_reviewed() { Stock.lay_out never failed }
   claim every deal: Customer { @unpaid(deal) == (old self).unpaid(deal) }
 
-  // The smallest piece is the smallest in the whole workshop.
   claim if @job is some(job) {
-    uses_smallest_pieces(job.customer.order, old @stock.pieces, job.layout.marks)
-      and is_permutation(@stock.pieces + job.layout.taken, old @stock.pieces)
+    uses_smallest_pieces(job.customer.order, @stock.pieces + job.layout.taken, job.layout.marks)
+      and is_permutation(pinned(@stock.pieces + job.layout.taken), pinned(old @stock.pieces))
+  } else {
+    identical(self, old self) and every customer in @bench { customer.missing is not none }
   }
 
   seat = @bench.find_where(customer => customer.missing is none) else return
@@ -157,6 +176,12 @@ fn Workshop.take_next_order(edit self) {
   }
 
   layout = @stock.table else panic("nothing was laid out")
+  proof order_of_stock_is_ignored(
+    layout.order,
+    old @stock.pieces,
+    @stock.pieces + layout.taken,
+    layout.marks,
+  )
   @job = Job { customer: @bench.remove(seat), layout, stage: :cutting }
   @review_bench()
 }
@@ -166,6 +191,19 @@ fn Workshop.carry_on(edit self) {
   claim @coins == old @coins + fee(old @job, @job)
   claim @takings.earned == old @takings.earned + fee(old @job, @job)
   claim if @job is some(job) { old @job is some(was) and job.customer == was.customer }
+
+  // The offcuts are put away by the player's rule, in the basket that the player has.
+  claim if old @stock.table is some(layout) and @stock.table is none {
+    is_thinned(
+      old @stock.pieces + put_away(layout.offcuts, @keep_rule),
+      @stock.pieces,
+      @basket_room(),
+    )
+  } else {
+    @stock.pieces == old @stock.pieces
+  }
+
+  claim pinned(@stock.pieces) == pinned(old @stock.pieces)
 
   var job = @job else return
   job.progress += @effect(if job.stage is :cutting { :shears } else { :treadle })

@@ -4,13 +4,13 @@ part work
 import bytes { Bytes }
 import random
 import ./calendar { Festival, festival_in, ticks_per_day, week_of }
-import ./cloth { Fabric }
+import ./cloth { Fabric, Piece }
 import ./customers { Customer, Price, Visitor, quote }
 import ./layout { Layout }
 import ./market
 import ./orders { Garment, Order }
-import ./planner { missing_part, uses_smallest_pieces }
-import ./stock { KeepRule, Stock }
+import ./planner { missing_part, order_of_stock_is_ignored, uses_smallest_pieces }
+import ./stock { KeepRule, Stock, is_thinned, lengths, pinned, put_away, scraps, with_pin_toggled }
 import ./tools { Level, Tool }
 
 const starting_coins = 150
@@ -177,11 +177,20 @@ pub fn Workshop.set_keep_rule(edit self, rule: KeepRule) {
 
 // `scrap` is a position in the basket, here and below.
 pub fn Workshop.toggle_pin(edit self, scrap: Size) {
+  claim scrap < scraps(old @stock.pieces).size
+    and scraps(@stock.pieces) == scraps(old @stock.pieces)
+      .with_item_at(scrap, with_pin_toggled(scraps(old @stock.pieces)[scrap]))
+  claim lengths(@stock.pieces) == lengths(old @stock.pieces)
+
   @stock.toggle_pin(@stock.position_of_scrap(scrap))
   @review_bench()
 }
 
 pub fn Workshop.throw_out(edit self, scrap: Size) {
+  claim scrap < scraps(old @stock.pieces).size
+    and scraps(@stock.pieces) == scraps(old @stock.pieces).without(scrap)
+  claim lengths(@stock.pieces) == lengths(old @stock.pieces)
+
   @stock.throw_out(@stock.position_of_scrap(scrap))
   @review_bench()
 }
