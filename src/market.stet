@@ -8,6 +8,9 @@ const festival_markup = 25
 // Prices start at the usual ones, and after that are within a fifth of them. A festival's own
 // fabric is dearer still, so it pays to stock up the week before.
 pub fn bolt_price(seed: u64, week: Size, fabric: Fabric) -> Size {
+  // Mending stops at 100 coins, so that has to be enough for some cloth in any week.
+  claim if fabric is :calico { result <= 100 }
+
   if week == 0 { return fabric.usual_price }
 
   // The streams from 0 up are for visitors.

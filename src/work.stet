@@ -51,6 +51,20 @@ pub fn Workshop.tick(edit self) {
     <= @takings.earned - old @takings.earned - fee(old @job, @job)
     <= if @job is none and @now % 15 == 0 { 1 } else { 0 }
 
+  // Nobody is stuck for good. A job always moves on, and without one he mends his way to 100 coins.
+  claim @now == old @now + 1
+  claim if old @job is some(was) and @job is some(job) { is_further_on(job, was) }
+  claim if old @job is none and @job is none and @now % 15 == 0 and @coins < 100 {
+    @takings.earned == old @takings.earned + 1
+  }
+
+  // The porter takes coins only at dawn, for a standing order, and leaves cloth for them.
+  claim if @takings.spent != old @takings.spent {
+    @now % ticks_per_day == 0
+      and not @standing_orders.is_empty()
+      and @stock.bought > old @stock.bought
+  }
+
   @now += 1
   if @now % ticks_per_day == 0 { @start_day() }
   @lose_impatient_customers()
@@ -74,6 +88,15 @@ spec fn fee(before: Job?, after: Job?) -> Int {
   if before is some(job) and after is none { job.customer.price } else { 0 }
 }
 
+spec fn is_further_on(job: Job, was: Job) -> Bool {
+  job.layout == was.layout
+    and if job.stage == was.stage {
+      was.progress < job.progress < effort_per_panel * job.layout.marks.size
+    } else {
+      job.stage is :sewing
+    }
+}
+
 // Mending needs no cloth, so a player who has spent everything can always start again.
 pub fn Workshop.is_mending(self) -> Bool { @job is none and @coins < mends_below_coins }
 
@@ -91,6 +114,10 @@ fn Workshop.visitors_per_day(self) -> F64 {
 fn Workshop.start_day(edit self) {
   claim deals(@bench) == deals(old @bench) and @takings.earned == old @takings.earned
   claim pinned(@stock.pieces) == pinned(old @stock.pieces)
+  claim @stock.bought >= old @stock.bought
+  claim if @takings.spent != old @takings.spent {
+    not @standing_orders.is_empty() and @stock.bought > old @stock.bought
+  }
 
   if @now % (7 * ticks_per_day) == 0 and @festival() is some(festival) {
     @note(:good, "{festival.title} begins, and the road is full of people.")
@@ -190,7 +217,9 @@ fn Workshop.carry_on(edit self) {
   // The agreed price is paid when the job ends, and at no other time.
   claim @coins == old @coins + fee(old @job, @job)
   claim @takings.earned == old @takings.earned + fee(old @job, @job)
-  claim if @job is some(job) { old @job is some(was) and job.customer == was.customer }
+  claim if @job is some(job) {
+    old @job is some(was) and job.customer == was.customer and is_further_on(job, was)
+  }
 
   // The offcuts are put away by the player's rule, in the basket that the player has.
   claim if old @stock.table is some(layout) and @stock.table is none {

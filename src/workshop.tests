@@ -150,6 +150,53 @@ test "a player with no coins and no cloth can buy a bolt again within three days
   expect shop.buy_bolt(:calico)
 }
 
+// Each of the five low bits stands for a fabric.
+fn Workshop.order_only(edit self, fabrics: Int) {
+  for at, fabric in Fabric.all {
+    if @standing_orders.has(fabric) != ((fabrics >> at) % 2 == 1) { @toggle_standing_order(fabric) }
+  }
+}
+
+test "whatever the porter has been told, a player with nothing soon has a bolt that earns" (
+  seed: u64,
+  fabrics: u8,
+  start: u16,
+) {
+  var shop = Workshop { ..Workshop(seed), now: start }
+  _ = shop.spend(shop.coins)
+  shop.order_only(fabrics)
+
+  // This player looks in only just after the porter has been, which is the worst time.
+  while shop.stock.bought == 0 {
+    shop.wait(ticks_per_day - shop.now % ticks_per_day)
+    if shop.stock.bought == 0 { _ = shop.buy_bolt(:calico) }
+    expect shop.now - start <= 4 * ticks_per_day
+  }
+
+  fabric = (shop.stock.table?.taken else shop.stock.pieces)[0].fabric
+  while not shop.bench.is_empty() { shop.turn_away(0) }
+  if shop.job is none { shop.seat("Ama", :bag, :cloth(fabric)) }
+  shop.wait(ticks_per_day / 2)
+  expect shop.takings.orders >= 1
+}
+
+test "a shop that low prices have ruined recovers, with any standing orders left in place" {
+  set_time_limit(120s)
+  fabrics = each(0..32)
+  var shop = left_alone(u64(fabrics), weeks: 3, price_percent: 5)
+  _ = shop.spend(shop.coins)
+  shop.order_only(fabrics)
+  for garment in Garment.all { shop.set_price(garment, garment.usual_price) }
+
+  // Mending alone would stop at 100 coins. With only calico and mango, few orders can be taken,
+  // and this takes nearly six weeks.
+  while shop.coins < 2 * starting_coins {
+    if shop.stock.shelf(:calico).sum(piece => piece.length) < 12 { _ = shop.buy_bolt(:calico) }
+    shop.wait(ticks_per_day)
+    expect week_of(shop.now) < 3 + 8
+  }
+}
+
 test "mending alone doesn't make anyone rich" {
   var shop = Workshop(quiet_seed)
   _ = shop.spend(shop.coins)
