@@ -31,6 +31,9 @@
 - A pin doesn't stop him from cutting a scrap, and what's left of it isn't pinned.
 - The rule for keeping scraps applies only to new offcuts. A new game keeps them all.
 - The bench has five seats. A customer waits for a day and a half, but never leaves once he starts.
+- The selection keeps to the customer or scrap that the player chose as the list changes. If that
+  one goes, the mark fades, and the next x, p or n only says so. Scraps that are exactly alike may
+  stand in for one another.
 - A price is from 1 to 999, and is for a medium garment. The quote varies with size and fabric, and
   is fixed when the customer sits down.
 - A day is 30 seconds at normal speed. Weeks 2, 5, 8 and so on are festivals, with two and a half

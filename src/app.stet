@@ -1,4 +1,5 @@
 // The game, together with where the player is in its pages and how fast time is passing.
+import ./selection { Selection }
 import ./workshop { Workshop }
 
 pub table Page | title: Str | keys: Str {
@@ -22,8 +23,9 @@ pub data App {
   page: Page = :help,
   // The selected row of the page.
   row: Size = 0,
-  // The selected scrap in the basket.
-  scrap: Size = 0,
+  // The selected seat on the bench, and scrap in the basket.
+  seat: Selection = Selection {},
+  scrap: Selection = Selection {},
   speed: Speed = :normal,
   is_paused: Bool = false,
   // Why the last key did nothing, or some other warning.
@@ -33,7 +35,27 @@ pub data App {
 // Call this ten times a second.
 pub fn App.beat(edit self) {
   if @is_paused { return }
-  for _ in 0..@speed.ticks_per_beat { @shop.tick() }
+  for _ in 0..@speed.ticks_per_beat { @tick() }
+}
+
+// The bench and the basket change by themselves, and the selections keep to what was chosen.
+fn App.tick(edit self) {
+  (waiting, basket) = (@who_is_waiting(), @shop.stock.basket())
+  @scrap.at = @selected_scrap() else 0
+  @shop.tick()
+  @seat.follow(waiting, @who_is_waiting())
+  @scrap.follow(basket, @shop.stock.basket())
+}
+
+// A name comes round again, but not with the same time to leave.
+fn App.who_is_waiting(self) -> List<(Text, Size)> {
+  @shop.bench.map(customer => (customer.name, customer.leaves_at))
+}
+
+// A seat may be empty, but the selected scrap is always a real one.
+pub fn App.selected_scrap(self) -> Size? {
+  count = @shop.stock.basket().size
+  if count == 0 { none } else { min(@scrap.at, count - 1) }
 }
 
 pub fn App.change_speed(edit self) {
@@ -41,7 +63,10 @@ pub fn App.change_speed(edit self) {
   @is_paused = false
 }
 
-pub fn App.open(edit self, page: Page) { (@page, @row) = (page, 0) }
+pub fn App.open(edit self, page: Page) {
+  (@page, @row) = (page, 0)
+  (@seat, @scrap) = (Selection {}, Selection { at: @scrap.at })
+}
 
 // The selection wraps around at either end.
 pub fn App.move_row(edit self, step: Int, rows: Int) { @row = (@row + step).floor_mod(rows) }

@@ -108,6 +108,93 @@ test "scraps can be chosen, pinned and thrown out" {
   expect player.press("x".repeat(12) + "plh").contains("The basket is empty.")
 }
 
+// Lets time pass as the running game does, so the selections see it.
+fn Player.beat_until(edit self, is_ready: fn(Workshop) -> Bool) {
+  while not is_ready(@app.shop) {
+    expect @app.shop.now < 20_000
+    @app.beat()
+  }
+
+  _ = @screen()
+}
+
+fn is_waiting(shop: Workshop, name: Str) -> Bool { shop.bench.any(each => each.name == name) }
+
+// Three are waiting, and the first of them will soon give up.
+fn watching_the_bench() -> Player {
+  var player = Player()
+  player.skip_until(shop => shop.bench.size == 3)
+  _ = player.press("1")
+  player
+}
+
+test "x and n act on the chosen customer, after the bench has moved up" {
+  var player = watching_the_bench()
+  [first, second, third] = copy player.app.shop.bench else panic("three are waiting")
+  _ = player.press("jj")
+  player.beat_until(shop => not is_waiting(shop, first.name))
+  expect player.screen().contains("▸ {third.name}")
+
+  later = copy player.app.shop.bench[2..]
+  (key, expected) = each(("x", [second] + later), ("n", [third, second] + later))
+  _ = player.press(key)
+  expect player.app.shop.bench == expected
+}
+
+test "x and n spare the next customer, if the chosen one has gone" {
+  var player = watching_the_bench()
+  [first, second, ..] = copy player.app.shop.bench else panic("three are waiting")
+  player.beat_until(shop => not is_waiting(shop, first.name))
+  expect player.screen().contains("▹ {second.name}")
+
+  before = copy player.app.shop
+  screen = player.press(each("x", "n"))
+  expect player.app.shop == before and screen.contains("has left the bench")
+
+  // Now that the player has been told, the marked one counts as chosen.
+  expect screen.contains("▸ {second.name}")
+  expect player.press("x").contains("{second.name} was told to try another day.")
+}
+
+// The basket is full, and its oldest scrap will soon go. No two of its scraps are alike.
+fn watching_the_basket() -> Player {
+  var player = Player()
+  _ = player.press("sjsjsjsjs")
+  player.skip_until(shop => {
+    basket = shop.stock.basket()
+    basket.size == 10 and Set.of(basket).size == 10 and shop.job?.stage == :cutting
+  })
+
+  _ = player.press("4")
+  player
+}
+
+test "x and p act on the chosen scrap, after older ones have gone" {
+  var player = watching_the_basket()
+  chosen = copy player.app.shop.stock.basket()[9]
+  _ = player.press("h")
+  player.beat_until(shop => shop.stock.basket()[9] != chosen)
+  basket = player.app.shop.stock.basket()
+  at = basket.find(chosen) else panic("it's still there")
+
+  (key, in_its_place): (Str, List<Piece>) =
+    each(("x", []), ("p", [Piece { ..chosen, is_pinned: true }]))
+  _ = player.press(key)
+  expect player.app.shop.stock.basket() == basket[..at] + in_its_place + basket[at + 1..]
+}
+
+test "x and p spare the next scrap, if the chosen one has gone" {
+  var player = watching_the_basket()
+  chosen = copy player.app.shop.stock.basket()[0]
+  player.beat_until(shop => not shop.stock.basket().has(chosen))
+  before = copy player.app.shop
+  screen = player.press(each("x", "p"))
+  expect player.app.shop == before and screen.contains("has left the basket")
+
+  _ = player.press("x")
+  expect player.app.shop.stock.basket() == before.stock.basket()[1..]
+}
+
 test "the rule for keeping scraps can be changed" {
   var player = Player()
   screen = player.press("4jhlljlll")

@@ -2,6 +2,7 @@
 import extra/tui { Frame, Style }
 import ../app { App }
 import ../cloth { Piece, bolt_length, bolt_width }
+import ../selection { Selection }
 import ../stock { KeepRule }
 import ./keys { choose_row, is_typed, sideways_step }
 import ./paint { faint, ink, look_of, paper, plain, row_title, strong }
@@ -11,27 +12,28 @@ type Row = scraps | narrowest | smallest_area
 const picture_rows = bolt_width / 2
 const label_row = picture_rows
 
-// The selection has to follow the basket, which changes by itself.
-fn selected_scrap(app: App) -> Size? {
-  count = app.shop.stock.basket().size
-  if count == 0 { none } else { min(app.scrap, count - 1) }
-}
-
 pub fn handle_keys(edit app: App) {
   choose_row(edit app, Row.all.size)
   step = sideways_step()
   if step != 0 { adjust(edit app, step) }
 
-  scrap = selected_scrap(app) else return
-  if is_typed('p') { app.shop.toggle_pin(scrap) }
-  if is_typed('x') { app.shop.throw_out(scrap) }
+  scrap = app.selected_scrap() else return
+  if is_typed('p') and confirm_scrap(edit app) { app.shop.toggle_pin(scrap) }
+  if is_typed('x') and confirm_scrap(edit app) { app.shop.throw_out(scrap) }
+}
+
+// Says whether the selected scrap is the one that the player chose.
+fn confirm_scrap(edit app: App) -> Bool {
+  if app.scrap.confirm() { return true }
+  app.notice = "The scrap that you chose has left the basket, so nothing was done."
+  false
 }
 
 fn adjust(edit app: App, step: Int) {
   rule = app.shop.keep_rule
   match Row.all[app.row] {
-    :scraps => if selected_scrap(app) is some(scrap) {
-      app.scrap = (scrap + step).floor_mod(app.shop.stock.basket().size)
+    :scraps => if app.selected_scrap() is some(scrap) {
+      app.scrap = Selection { at: (scrap + step).floor_mod(app.shop.stock.basket().size) }
     }
     :narrowest => if 1 <= rule.narrowest + step <= bolt_width {
       app.shop.set_keep_rule(KeepRule { ..rule, narrowest: rule.narrowest + step })
@@ -64,7 +66,7 @@ pub fn draw(edit frame: Frame, app: App) {
     faint,
   )
 
-  selected = selected_scrap(app) else return frame.put(3, label_row, "The basket is empty.", faint)
+  selected = app.selected_scrap() else return frame.put(3, label_row, "The basket is empty.", faint)
   chosen = basket[selected]
   frame.put(
     40,
@@ -85,7 +87,13 @@ pub fn draw(edit frame: Frame, app: App) {
       return frame.put(frame.columns - 2, 2, "›", strong)
     }
 
-    draw_scrap(edit frame, left, basket[at], at == selected)
+    label_style = if at == selected {
+      Style { ..strong, reverse: not app.scrap.is_lost }
+    } else {
+      faint
+    }
+
+    draw_scrap(edit frame, left, basket[at], label_style)
     left += slot_width(basket[at])
   }
 }
@@ -95,7 +103,7 @@ fn size_of(scrap: Piece) -> Text { "{scrap.length}×{scrap.width}" }
 fn slot_width(scrap: Piece) -> Int { max(scrap.length, size_of(scrap).char_count() + 1) + 2 }
 
 // Here a square is one cell wide and half a cell high.
-fn draw_scrap(edit frame: Frame, left: Int, scrap: Piece, is_selected: Bool) {
+fn draw_scrap(edit frame: Frame, left: Int, scrap: Piece, label_style: Style) {
   look = look_of(scrap.fabric)
   whole_rows = scrap.width / 2
   weave = look.weave.repeat(scrap.length).char_list()
@@ -115,10 +123,5 @@ fn draw_scrap(edit frame: Frame, left: Int, scrap: Piece, is_selected: Bool) {
   }
 
   label = size_of(scrap) + if scrap.is_pinned { "*" } else { "" }
-  frame.put(
-    left,
-    label_row,
-    label,
-    if is_selected { Style { ..strong, reverse: true } } else { faint },
-  )
+  frame.put(left, label_row, label, label_style)
 }

@@ -2,30 +2,42 @@
 import extra/tui { Frame, Style }
 import ../app { App }
 import ../orders { Order, Panel }
+import ../selection { Selection }
 import ../workshop { Tone, bench_seats, patience }
-import ./keys { choose_row, is_typed }
+import ./keys { downward_step, is_typed }
 import ./paint { bad, faint, good, meter, number, plain, row_title, swatch }
 
 pub fn handle_keys(edit app: App) {
-  choose_row(edit app, bench_seats)
-  if app.row >= app.shop.bench.size { return }
-  if is_typed('n') {
-    app.shop.move_to_front(app.row)
-    app.row = 0
-  } else if is_typed('x') {
-    app.shop.turn_away(app.row)
+  step = downward_step()
+  if step != 0 {
+    app.seat = Selection { at: (app.seat.at + step).floor_mod(bench_seats) }
   }
+
+  seat = app.seat.at
+  if is_typed('n') and confirm_customer(edit app) {
+    app.shop.move_to_front(seat)
+    app.seat = Selection {}
+  }
+
+  if is_typed('x') and confirm_customer(edit app) { app.shop.turn_away(seat) }
+}
+
+// Says whether someone is in the selected seat, and is the one that the player chose.
+fn confirm_customer(edit app: App) -> Bool {
+  if app.seat.confirm() { return app.seat.at < app.shop.bench.size }
+  app.notice = "The one that you chose has left the bench, so nothing was done."
+  false
 }
 
 pub fn draw(edit frame: Frame, app: App) {
   shop = app.shop
   for seat in 0..bench_seats {
     customer = shop.bench.get(seat) else {
-      frame.put(1, seat, if seat == app.row { "▸ ·" } else { "  ·" }, faint)
+      frame.put(1, seat, if seat == app.seat.at { "▸ ·" } else { "  ·" }, faint)
       continue
     }
 
-    row_title(edit frame, seat, customer.name, seat == app.row)
+    row_title(edit frame, seat, customer.name, seat == app.seat.at)
     if customer.order.material is :cloth(fabric) { swatch(edit frame, 11, seat, fabric) }
     frame.put(14, seat, customer.order.title(), plain)
     frame.put(42, seat, number(customer.price, 5), plain)
@@ -37,7 +49,8 @@ pub fn draw(edit frame: Frame, app: App) {
     }
   }
 
-  if shop.bench.get(app.row) is some(customer) {
+  if app.seat.is_lost { frame.put(1, app.seat.at, "▹", plain) }
+  if shop.bench.get(app.seat.at) is some(customer) {
     frame.put(3, bench_seats, panel_list(customer.order), faint)
   }
 
