@@ -25,6 +25,12 @@ const save_interval = 10s
 
 type Failure { message: LogLine }
 
+// Nothing is saved until the folder is locked and its save has been read or found to be missing.
+claim before saving.save(_, _) { lock_folder returned _ and saving.load returned _ }
+
+claim before Workshop.opening_day(_) { saving.load returned none }
+claim never uses files except [lock_folder, saving.load, saving.save]
+
 fn usual_folder() -> Path {
   settings.path("XDG_STATE_HOME/mango-tailor")
     else settings.path("HOME/.local/state/mango-tailor")

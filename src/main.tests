@@ -50,6 +50,27 @@ test "a damaged save is left alone" {
   expect main() == 1 and has_logged("is damaged") and Fs.files["game/workshop"] == "shopping list"
 }
 
+test "a save that's empty, or can't be read, isn't replaced by a new game" {
+  run_as_written()
+  (path, words) = each(("game/workshop", "is damaged"), ("game/workshop/x", "can't open"))
+  Fs.files[path] = []
+  Stdin.after(11s, "q")
+  expect main() == 1 and has_logged(words) and Fs.files.keys() == [path] and Fs.files[path] == ""
+}
+
+test "with no folder named, it saves in the user's state folder" {
+  run_as_written()
+  (name, path) = each(
+    ("HOME", "/ama/.local/state/mango-tailor/workshop"),
+    ("XDG_STATE_HOME", "/ama/mango-tailor/workshop"),
+  )
+  Env.arguments = []
+  Env.vars["HOME"] = "/elsewhere"
+  Env.vars[name] = "/ama"
+  Stdin.after(1s, "q")
+  expect main() == 0 and Fs.files.keys() == [path]
+}
+
 test "a save that fails is reported, on the screen and at the end" {
   run_as_written()
   Fs.free_bytes = 0

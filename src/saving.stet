@@ -10,6 +10,9 @@ pub data Unreadable {}
 pub fn load(folder: Path) -> Workshop? {
   claim if succeeds and result is some(shop) { shop.is_reviewed() }
 
+  // A save that's there is never taken for a missing one, whatever stops it from being read.
+  claim if succeeds and result is none { io.read failed io.Error { reason: :missing, .. } }
+
   saved = io.read("{folder}/workshop") catch io.Error { reason: :missing, .. } { return none }
   var shop = decode(saved) else fail Unreadable {}
 
@@ -25,6 +28,8 @@ fn encode(shop: Workshop) -> List<u8> {
   body = bytes.encode(shop)
   concat([crc.crc32(0, body).be_bytes(), body])
 }
+
+pub proof fn a_save_reads_back(shop: Workshop) { claim decode(encode(shop)) == shop }
 
 fn decode(saved: [u8]) -> Workshop? {
   checksum = try saved.be32(0)
