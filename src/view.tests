@@ -195,6 +195,16 @@ test "x and p spare the next scrap, if the chosen one has gone" {
   expect player.app.shop.stock.basket() == before.stock.basket()[1..]
 }
 
+test "once the last scrap is thrown out, the selection doesn't jump to a new one" {
+  var player = watching_the_basket()
+  chosen = copy player.app.shop.stock.basket()[8]
+  _ = player.press("hx")
+  player.beat_until(shop => shop.stock.basket().last() != chosen)
+  _ = player.press("p")
+  expect player.app.shop.stock.basket().filter(scrap => scrap.is_pinned)
+    == [Piece { ..chosen, is_pinned: true }]
+}
+
 test "the rule for keeping scraps can be changed" {
   var player = Player()
   screen = player.press("4jhlljlll")
