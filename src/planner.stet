@@ -61,16 +61,6 @@ pub spec fn uses_smallest_pieces(order: Order, stock: [Piece], marks: [Mark]) ->
   every i in 0..marks.size { is_smallest(order, stock, marks[..i], marks[i].from.piece) }
 }
 
-pub proof fn order_of_stock_is_ignored(order: Order, stock: [Piece], same: [Piece], marks: [Mark]) {
-  require is_permutation(same, stock) and uses_smallest_pieces(order, stock, marks)
-
-  claim uses_smallest_pieces(order, same, marks)
-
-  prove every piece: Piece { same.count_of(piece) == stock.count_of(piece) } by {
-    permutation_count_of(same, stock, piece)
-  }
-}
-
 // Says that a plan has kept that rule so far, and has lost sight of no piece.
 spec fn Plan.follows_from(self, stock: [Piece]) -> Bool {
   opaque
@@ -93,9 +83,7 @@ proof fn step_follows(plan: Plan, next: Plan, mark: Mark, stock: [Piece]) {
 
   (order, earlier, marks) = (plan.layout.order, plan.layout.marks, next.layout.marks)
   prove is_smallest(order, stock, earlier, mark.from.piece)
-  prove marks[..earlier.size] == earlier
   prove every i in 0..earlier.size { marks[..i] == earlier[..i] and marks[i] == earlier[i] }
-  prove uses_smallest_pieces(order, stock, marks)
   prove every piece: Piece {
     loose_after(stock, marks, piece) == loose_after(stock, earlier, piece) + gain(mark, piece)
   }
@@ -135,9 +123,11 @@ fn next_steps(plan: Plan, stock: ProofOnly<[Piece]>) -> List<Plan> {
 
   var steps = List<Plan>()
   for upright in Way.all {
+    // Without this and the next, the proof takes a long search.
     invariant every step in steps { step.follows_from(stock) }
 
     for first_cut in [Way.crosswise, Way.lengthwise] {
+      // A step is kept only once `step_follows` has shown this of it.
       invariant every step in steps { step.follows_from(stock) }
 
       var next = copy plan

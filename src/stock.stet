@@ -176,12 +176,6 @@ proof fn losing_a_scrap(pieces: [Piece], at: Size) {
   require at < pieces.size
 
   claim if not belongs_on_shelf(pieces[at]) { lengths(pieces.without(at)) == lengths(pieces) }
-
-  (before, after) = (pieces[..at], pieces[at + 1..])
-  prove pieces == before + [pieces[at]] + after and pieces.without(at) == before + after
-  prove lengths(before + after) == lengths(before) + lengths(after)
-  prove lengths(before + [pieces[at]] + after)
-    == lengths(before) + lengths([pieces[at]]) + lengths(after)
 }
 
 proof fn losing_oldest_spare(pieces: [Piece], at: Size) {
@@ -227,6 +221,5 @@ pub fn Stock.throw_out(edit self, at: Size) {
   claim @pieces == (old @pieces).without(at)
   claim if not belongs_on_shelf((old @pieces)[at]) { lengths(@pieces) == lengths(old @pieces) }
 
-  proof losing_a_scrap(@pieces, at)
   @waste += @pieces.remove(at).area()
 }

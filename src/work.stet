@@ -156,7 +156,6 @@ fn Workshop.lose_impatient_customers(edit self) {
   claim every deal: Customer { @waiting(deal) <= (old self).waiting(deal) }
 
   while @bench.find_where(customer => customer.leaves_at <= @now) is some(seat) {
-    invariant @now == old @now
     invariant @bench.filter(customer => customer.leaves_at > @now)
       == (old @bench).filter(customer => customer.leaves_at > @now)
 
@@ -203,12 +202,6 @@ fn Workshop.take_next_order(edit self) {
   }
 
   layout = @stock.table else panic("nothing was laid out")
-  proof order_of_stock_is_ignored(
-    layout.order,
-    old @stock.pieces,
-    @stock.pieces + layout.taken,
-    layout.marks,
-  )
   @job = Job { customer: @bench.remove(seat), layout, stage: :cutting }
   @review_bench()
 }

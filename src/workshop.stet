@@ -9,7 +9,7 @@ import ./customers { Customer, Price, Visitor, quote }
 import ./layout { Layout }
 import ./market
 import ./orders { Garment, Order }
-import ./planner { missing_part, order_of_stock_is_ignored, uses_smallest_pieces }
+import ./planner { missing_part, uses_smallest_pieces }
 import ./stock { KeepRule, Stock, is_thinned, lengths, pinned, put_away, scraps, with_pin_toggled }
 import ./tools { Level, Tool }
 
