@@ -24,20 +24,54 @@ It needs a terminal of at least 80×24, and looks best in full color.
 The arrows or h j k l choose, Tab turns the page, Space pauses, f changes the speed and q quits.
 
 ## What's proved
+The proofs are about calls that finish. They don't show that the game never panics.
+
+**Cloth**
 - Panels, kept cloth (in the basket, on the shelf and on the table) and waste always add up exactly
   to the cloth bought.
 - He works only on an order whose every panel has a place. Each is the right size, in the right
   fabric, with its stripes the required way, on a piece that was in stock, and overlaps no other.
 - Each panel is freed by cuts that go from edge to edge of a loose piece.
-- When he marks a panel, no smaller piece on the table or in stock would have suited it.
-- Putting scraps away never loses a pinned one.
-- Finishing an order pays its agreed price, and changing your prices doesn't alter one that's been
-  agreed. Your coins are what you started with, plus earnings, less spending, and never negative.
+- In every order that he takes, each panel comes from the smallest piece that suits it when its turn
+  comes, among all the workshop's stock and the earlier panels' offcuts.
+- When he lays out an order, every piece either stays or goes to the table, just as it was. Offcuts
+  come back with the same fabric, shape and direction of stripes.
+- When he puts offcuts away, he throws out only new scraps that your rule rejects, and then just
+  enough of the oldest unpinned ones to fit the basket. As time passes, a pinned scrap leaves the
+  basket only to be cut.
+
+**Orders and coins**
+- The bench's "every panel fits" is never stale: in a new or loaded game, and after each tick or
+  action, it's what his search says of the cloth that will be left. So he can always lay out the
+  order that he picks, and he doesn't stay idle while one fits. How good the search is, is only
+  tested.
+- An agreed price doesn't change on the bench, as he takes the order or while he works, whatever you
+  do. It's paid once, when he finishes. All else that he earns is from mending.
+- Your coins are what you started with, plus earnings, less spending, and never negative.
+- A job moves on at every tick. Without one, he mends while you have under 100 coins, and calico
+  never costs more than that. Coins go by themselves only at dawn, if there's a standing order, and
+  only if cloth arrives. That all this gets you out of poverty is only tested.
+
+**Saving**
+- Nothing is saved until the save that's there has been read, or found to be missing. One that
+  can't be read is never taken for a missing one.
+- The bytes of a save read back as the same workshop.
+
+## What's checked as it runs
+- A cut leaves cloth on both sides.
+- A save has to match its checksum, and the rules above on what the cloth and the coins add up to
+  and on the panels' places. Whether a saved layout used the smallest pieces isn't checked again.
 
 ## What's only tested
-- That he finds a layout. Any shirt, uniform or bag fits on one new bolt, but he may refuse an order
-  that a cleverer cutter could fit.
-- Which scraps are kept, the basket's limit, and that "every panel fits" is up to date.
-- Quotes, festivals, the porter, and that a player with nothing can earn a bolt by mending.
+- That he finds a layout. On random stock and on tight pieces, he refuses just the orders that a
+  slow cutter does, which tries every turn and order of cuts. No scraps can keep that cutter from
+  fitting a shirt, uniform or bag on a new bolt. A cleverer one could fit some that both refuse.
+- Which of two pieces with the same area he takes, and that the stock stays in order of age when he
+  takes some.
+- That x, p and n act on the scrap or customer that you chose, though the list has moved. The step
+  that finds it again is proved, and so is what x and p do to the basket, but not the keys.
+- That a player with nothing soon has a bolt that earns, and that a ruined shop recovers, with any
+  standing orders.
+- The patterns, quotes, festivals, when the porter comes, and that the basket never overflows.
 - That the screen shows what's really happening.
-- That a save survives a crash, and that a damaged one is refused and left alone.
+- That a save survives a crash, that a damaged one is noticed, and that a second copy is turned away.
