@@ -74,4 +74,4 @@ The proofs are about calls that finish. They don't show that the game never pani
   standing orders.
 - The patterns, quotes, festivals, when the porter comes, and that the basket never overflows.
 - That the screen shows what's really happening.
-- That a save survives a crash, that a damaged one is noticed, and that a second copy is turned away.
+- That a save survives a crash, that a damaged one is noticed, and that a second copy is refused.

@@ -36,12 +36,7 @@ pub fn Workshop.tick(edit self) {
   // A deal stays as it was agreed, on the bench and as he takes it, and isn't repeated or kept once
   // it's paid. The only new one is that of a visitor who has just been quoted the going price.
   claim every deal: Customer {
-    @unpaid(deal)
-        + (if @job is none and old @job is some(was) and was.customer.deal() == deal {
-          1
-        } else {
-          0
-        })
+    @unpaid(deal) + times_settled(deal, old @job, @job)
       <= (old self).unpaid(deal) + if @is_on_offer(deal) { 1 } else { 0 }
   }
 
@@ -86,6 +81,10 @@ spec fn Workshop.is_on_offer(self, deal: Customer) -> Bool {
 // What falls due when his job goes from `before` to `after`.
 spec fn fee(before: Job?, after: Job?) -> Int {
   if before is some(job) and after is none { job.customer.price } else { 0 }
+}
+
+spec fn times_settled(deal: Customer, before: Job?, after: Job?) -> Int {
+  if before is some(job) and after is none and job.customer.deal() == deal { 1 } else { 0 }
 }
 
 spec fn is_further_on(job: Job, was: Job) -> Bool {
