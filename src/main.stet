@@ -31,6 +31,15 @@ claim before saving.save(_, _) { lock_folder returned _ and saving.load returned
 claim before Workshop.opening_day(_) { saving.load returned none }
 claim never uses files except [lock_folder, saving.load, saving.save]
 
+// A folder's name can pass to another while the game runs, so files are reached only through the
+// folder that was opened and locked.
+claim never uses files except [
+  io.Folder.open_or_create,
+  io.Folder.lock,
+  io.Folder.read,
+  io.Folder.save,
+]
+
 fn usual_folder() -> Path {
   settings.path("XDG_STATE_HOME/mango-tailor")
     else settings.path("HOME/.local/state/mango-tailor")
