@@ -53,8 +53,8 @@ The proofs are about calls that finish. They don't show that the game never pani
   only if cloth arrives. That all this gets you out of poverty is only tested.
 
 **Saving**
-- Nothing is saved until the save that's there has been read, or found to be missing. One that
-  can't be read is never taken for a missing one.
+- Nothing is saved in a folder until that same folder has been locked, and its save has been read or
+  found to be missing. One that can't be read is never taken for a missing one.
 - The bytes of a save read back as the same workshop.
 
 ## What's checked as it runs
@@ -74,4 +74,5 @@ The proofs are about calls that finish. They don't show that the game never pani
   standing orders.
 - The patterns, quotes, festivals, when the porter comes, and that the basket never overflows.
 - That the screen shows what's really happening.
-- That a save survives a crash, that a damaged one is noticed, and that a second copy is refused.
+- That it's the workshop you're playing that gets saved, that a save survives a crash, that a
+  damaged one is noticed, and that a second copy is refused.

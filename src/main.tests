@@ -1,4 +1,5 @@
 // These tests run the real main on a fake terminal. Time is simulated, so waiting takes no time.
+import file_details
 import sockets { FakeSignals }
 import system { FakeDisk, FakeEnv, FakeLog, FakeStdin, FakeStdout }
 import unix { FakeTerminal }
@@ -11,7 +12,9 @@ with Env = FakeEnv { vars: Map(), arguments: ["game"] },
   Stdout, Console = FakeStdout.new(),
   Terminal = FakeTerminal.new()
 
-fn saved_shop() -> Workshop { saving.load("game") else panic("nothing was saved") }
+fn saved_shop() -> Workshop {
+  saving.load(io.Folder.open_to_read("game")) else panic("nothing was saved")
+}
 
 fn has_logged(words: Str) -> Bool { Log.lines.any(line => line.contains(words)) }
 
@@ -56,6 +59,14 @@ test "a save that's empty, or can't be read, isn't replaced by a new game" {
   Fs.files[path] = []
   Stdin.after(11s, "q")
   expect main() == 1 and has_logged(words) and Fs.files.keys() == [path] and Fs.files[path] == ""
+}
+
+test "a save that's a link to a missing file isn't taken for a missing save" {
+  run_as_written()
+  io.make_folders("game")
+  file_details.make_symlink("elsewhere", "game/workshop")
+  Stdin.after(1s, "q")
+  expect main() == 1 and has_logged("can't open") and Fs.files.is_empty()
 }
 
 test "with no folder named, it saves in the user's state folder" {

@@ -12,9 +12,9 @@ fn busy_workshop() -> Workshop {
 
 test "a workshop that's saved in the middle of a cut carries on just as it would have" {
   var shop = busy_workshop()
-  io.make_folders("game")
-  save("game", shop)
-  var resumed = load("game") else panic("nothing was saved")
+  (folder, _) = open("game")
+  folder.save(shop)
+  var resumed = load(io.Folder.open_to_read("game")) else panic("nothing was saved")
   for _ in 0..1000 {
     shop.tick()
     resumed.tick()
@@ -25,14 +25,15 @@ test "a workshop that's saved in the middle of a cut carries on just as it would
 
 test "a crash or a failing disk leaves the old save or the new one" {
   (earlier, later) = (Workshop(1), busy_workshop())
-  io.make_folders("game")
-  save("game", earlier)
+  (folder, _) = open("game")
+  folder.save(earlier)
   simulate(() => sim.with_crashes(() => {
-    save("game", later) catch _ {}
+    folder.save(later) catch _ {}
   }))
 
   Disk.restart(Sim.below(9))
-  expect load("game") == earlier or load("game") == later
+  found = load(io.Folder.open_to_read("game"))
+  expect found == earlier or found == later
 }
 
 test "a save that's cut short, or has any byte damaged, is refused" {
