@@ -232,6 +232,12 @@ test "a festival is announced ahead, and named while it lasts" {
   expect screen.lines().any(line => line.contains("mango stripe") and line.contains("dear"))
 }
 
+test "in the hundred and seventh week, a pause doesn't run into the festival's name" {
+  var player = Player()
+  while week_of(player.app.shop.now) < 106 { player.app.shop.tick() }
+  expect player.press(" ").lines()[0].contains("Week 107, Mon  paused Harvest Market")
+}
+
 test "s starts and stops a standing order" {
   var player = Player()
   expect player.press("js").count("yes") == 1 and player.app.shop.standing_orders.has(:khaki)
