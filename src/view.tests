@@ -1,5 +1,7 @@
 // A Session runs the view with no terminal.
+import ./calendar { ticks_per_day }
 import ./cloth { Piece }
+import ./tools { Tool }
 import ./workshop { Stage, Workshop }
 
 const down = "\x1b[B"
@@ -236,6 +238,36 @@ test "in the hundred and seventh week, a pause doesn't run into the festival's n
   var player = Player()
   while week_of(player.app.shop.now) < 106 { player.app.shop.tick() }
   expect player.press(" ").lines()[0].contains("Week 107, Mon  paused Harvest Market")
+}
+
+test "every part of the header stays whole and apart, until the player has a million coins" {
+  set_time_limit(120s)
+  var player = Player()
+  _ = player.press("sjsjsjsjs" + "4jljlllll" + "3++j++j+j+j+j+++")
+  while player.app.shop.coins < 1_010_000 {
+    edit shop = player.app.shop
+    for _ in 0..7 * ticks_per_day { shop.tick() }
+    for tool in Tool.all {
+      if shop.coins > 6000 { _ = shop.improve(tool) }
+    }
+
+    expect week_of(shop.now) < 1500
+
+    for is_paused in [false, true] { check_header(App { ..player.app, is_paused }) }
+  }
+}
+
+fn check_header(app: App) {
+  shop = app.shop
+  pace = if app.is_paused { "paused" } else { "×1" }
+  festival = shop.festival()?.title else ""
+  parts = "Week {week_of(shop.now) + 1}, Mon {pace} {festival} {shop.coins.with_commas()} coins"
+  for columns in [least_columns, least_columns + 3, most_columns] {
+    words = header(columns, app).text().words().list().join(" ")
+    title = words.strip_suffix(parts.words().list().join(" "))
+    expect title == "Tailor Under the Mango Tree "
+      or (title == "Tailor " and columns < most_columns)
+  }
 }
 
 test "s starts and stops a standing order" {
