@@ -43,6 +43,7 @@
   customer is held up, and if it can be paid for.
 - While he has no order and the player has under 100 coins, he mends clothes for 20 coins a day.
 - A new game has 150 coins, a bolt of indigo and one customer. The books count that bolt as bought.
+- When the week and the coins leave no room for the game's name, the header shortens it to "Tailor".
 - The game is saved every 10 seconds and at the end. It won't start if the save is damaged or is
   a symbolic link, or if another copy has that folder open. The folder itself may be a link.
 - If its folder is moved while the game runs, the saves go with it. If the folder is deleted, the

@@ -23,6 +23,10 @@ const least_rows = 24
 const most_columns = 112
 const yard_rows = cutting_table.rows
 
+const title = "Tailor Under the Mango Tree"
+const purse_columns = 14
+const festival_columns = 14
+
 const weekdays: [Str; 7] = ["Mon", "Tue", "Wed", "Thu", "Fri", "Sat", "Sun"]
 
 // This runs again after every key or timer, so it changes the state only inside a handler.
@@ -76,19 +80,30 @@ fn draw(edit screen: Frame, app: App) {
   screen.put_frame(left, screen.rows - 2, footer(columns, app))
 }
 
+// The week and the coins grow without end, so the parts are placed from the right, and the title
+// gives way. Each keeps its room whether or not there's a pause or a festival.
 fn header(columns: Int, app: App) -> Frame {
   var frame = blank(columns, 1, wood)
-  frame.put(1, 0, "Tailor Under the Mango Tree", ink(gold, wood, bold: true))
+  purse = "{app.shop.coins.with_commas()} coins ".pad_start(purse_columns)
+  frame.put(columns - purse.size, 0, purse, ink(gold, wood, bold: true))
+
+  festival_at = columns - purse.size - 1 - festival_columns
+  if app.shop.festival() is some(festival) {
+    frame.put(festival_at, 0, festival.title, ink(gold, wood))
+  }
 
   now = app.shop.now
   pace = if app.is_paused { "paused" } else { "×{app.speed.ticks_per_beat}" }
-  frame.put(30, 0, "Week {week_of(now) + 1}, {weekdays[day_of(now) % 7]}  {pace}", ink(cream, wood))
-  if app.shop.festival() is some(festival) {
-    frame.put(columns - 29, 0, festival.title, ink(gold, wood))
-  }
+  date = "Week {week_of(now) + 1}, {weekdays[day_of(now) % 7]}  {pace.pad_end("paused".size)}"
+  date_at = min(title.size + 3, festival_at - 1 - date.char_count())
+  frame.put(date_at, 0, date, ink(cream, wood))
 
-  purse = "{app.shop.coins.with_commas()} coins "
-  frame.put(columns - purse.size, 0, purse, ink(gold, wood, bold: true))
+  frame.put(
+    1,
+    0,
+    if date_at > 1 + title.size { title } else { "Tailor" },
+    ink(gold, wood, bold: true),
+  )
   frame
 }
 

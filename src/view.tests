@@ -264,9 +264,8 @@ fn check_header(app: App) {
   parts = "Week {week_of(shop.now) + 1}, Mon {pace} {festival} {shop.coins.with_commas()} coins"
   for columns in [least_columns, least_columns + 3, most_columns] {
     words = header(columns, app).text().words().list().join(" ")
-    title = words.strip_suffix(parts.words().list().join(" "))
-    expect title == "Tailor Under the Mango Tree "
-      or (title == "Tailor " and columns < most_columns)
+    name = words.strip_suffix(parts.words().list().join(" "))
+    expect name == "Tailor Under the Mango Tree " or (name == "Tailor " and columns < most_columns)
   }
 }
 
