@@ -40,6 +40,13 @@ pub fn Workshop.tick(edit self) {
       <= (old self).unpaid(deal) + if @is_on_offer(deal) { 1 } else { 0 }
   }
 
+  // Nobody leaves unserved before their time is up.
+  claim every deal: Customer {
+    if deal.leaves_at > @now {
+      @unpaid(deal) + times_settled(deal, old @job, @job) >= (old self).unpaid(deal)
+    }
+  }
+
   // He finishes what he starts, and is paid then. All else that he earns is a coin for mending.
   claim if old @job is some(was) and @job is some(job) { job.customer == was.customer }
   claim 0
@@ -153,6 +160,9 @@ fn Workshop.deliver(edit self, fabric: Fabric) {
 fn Workshop.lose_impatient_customers(edit self) {
   claim @bench == (old @bench).filter(customer => customer.leaves_at > @now)
   claim every deal: Customer { @waiting(deal) <= (old self).waiting(deal) }
+  claim every deal: Customer {
+    if deal.leaves_at > @now { @waiting(deal) == (old self).waiting(deal) }
+  }
 
   while @bench.find_where(customer => customer.leaves_at <= @now) is some(seat) {
     invariant @bench.filter(customer => customer.leaves_at > @now)
@@ -164,6 +174,7 @@ fn Workshop.lose_impatient_customers(edit self) {
 }
 
 fn Workshop.greet(edit self, visitor: Visitor) {
+  claim every deal: Customer { @waiting(deal) >= (old self).waiting(deal) }
   claim every deal: Customer {
     @waiting(deal) <= (old self).waiting(deal) + if @is_on_offer(deal) { 1 } else { 0 }
   }

@@ -78,6 +78,14 @@ pub type Workshop {
       and every deal: Customer { @waiting(deal) <= (old self).waiting(deal) }
   }
 
+  // Only x on a customer sends anyone away.
+  claim every pub method except [tick, turn_away] {
+    every deal: Customer { @waiting(deal) == (old self).waiting(deal) }
+  }
+
+  // Only buying a bolt, and p and x on a scrap, touch the cloth.
+  claim every pub method except [tick, buy_bolt, toggle_pin, throw_out] { @stock == old @stock }
+
 pub Workshop is Bytes { is_saved = true }
 
 // Says that "every panel fits" is shown for just those orders that he could lay out next.
@@ -139,6 +147,14 @@ pub fn Workshop.buy_bolt(edit self, fabric: Fabric) -> Bool {
   claim result == (old @coins >= (old self).bolt_price(fabric))
   claim @coins == old @coins - if result { (old self).bolt_price(fabric) } else { 0 }
   claim @stock.bought == old @stock.bought + if result { 240 } else { 0 }
+  claim if result {
+    @stock.pieces == old @stock.pieces + [Piece { fabric, length: 24, width: 10 }]
+  } else {
+    @stock == old @stock
+  }
+
+  // What he can earn by mending is always enough to start again.
+  claim if fabric is :calico and old @coins >= 100 { result }
 
   if not @spend(@bolt_price(fabric)) { return false }
   @stock.add_bolt(fabric)
@@ -204,6 +220,8 @@ pub fn Workshop.move_to_front(edit self, seat: Size) {
 
 pub fn Workshop.turn_away(edit self, seat: Size) {
   require seat < @bench.size
+
+  claim @bench == (old @bench).without(seat)
 
   customer = @bench.remove(seat)
   @note(:plain, "{customer.name} was told to try another day.")
