@@ -67,6 +67,9 @@ pub fn Workshop.tick(edit self) {
       and @stock.bought > old @stock.bought
   }
 
+  // Cloth never comes free, and the books never forget any that was bought.
+  claim if @takings.spent == old @takings.spent { @stock.bought == old @stock.bought }
+
   @now += 1
   if @now % ticks_per_day == 0 { @start_day() }
   @lose_impatient_customers()
@@ -120,7 +123,7 @@ fn Workshop.visitors_per_day(self) -> F64 {
 fn Workshop.start_day(edit self) {
   claim deals(@bench) == deals(old @bench) and @takings.earned == old @takings.earned
   claim pinned(@stock.pieces) == pinned(old @stock.pieces)
-  claim @stock.bought >= old @stock.bought
+  claim if @takings.spent == old @takings.spent { @stock.bought == old @stock.bought }
   claim if @takings.spent != old @takings.spent {
     not @standing_orders.is_empty() and @stock.bought > old @stock.bought
   }
@@ -147,6 +150,16 @@ pub fn Workshop.held_up_by(self, fabric: Fabric) -> Int {
 }
 
 fn Workshop.deliver(edit self, fabric: Fabric) {
+  proved require @standing_orders.has(fabric)
+
+  // He charges the market's price and 5 more, for one bolt of that fabric, or else brings nothing.
+  claim if old @coins >= (old self).bolt_price(fabric) + 5 {
+    @coins == old @coins - (old self).bolt_price(fabric) - 5
+      and @stock.pieces == old @stock.pieces + [Piece { fabric, length: 24, width: 10 }]
+  } else {
+    @coins == old @coins and @stock == old @stock
+  }
+
   cost = @bolt_price(fabric) + porters_fee
   if not @spend(cost) {
     return @note(:bad, "There weren't enough coins for the porter's {fabric.title}.")
