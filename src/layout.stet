@@ -84,6 +84,13 @@ spec fn lies_on(spot: Spot, taken: [Piece]) -> Bool {
     and spot.y + spot.piece.width <= taken[spot.source].width
 }
 
+// Says that he has taken out no piece without cutting a panel from it.
+pub spec fn Layout.uses_all_taken(self) -> Bool {
+  every source in 0..@taken.size {
+    any mark in @marks { mark.spot.source == source }
+  }
+}
+
 pub fn Layout.new(order: Order) -> Layout { Layout { order } }
 
 pub fn Layout.is_complete(self) -> Bool { @marks.size == @order.panels.size }
@@ -177,6 +184,8 @@ pub fn Layout.mark_next(edit self, edit stock: List<Piece>, upright: Way, first_
     }
   }
 
+  claim if (old self).uses_all_taken() { @uses_all_taken() }
+
   // No smaller piece would have done.
   claim if result {
     (old self).is_best_at_hand(old stock, @marks[@marks.size - 1].from.piece)
@@ -232,6 +241,7 @@ fn Layout.mark_on(edit self, at: Size, upright: Way, first_cut: Way) {
   claim @order == old @order and @taken == old @taken and @marks.size == old @marks.size + 1
   claim @marks == old @marks + [@marks[@marks.size - 1]]
   claim @marks[@marks.size - 1].from == (old @offcuts)[at]
+  claim @marks[@marks.size - 1].spot.source == (old @offcuts)[at].source
 
   // What lies loose afterward is just what the cuts took off.
   claim @offcuts == (old @offcuts).without(at) + @marks[@marks.size - 1].cuts.map(cut => cut.far())

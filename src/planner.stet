@@ -19,7 +19,9 @@ pub fn find_plan(order: Order, stock: [Piece]) -> Plan {
   claim if succeeds { result.area() == total_area(stock) }
 
   // The plan uses pieces that he really has, and each of them once.
-  claim if succeeds { is_permutation(result.pieces(), stock) }
+  claim if succeeds {
+    is_permutation(result.pieces(), stock) and result.layout.uses_all_taken()
+  }
 
   claim if succeeds { uses_smallest_pieces(order, stock, result.layout.marks) }
 
@@ -100,6 +102,7 @@ fn complete(plan: Plan, edit furthest: Size, stock: ProofOnly<[Piece]>) -> Plan?
   }
 
   claim if result is some(done) { is_permutation(done.pieces(), plan.pieces()) }
+  claim if result is some(done) and plan.layout.uses_all_taken() { done.layout.uses_all_taken() }
 
   if plan.layout.is_complete() { return plan }
   furthest = max(furthest, plan.layout.marks.size)
@@ -120,6 +123,9 @@ fn next_steps(plan: Plan, stock: ProofOnly<[Piece]>) -> List<Plan> {
   }
 
   claim every next in result { is_permutation(next.pieces(), plan.pieces()) }
+  claim every next in result {
+    if plan.layout.uses_all_taken() { next.layout.uses_all_taken() }
+  }
 
   var steps = List<Plan>()
   for upright in Way.all {

@@ -102,6 +102,7 @@ pub fn Stock.lay_out(edit self, order: Order) {
 
   // Each piece either stays or is on the table, just as it was.
   claim if @table is some(layout) { is_permutation(@pieces + layout.taken, old @pieces) }
+  claim if @table is some(layout) { layout.uses_all_taken() }
   claim if @table is some(layout) { uses_smallest_pieces(order, old @pieces, layout.marks) }
   claim @bought == old @bought and @panels == old @panels and @waste == old @waste
 

@@ -24,6 +24,7 @@ pub fn Workshop.tick(edit self) {
   // A pinned scrap leaves the basket only to be cut.
   claim if old @job is none and @job is some(job) {
     is_permutation(pinned(@stock.pieces + job.layout.taken), pinned(old @stock.pieces))
+      and job.layout.uses_all_taken()
   } else {
     pinned(@stock.pieces) == pinned(old @stock.pieces)
   }
@@ -215,6 +216,7 @@ fn Workshop.take_next_order(edit self) {
   claim if @job is some(job) {
     uses_smallest_pieces(job.customer.order, @stock.pieces + job.layout.taken, job.layout.marks)
       and is_permutation(pinned(@stock.pieces + job.layout.taken), pinned(old @stock.pieces))
+      and job.layout.uses_all_taken()
   } else {
     identical(self, old self) and every customer in @bench { customer.missing is not none }
   }
