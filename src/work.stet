@@ -232,6 +232,8 @@ fn Workshop.take_next_order(edit self) {
 }
 
 fn Workshop.carry_on(edit self) {
+  require @job is not none
+
   // The agreed price is paid when the job ends, and at no other time.
   claim @coins == old @coins + fee(old @job, @job)
   claim @takings.earned == old @takings.earned + fee(old @job, @job)
@@ -252,7 +254,7 @@ fn Workshop.carry_on(edit self) {
 
   claim pinned(@stock.pieces) == pinned(old @stock.pieces)
 
-  var job = @job else return
+  var job = @job else panic("he has no job")
   job.progress += @effect(if job.stage is :cutting { :shears } else { :treadle })
   if job.progress < effort_per_panel * job.layout.marks.size {
     @job = job

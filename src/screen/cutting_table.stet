@@ -201,8 +201,8 @@ fn draw_scissors(edit frame: Frame, mark: Mark, effort: Int, left: Int) {
 fn draw_sewing(edit frame: Frame, job: Job) {
   marks = job.layout.marks
   current = job.current_panel()
-  breadth = marks.map(mark => mark.panel.left + mark.panel.width).max() else 0
-  height = marks.map(mark => mark.panel.top + mark.panel.height).max() else 0
+  breadth = marks.map(mark => mark.panel.left + mark.panel.width).max() else panic("no panels")
+  height = marks.map(mark => mark.panel.top + mark.panel.height).max() else panic("no panels")
   (left, top) = (columns / 2 - breadth, 1 + (bolt_width - height) / 2)
 
   for at, mark in marks {
