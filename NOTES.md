@@ -5,7 +5,18 @@
   it does. The books show it on a line of its own.
 - **Is a piece "suitable" if the panel fits it, or only if the rest of the order then fits too?**
   Here it's if the panel fits. He tries every way to turn the panels and to order the cuts, but
-  never passes over a smaller piece, so he may refuse an order that a cleverer cutter could fit.
+  never passes over a smaller piece, so he may refuse an order that a cleverer cutter could fit. In
+  1,080 weeks of play, that was about 1 in 20 of the patchwork orders that left with no place, and 1
+  in 500 of the others. The alternative is to use a larger piece when nothing else would do.
+- **Should he try every piece of the smallest area?** He tries only one, so age can decide as well
+  as shape. A medium purse is refused from calico 3×2, mango 2×3 and mango 6×2, but taken if the
+  small mango is the oldest. That was 1 in 300 of those patchwork orders. Trying them all would keep
+  every rule below, but the search would grow much faster with the basket.
+- **Should what's left of a pinned scrap keep its pin?** It doesn't. If all the others in a full
+  basket are pinned, he may cut 2×2 from a pinned 13×4, throw out 11×4 and keep 2×2. A strict rule
+  for keeping scraps can do the same. The alternative is to pin the larger offcut.
+- **Should the porter count cloth that's on the table?** He doesn't, so he brings a bolt if the only
+  one is being cut at dawn, however much of it will come back.
 - **Should the workshop be saved, and run while the program is closed?** It's saved, since an idle
   game is played over many sittings. Time stands still while it's closed.
 
@@ -43,6 +54,7 @@
   customer is held up, and if it can be paid for.
 - While he has no order and the player has under 100 coins, he mends clothes for 20 coins a day.
 - A new game has 150 coins, a bolt of indigo and one customer. The books count that bolt as bought.
+- In a window that's too small, the game goes on unseen and every key still works.
 - When the week and the coins leave no room for the game's name, the header shortens it to "Tailor".
 - The game is saved every 10 seconds and at the end. It won't start if the save is damaged or is
   a symbolic link, or if another copy has that folder open. The folder itself may be a link.

@@ -137,6 +137,14 @@ test "of pieces with the same area, he takes one on the table, and otherwise the
   expect find_plan(order, [wide, long, piece(:indigo, 4, 4)]).untouched == [long]
 }
 
+// NOTES.md asks the owner about this.
+test "he doesn't try a newer piece of the same area, even if that loses the order" {
+  purse = Order(:purse, :medium, :scraps)
+  (calico, mango, strip) = (piece(:calico, 3, 2), piece(:mango, 2, 3), piece(:mango, 6, 2))
+  expect missing_part(purse, [calico, mango, strip]) == :patch
+  expect missing_part(purse, [mango, calico, strip]) is none
+}
+
 // Mostly scraps, and now and then a length from the shelf.
 fn random_stock(edit rng: random.Rng) -> List<Piece> {
   fabrics = [Fabric.khaki, Fabric.indigo, Fabric.mango][..rng.between(1, 3)]

@@ -48,6 +48,14 @@ test "a pinned scrap may be cut, and what's left of it isn't pinned" {
   expect stock.pieces == [piece(:indigo, 2, 4)]
 }
 
+// NOTES.md asks the owner about this.
+test "if every other scrap is pinned, most of a pinned one that he cuts can be thrown out" {
+  var stock = stock_of([piece(:wax, 1, 1), piece(:indigo, 13, 4)])
+  for at in 0..2 { stock.toggle_pin(at) }
+  stock.cut(2, 2, room: 2)
+  expect stock.basket().map(scrap => scrap.area()) == [1, 4] and stock.waste == 44
+}
+
 test "a scrap that's thrown out by hand counts as waste" {
   var stock = stock_of([piece(:wax, 5, 4), piece(:wax, 2, 2)])
   stock.throw_out(0)

@@ -143,6 +143,17 @@ test "the porter brings a standing order in the morning, if it's low and can be 
   expect shop.journal.last()?.text == "There weren't enough coins for the porter's wax print."
 }
 
+// NOTES.md asks the owner about this.
+test "the porter doesn't count a bolt that's on the table" {
+  var shop = Workshop(quiet_seed)
+  _ = shop.buy_bolt(:calico)
+  shop.toggle_standing_order(:calico)
+  shop.wait(ticks_per_day - 5)
+  shop.seat("Ama", :bag, :cloth(:calico), :small)
+  shop.wait(ticks_per_day / 2)
+  expect shop.stock.shelf(:calico).sum(piece => piece.length) > 24 + 12
+}
+
 test "a player with no coins and no cloth can buy a bolt again within three days" (seed: u64) {
   var shop = Workshop(seed)
   _ = shop.spend(shop.coins)
