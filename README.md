@@ -29,6 +29,8 @@ The proofs are about calls that finish. They don't show that the game never pani
 **Cloth**
 - Panels, kept cloth (in the basket, on the shelf and on the table) and waste always add up exactly
   to the cloth bought.
+- A bolt that you buy, or the porter brings, is a whole one in the fabric that was asked for. Of all
+  your actions, only buying, pinning and throwing out touch the cloth.
 - He works only on an order whose every panel has a place. Each is the right size, in the right
   fabric, with its stripes the required way, on a piece that was in stock, and overlaps no other.
 - Each panel is freed by cuts that go from edge to edge of a loose piece.
@@ -47,10 +49,12 @@ The proofs are about calls that finish. They don't show that the game never pani
   tested.
 - An agreed price doesn't change on the bench, as he takes the order or while he works, whatever you
   do. It's paid once, when he finishes. All else that he earns is from mending.
+- Nobody leaves the bench unserved before their time is up, unless you turn them away.
 - Your coins are what you started with, plus earnings, less spending, and never negative.
 - A job moves on at every tick. Without one, he mends while you have under 100 coins, and calico
   never costs more than that. Coins go by themselves only at dawn, if there's a standing order, and
-  only if cloth arrives. That all this gets you out of poverty is only tested.
+  only if cloth arrives. The porter charges 5 over the market's price for a bolt. That all this gets
+  you out of poverty is only tested.
 
 **Saving**
 - Nothing is saved in a folder until that same folder has been locked, and its save has been read or
@@ -72,7 +76,9 @@ The proofs are about calls that finish. They don't show that the game never pani
   that finds it again is proved, and so is what x and p do to the basket, but not the keys.
 - That a player with nothing soon has a bolt that earns, and that a ruined shop recovers, with any
   standing orders.
-- The patterns, quotes, festivals, when the porter comes, and that the basket never overflows.
+- The patterns, which fabrics have stripes, quotes, market prices, festivals, tools, when the porter
+  comes, and that the basket never overflows.
+- That a job goes through all of its cutting and sewing before it's paid.
 - That the screen shows what's really happening.
 - That it's the workshop you're playing that gets saved, that a save survives a crash, that a
   damaged one is noticed, and that a second copy is refused.
