@@ -5,6 +5,9 @@ the cloth, set the prices and choose which scraps to keep. The tailor takes any 
 find room for, and cuts and sews it as you watch. Stock up before festival weeks, and keep a good
 basket, since patchwork costs nothing but scraps.
 
+He cuts each panel from the smallest piece that it fits, and of pieces with the same area he tries
+just one. So he may refuse an order that could be cut.
+
     stet build
     tmp/main              # saves in ~/.local/state/mango-tailor, or under $XDG_STATE_HOME
     tmp/main second-game  # saves in that folder instead

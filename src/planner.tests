@@ -137,7 +137,6 @@ test "of pieces with the same area, he takes one on the table, and otherwise the
   expect find_plan(order, [wide, long, piece(:indigo, 4, 4)]).untouched == [long]
 }
 
-// NOTES.md asks the owner about this.
 test "he doesn't try a newer piece of the same area, even if that loses the order" {
   purse = Order(:purse, :medium, :scraps)
   (calico, mango, strip) = (piece(:calico, 3, 2), piece(:mango, 2, 3), piece(:mango, 6, 2))
