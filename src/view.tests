@@ -95,6 +95,16 @@ test "a price can be changed, and the share who agree follows it" {
   expect player.app.shop.price(:uniform) == 1
 }
 
+test "- and + go all the way to 1 and 999" {
+  var player = Player()
+  _ = player.press("3" + "-".repeat(12))
+  expect player.app.shop.price(:shirt) == 1
+
+  player.app.shop.set_price(:shirt, 995)
+  _ = player.press("+")
+  expect player.app.shop.price(:shirt) == 999
+}
+
 test "scraps can be chosen, pinned and thrown out" {
   var player = Player()
   _ = player.press("bjbjb")
