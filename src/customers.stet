@@ -7,6 +7,8 @@ import ./orders { Garment, GarmentSize, Material, Order, Part }
 // What the player asks for a medium garment, before the fabric is taken into account.
 pub type Price = Int where 1 <= it <= 999
 
+pub fn nearest_price(wanted: Int) -> Price { wanted.clamp(1, 999) }
+
 // `price` is what was agreed for the whole order. `missing` is a panel that he has no place for.
 pub data Customer { name: Text, order: Order, price: Size, leaves_at: Size, missing: Part? = none }
 

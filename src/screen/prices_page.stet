@@ -1,7 +1,7 @@
 // What each garment costs, and how many visitors will pay that.
 import extra/tui { Frame }
 import ../app { App }
-import ../customers { Price, share_agreeing }
+import ../customers { nearest_price, share_agreeing }
 import ../orders { Garment, Order }
 import ./keys { choose_row, is_typed, sideways_step }
 import ./paint { bad, faint, good, meter, number, plain, row_title }
@@ -11,8 +11,8 @@ pub fn handle_keys(edit app: App) {
   garment = Garment.all[app.row]
   step = sideways_step()
     + if is_typed('+') or is_typed('=') { 5 } else if is_typed('-') { -5 } else { 0 }
-  if step != 0 and Price.of(app.shop.price(garment) + step) is some(price) {
-    app.shop.set_price(garment, price)
+  if step != 0 {
+    app.shop.set_price(garment, nearest_price(app.shop.price(garment) + step))
   }
 }
 
