@@ -1,3 +1,4 @@
+import extra/tui { Style }
 import ../customers { Customer }
 import ../helpers { order_of, piece }
 import ../orders { Order }
@@ -35,4 +36,33 @@ test "pieces that don't fit on the table together take turns" {
   expect pieces_in_view(taken, 1) == [(0, 0), (1, 7)]
   expect pieces_in_view(taken, 2) == [(2, 0)]
   expect pieces_in_view(taken, 3) == [(3, 0)]
+}
+
+data Cell { char: Char, style: Style }
+
+fn cells_of(frame: Frame) -> List<List<Cell>> {
+  frame.runs().map(runs => {
+    runs.flat_map(run => run.text.char_list().map(char => Cell { char, style: run.style }))
+  })
+}
+
+fn Cell.has_line_on_right(self) -> Bool { @char is '▕' | '✂' }
+
+fn Cell.has_line_below(self) -> Bool { @char is '▁' | '✂' or @style.underline }
+
+fn cutting_abenas_sleeve() -> Frame {
+  var shop = Workshop.opening_day(1)
+  while shop.job?.current_panel() != 2 { shop.tick() }
+  draw(shop)
+}
+
+test "on Abena's shirt, the cuts beside the front and under the collar have no gaps" {
+  frame = cutting_abenas_sleeve()
+  cells = cells_of(frame)
+  expect cells[1..=10].count(row => row[2 + 2 * 7 - 1].has_line_on_right()) == 10
+
+  row = frame.text().lines().find_where(line => line.contains("collar")) else panic("no collar")
+  (before, _) = frame.text().lines()[row].cut_text("collar")
+  under_collar = cells[row][before.char_count()..][..2 * 5]
+  expect under_collar.all(cell => cell.has_line_below() and cell.style.color == chalk.color())
 }
