@@ -1,16 +1,26 @@
+import random
 import extra/tui { Style }
 import ../customers { Customer }
 import ../helpers { order_of, piece }
-import ../orders { Order }
+import ../orders { Garment, GarmentSize, Material, Order }
 import ../planner { find_plan }
 import ../workshop { Stage }
 
-fn picture(order: Order, stock: [Piece], stage: Stage, progress: Size) -> List<Text> {
+fn job_for(order: Order, stock: [Piece], stage: Stage, progress: Size) -> Job {
   customer = Customer { name: "Ama", order, price: 1, leaves_at: 0 }
-  job = Job { customer, layout: find_plan(order, stock).layout, stage, progress }
-  var frame = Frame.new((columns, rows))
-  if stage is :cutting { draw_cutting(edit frame, job) } else { draw_sewing(edit frame, job) }
-  frame.text().lines().filter(line => not line.is_blank()).map(line => "{line.trim()}")
+  Job { customer, layout: find_plan(order, stock).layout, stage, progress }
+}
+
+fn frame_of(job: Job) -> Frame {
+  var frame = blank(columns, rows, board)
+  if job.stage is :cutting { draw_cutting(edit frame, job) } else { draw_sewing(edit frame, job) }
+  frame
+}
+
+fn picture(order: Order, stock: [Piece], stage: Stage, progress: Size) -> List<Text> {
+  lines =
+    frame_of(job_for(order, stock, stage, progress)).text().lines().map(line => "{line.trim()}")
+  lines.filter(line => not line.is_empty())
 }
 
 test "the scissors follow the chalk line, and a panel that's cut leaves a hole" {
@@ -65,4 +75,61 @@ test "on Abena's shirt, the cuts beside the front and under the collar have no g
   (before, _) = frame.text().lines()[row].cut_text("collar")
   under_collar = cells[row][before.char_count()..][..2 * 5]
   expect under_collar.all(cell => cell.has_line_below() and cell.style.color == chalk.color())
+}
+
+test "all through any order, every cut is drawn whole and every panel is named" (seed: u64) {
+  set_time_limit(120s)
+  var rng = random.new(seed)
+  for garment in Garment.all {
+    fabric = Fabric.all[rng.below(Fabric.all.size)]
+    material: Material = if garment.is_patchwork { :scraps } else { :cloth(fabric) }
+
+    // The bolt and the large scraps see that the order fits, and the rest vary its layout.
+    var stock = Fabric.all.map(each => piece(each, 12, 9)) + [Piece.bolt(fabric)]
+    for _ in 0..rng.below(6) {
+      stock.push(piece(fabric, rng.between(1, 9), rng.between(1, 9)))
+    }
+
+    order = Order(garment, GarmentSize.all[rng.below(3)], material)
+    job = job_for(order, stock, :cutting, 0)
+    for at in 0..order.panels.size {
+      check_lines(Job { ..job, progress: at * effort_per_panel + rng.below(effort_per_panel) })
+    }
+  }
+}
+
+// Works out from the layout which cells should have a line on their right or below them, and checks
+// that just those do. The one cell with the scissors in it is let off.
+fn check_lines(job: Job) {
+  cells = cells_of(frame_of(job))
+  spread = pieces_in_view(job.layout.taken, job.layout.marks[job.current_panel()].spot.source)
+  var on_right = Set<(Int, Int)>(), below = Set<(Int, Int)>()
+  for (source, start) in spread {
+    for mark in job.layout.marks.filter(each => each.spot.source == source) {
+      for cut in mark.cuts {
+        (left, top) = (2 + 2 * (start + cut.through.x), 1 + cut.through.y)
+        if cut.way is :crosswise {
+          for y in 0..cut.through.piece.width { on_right.add((left + 2 * cut.at - 1, top + y)) }
+        } else {
+          for x in 0..2 * cut.through.piece.length { below.add((left + x, top + cut.at - 1)) }
+        }
+      }
+
+      name = mark.panel.part.name.first_bytes(2 * mark.spot.piece.length - 1)
+      from_corner = cells[1 + mark.spot.y][2 + 2 * (start + mark.spot.x)..]
+      for at, letter in name.char_list() {
+        expect from_corner[at].char == letter or from_corner[at].char == '✂'
+      }
+    }
+  }
+
+  expect cells.sum(row => row.count(cell => cell.char == '✂')) <= 1
+  for y, row in cells {
+    expect row.size == columns
+    for x, cell in row {
+      if cell.char == '✂' { continue }
+      expect cell.has_line_on_right() == on_right.has((x, y))
+      expect cell.has_line_below() == below.has((x, y))
+    }
+  }
 }
