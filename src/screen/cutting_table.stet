@@ -1,11 +1,11 @@
 // The table, seen from above: cloth being cut, or a garment being sewn.
-import extra/tui { Frame }
+import extra/tui { Frame, Style }
 import ../cloth { Fabric, Piece, bolt_length, bolt_width }
-import ../cuts { Cut, Spot }
+import ../cuts { Cut, Spot, Way }
 import ../layout { Mark }
 import ../orders { Part }
 import ../workshop { Job, Workshop, effort_per_panel }
-import ./paint { Look, blank, cream, gold, ink, look_of, rgb, wood }
+import ./paint { Look, Rgb, blank, cream, gold, ink, look_of, rgb, wood }
 
 pub const columns = 2 * bolt_length + 4
 pub const rows = bolt_width + 2
@@ -107,27 +107,14 @@ fn draw_piece(edit frame: Frame, job: Job, source: Size, left: Int) {
       )
       square = if owner is some(at) { panel_look(look, at - current) } else { look }
       frame.put(left + 2 * x, 1 + y, square.weave, ink(square.thread, square.ground))
-      draw_edges(
-        edit frame,
-        job,
-        Spot { source, x, y, piece: Piece { ..piece, length: 1, width: 1 } },
-        left,
-        square,
-      )
+      draw_edges(edit frame, job, Square { source, x, y }, left, square.ground)
     }
   }
 
   for at, mark in job.layout.marks {
     if mark.spot.source != source { continue }
-    spot = mark.spot
-    ground = panel_look(look, at - current).ground
-    label = mark.panel.part.name.first_bytes(2 * spot.piece.length - 1)
-    frame.put(
-      left + 2 * spot.x,
-      1 + spot.y,
-      label,
-      ink(if at < current { cream } else { shadow }, ground),
-    )
+    color = if at < current { cream } else { shadow }
+    draw_name(edit frame, job, mark, left, color, panel_look(look, at - current).ground)
   }
 
   mark = job.layout.marks[current]
@@ -146,24 +133,56 @@ fn panel_look(look: Look, turn: Int) -> Look {
   Look { ..look, ground: look.ground.mixed(white, if turn == 0 { 55 } else { 30 }) }
 }
 
-// Draws any cut that runs below this square or on its right. It's a chalk line until the scissors
-// have passed, and a dark gap afterward.
-fn draw_edges(edit frame: Frame, job: Job, square: Spot, left: Int, look: Look) {
-  for at, mark in job.layout.marks {
-    for index, cut in mark.cuts {
-      distance = distance_along(cut, square) else continue
-      is_cut = distance < scissors_distance(mark, index, job.progress - at * effort_per_panel)
-      style = ink(if is_cut { shadow } else { chalk }, look.ground)
-      match cut.way {
-        :lengthwise => frame.put(left + 2 * square.x, 1 + square.y, "▁▁", style)
-        :crosswise => frame.put(left + 2 * square.x + 1, 1 + square.y, "▕", style)
-      }
-    }
+// One square of a piece on the table.
+data Square { source: Size, x: Int, y: Int }
+
+// Draws any cut that runs below this square or on its right. A cell holds only one character, so a
+// cut below is also an underline, which carries it on under another cut or a name.
+fn draw_edges(edit frame: Frame, job: Job, square: Square, left: Int, ground: Rgb) {
+  (column, row) = (left + 2 * square.x, 1 + square.y)
+  below = line_color(job, square, :lengthwise)
+  if below is some(color) {
+    frame.put(column, row, "▁▁", Style { ..ink(color, ground), underline: true })
+  }
+
+  if line_color(job, square, :crosswise) is some(color) {
+    frame.put(column + 1, row, "▕", Style { ..ink(color, ground), underline: below is not none })
   }
 }
 
+// An underline has the color of its letters. So a name that lies along a cut is written in the
+// cut's color, on a paler ground where that can be read.
+fn draw_name(edit frame: Frame, job: Job, mark: Mark, left: Int, color: Rgb, ground: Rgb) {
+  spot = mark.spot
+  for at, letter in mark.panel.part.name.first_bytes(2 * spot.piece.length - 1).char_list() {
+    square = Square { source: spot.source, x: spot.x + at / 2, y: spot.y }
+    style = if line_color(job, square, :lengthwise) is some(line) {
+      Style { ..ink(line, ground.mixed(white, 70)), underline: true }
+    } else {
+      ink(color, ground)
+    }
+
+    frame.put(left + 2 * spot.x + at, 1 + spot.y, "{letter}", style)
+  }
+}
+
+// Returns the color of the cut that runs this way past the square, if any does. It's a chalk line
+// until the scissors have passed, and a dark gap afterward.
+fn line_color(job: Job, square: Square, way: Way) -> Rgb? {
+  for at, mark in job.layout.marks {
+    for index, cut in mark.cuts {
+      if cut.way != way { continue }
+      distance = distance_along(cut, square) else continue
+      is_cut = distance < scissors_distance(mark, index, job.progress - at * effort_per_panel)
+      return if is_cut { shadow } else { chalk }
+    }
+  }
+
+  none
+}
+
 // Returns how far along the cut this square is, if it's on the cut's near side and touches it.
-fn distance_along(cut: Cut, square: Spot) -> Int? {
+fn distance_along(cut: Cut, square: Square) -> Int? {
   whole = cut.through
   if whole.source != square.source or not has_square(whole, square.x, square.y) { return none }
   match cut.way {
