@@ -26,6 +26,9 @@ pub type Stripes = down | across | any_way
 // it's laid out for sewing.
 pub data Panel { part: Part, height: Side, width: Side, stripes: Stripes, left: u8, top: u8 }
 
+// A panel has this one size, whichever way it lies on the cloth.
+pub fn Panel.size_text(self) -> Text { "{@height}×{@width}" }
+
 // An order is cut from one fabric, or as patchwork from whatever is in the basket.
 pub type Material = cloth(Fabric) | scraps
 

@@ -73,8 +73,9 @@ fn draw_cutting(edit frame: Frame, job: Job) {
     draw_piece(edit frame, job, source, 2 + 2 * left)
   }
 
-  (panel, from) = (mark.spot.piece, mark.from.piece)
-  caption = "Cutting a {mark.panel.part.name}, {panel.length}×{panel.width}, from a piece {from.length}×{from.width}"
+  (panel, from) = (mark.panel, mark.from.piece)
+  caption =
+    "Cutting a {panel.part.name}, {panel.size_text()}, from a piece {from.length}×{from.width}"
   frame.put(2, rows - 1, caption, ink(cream, board))
 }
 

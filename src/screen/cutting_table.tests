@@ -66,6 +66,10 @@ fn cutting_abenas_sleeve() -> Frame {
   draw(shop)
 }
 
+test "a panel that lies crosswise has the size that Orders gives, and its piece is length by width" {
+  expect cutting_abenas_sleeve().text().contains("Cutting a sleeve, 3×4, from a piece 17×10")
+}
+
 test "on Abena's shirt, the cuts beside the front and under the collar have no gaps" {
   frame = cutting_abenas_sleeve()
   cells = cells_of(frame)

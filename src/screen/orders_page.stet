@@ -82,5 +82,5 @@ fn describe(panel: Panel, is_striped: Bool) -> Text {
   }
 
   name = if panel.part is :patch { "" } else { "{panel.part.name} " }
-  "{name}{panel.height}×{panel.width}{arrow}"
+  "{name}{panel.size_text()}{arrow}"
 }
