@@ -218,6 +218,7 @@ pub fn Stock.toggle_pin(edit self, at: Size) {
 
 pub fn Stock.throw_out(edit self, at: Size) {
   require at < @pieces.size
+  proved require not @pieces[at].is_pinned
 
   claim @pieces == (old @pieces).without(at)
   claim if not belongs_on_shelf((old @pieces)[at]) { lengths(@pieces) == lengths(old @pieces) }

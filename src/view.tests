@@ -1,6 +1,7 @@
 // A Session runs the view with no terminal.
 import ./calendar { ticks_per_day }
 import ./cloth { Piece }
+import ./helpers { piece }
 import ./tools { Tool }
 import ./workshop { Stage, Workshop }
 
@@ -131,7 +132,25 @@ test "scraps can be chosen, pinned and thrown out" {
   _ = player.press("hx")
   expect player.app.shop.stock.basket()[..2] == [Piece { ..second, is_pinned: true }, third]
   expect player.app.shop.stock.waste == waste + first.area()
-  expect player.press("x".repeat(12) + "plh").contains("The basket is empty.")
+  expect player.press("p" + "x".repeat(12) + "plh").contains("The basket is empty.")
+}
+
+test "x leaves a pinned scrap alone until it's unpinned" {
+  var player = Player()
+  player.app.shop = Workshop.opening_day(1)
+  player.skip_until(shop => shop.job?.stage == :sewing)
+  _ = player.press(" 4")
+  waste = player.app.shop.stock.waste
+  large = piece(:indigo, 5, 9)
+  others: List<Piece> = [piece(:indigo, 2, 4), piece(:indigo, 2, 2)]
+  expect player.app.shop.stock.basket() == [large] + others
+
+  expect player.press("px").contains("That scrap is pinned. Press p to unpin it first.")
+  expect player.app.shop.stock.basket() == [Piece { ..large, is_pinned: true }] + others
+  expect player.app.shop.stock.waste == waste
+
+  expect not player.press("px").contains("That scrap is pinned.")
+  expect player.app.shop.stock.basket() == others and player.app.shop.stock.waste == waste + 45
 }
 
 // Lets time pass as the running game does, so the selections see it.

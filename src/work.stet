@@ -10,7 +10,7 @@ const mends_below_coins = 100
 const ticks_per_mend = 15
 
 pub fn Workshop.tick(edit self) {
-  // Only the player throws out a scrap regardless of its pin.
+  // Only the player does what x and p do.
   claim Stock.throw_out never called and Stock.toggle_pin never called
 
   // So he never reaches the panic in take_next_order.

@@ -202,13 +202,23 @@ pub fn Workshop.toggle_pin(edit self, scrap: Size) {
   @review_bench()
 }
 
-pub fn Workshop.throw_out(edit self, scrap: Size) {
+// Returns false, and leaves the scrap alone, if it's pinned.
+pub fn Workshop.throw_out(edit self, scrap: Size) -> Bool {
   claim scrap < scraps(old @stock.pieces).size
-    and scraps(@stock.pieces) == scraps(old @stock.pieces).without(scrap)
+    and result == not scraps(old @stock.pieces)[scrap].is_pinned
+  claim if result {
+    scraps(@stock.pieces) == scraps(old @stock.pieces).without(scrap)
+  } else {
+    identical(self, old self)
+  }
+
   claim lengths(@stock.pieces) == lengths(old @stock.pieces)
 
-  @stock.throw_out(@stock.position_of_scrap(scrap))
+  at = @stock.position_of_scrap(scrap)
+  if @stock.pieces[at].is_pinned { return false }
+  @stock.throw_out(at)
   @review_bench()
+  true
 }
 
 pub fn Workshop.move_to_front(edit self, seat: Size) {

@@ -251,7 +251,7 @@ fn Workshop.act(edit self, action: Action) {
       @seat("Ama", garment, if garment.is_patchwork { :scraps } else { :cloth(fabric) }, size)
     :set_rule(narrowest, area) => @set_keep_rule(KeepRule { narrowest, smallest_area: area })
     :pin(at) => if scraps > 0 { @toggle_pin(at % scraps) }
-    :throw_out(at) => if scraps > 0 { @throw_out(at % scraps) }
+    :throw_out(at) => if scraps > 0 { _ = @throw_out(at % scraps) }
     :move_to_front(at) => if seats > 0 { @move_to_front(at % seats) }
     :turn_away(at) => if seats > 0 { @turn_away(at % seats) }
     :improve(tool) => _ = @improve(tool)

@@ -11,6 +11,7 @@ type Row = scraps | narrowest | smallest_area
 
 const picture_rows = bolt_width / 2
 const label_row = picture_rows
+const pinned_notice = "That scrap is pinned. Press p to unpin it first."
 
 pub fn handle_keys(edit app: App) {
   choose_row(edit app, Row.all.size)
@@ -18,8 +19,14 @@ pub fn handle_keys(edit app: App) {
   if step != 0 { adjust(edit app, step) }
 
   scrap = app.selected_scrap() else return
-  if is_typed('p') and confirm_scrap(edit app) { app.shop.toggle_pin(scrap) }
-  if is_typed('x') and confirm_scrap(edit app) { app.shop.throw_out(scrap) }
+  if is_typed('p') and confirm_scrap(edit app) {
+    app.shop.toggle_pin(scrap)
+    if app.notice == pinned_notice { app.notice.clear() }
+  }
+
+  if is_typed('x') and confirm_scrap(edit app) and not app.shop.throw_out(scrap) {
+    app.notice = pinned_notice
+  }
 }
 
 // Says whether the selected scrap is the one that the player chose.
