@@ -38,6 +38,31 @@ test "Ctrl-C saves too, but isn't a success" {
   expect main() == 130 and saved_shop().stock.bought == 480
 }
 
+test "in a small window, b buys nothing, and q and Ctrl-C still save and quit" {
+  run_as_written()
+  (key, exit_code) = each(("q", 0), ("\x03", 130))
+  Terminal.columns = 60
+  Stdin.after(0s, "2b")
+  Stdin.after(1050ms, "2b{key}")
+  expect main() == exit_code and saved_shop().stock.bought == 240 and saved_shop().now == 10
+}
+
+fn resize_after(time: Duration, columns: Int, rows: Int) {
+  Terminal.after(time, columns, rows)
+  Signals.after(time, :winch)
+}
+
+// Each key comes after the signal has been delivered, but before the next beat.
+test "keys stop working as soon as the window shrinks, and work as soon as it grows" {
+  run_as_written()
+  Stdin.after(0s, "2")
+  resize_after(1020ms, 60, 20)
+  Stdin.after(1050ms, "b4")
+  resize_after(2020ms, 80, 24)
+  Stdin.after(2050ms, "jbq")
+  expect main() == 0 and saved_shop().takings.spent == 50
+}
+
 test "after SIGTERM, the workshop is saved and the terminal is put back" {
   run_as_written()  // If the signal were lost, the program would rightly keep running.
   Stdin.after(500ms, "2b")

@@ -33,12 +33,20 @@ const weekdays: [Str; 7] = ["Mon", "Tue", "Wed", "Thu", "Fri", "Sat", "Sun"]
 pub fn show(edit app: App) {
   if ui.every("beat", beat) { app.beat() }
   if not app.notice.is_empty() and ui.after(app.notice, notice_time) { app.notice.clear() }
-  handle_keys(edit app)
-  ui.canvas((edit frame) => draw(edit frame, app))
+  if is_typed('q') { ui.quit() }
+  ui.with_size((columns, rows) => {
+    if columns < least_columns or rows < least_rows {
+      // The player can't see what a key would do, so all but these two are dropped.
+      ui.intercept_keys(event => event is not :key(:char('q'), :plain) | :key(:char('c'), :ctrl))
+      ui.canvas(draw_too_small)
+    } else {
+      handle_keys(edit app)
+      ui.canvas((edit frame) => draw(edit frame, app))
+    }
+  })
 }
 
 fn handle_keys(edit app: App) {
-  if is_typed('q') { ui.quit() }
   if is_typed(' ') { app.is_paused = not app.is_paused }
   if is_typed('?') { app.open(:help) }
   if is_typed('f') { app.change_speed() }
@@ -58,14 +66,14 @@ fn handle_keys(edit app: App) {
   }
 }
 
+fn draw_too_small(edit screen: Frame) {
+  screen.put_frame(0, 0, blank(screen.columns, screen.rows))
+  screen.put(0, 0, "Please enlarge the window", plain)
+  screen.put(0, 1, "to {least_columns}×{least_rows}, or q to quit.", plain)
+}
+
 fn draw(edit screen: Frame, app: App) {
   screen.put_frame(0, 0, blank(screen.columns, screen.rows))
-  if screen.columns < least_columns or screen.rows < least_rows {
-    screen.put(0, 0, "Please enlarge the window", plain)
-    screen.put(0, 1, "to {least_columns}×{least_rows}, or q to quit.", plain)
-    return
-  }
-
   columns = min(screen.columns, most_columns)
   left = (screen.columns - columns) / 2
   screen.put_frame(left, 0, header(columns, app))

@@ -66,6 +66,39 @@ test "a window that's too small says so" {
   expect player.screen().contains("Please enlarge the window")
 }
 
+test "keys that are pressed in a small window do nothing, then or later" {
+  var player = Player()
+  player.app = App { shop: Workshop.opening_day(1) }
+  _ = player.press(" 2")
+  player.session.resize((60, 20))
+
+  // The keys may come before the small window has been drawn.
+  if each(true, false) { _ = player.screen() }
+  _ = player.press("bs 4")
+  player.session.resize((80, 24))
+  screen = player.watch(5)
+  expect screen.contains("paused") and screen.contains("150 coins") and player.app.page == :cloth
+  expect player.app.shop.standing_orders.is_empty()
+  expect player.press("b").contains("110 coins")
+}
+
+test "in a small window, time passes and q is the only key that does anything, on any page" {
+  var player = Player(each((79, 24), (80, 23), (0, 0)))
+  player.app = App { shop: Workshop.opening_day(1), page: each(Page.all) }
+  player.skip_until(shop => not shop.stock.basket().is_empty() and not shop.bench.is_empty())
+  before = copy player.app
+  for key in ["\t", "\x1b[A", down, "\x1b[C", "\x1b[D"] { _ = player.press(key) }
+  for code in u8(' ')..='~' {
+    if code != 'q' { _ = player.press("{Char(code)}") }
+    expect player.app == before and not player.session.has_quit()
+  }
+
+  _ = player.watch(10)
+  expect player.app.shop.now == before.shop.now + 10
+  _ = player.press("q")
+  expect player.session.has_quit()
+}
+
 // Lets time pass, without drawing it, until the workshop is in the state that a test needs.
 fn Player.skip_until(edit self, is_ready: fn(Workshop) -> Bool) {
   while not is_ready(@app.shop) {
@@ -349,9 +382,11 @@ test "while he's idle, the table shows what's on the shelf" {
 
 test "any keys can be pressed, in a window of any size" (choices: List<u8>, columns: u8, rows: u8) {
   set_time_limit(120s)
-  var player = Player((Int(columns), Int(rows) / 4))
+  var player = Player()
   _ = player.press("bjbjb")
   player.skip_until(shop => shop.stock.basket().size > 0)
+  player.session.resize((Int(columns), Int(rows) / 4))
+  _ = player.screen()
   for choice in choices {
     events = player.session.active_events()
     player.session.send_event(events[choice % events.size])
