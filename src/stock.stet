@@ -73,8 +73,10 @@ pub spec fn is_thinned(before: [Piece], after: [Piece], room: Int) -> Bool {
 pub fn Stock.new() -> Stock { Stock {} }
 
 // Returns the lengths of this fabric that are on the shelf.
-pub fn Stock.shelf(self, fabric: Fabric) -> List<Piece> {
-  @pieces.filter(piece => piece.fabric == fabric and not piece.is_scrap())
+pub fn Stock.shelf(self, fabric: Fabric) -> List<Piece> { on_shelf(@pieces, fabric) }
+
+pub fn on_shelf(pieces: [Piece], fabric: Fabric) -> List<Piece> {
+  pieces.filter(piece => piece.fabric == fabric and not piece.is_scrap())
 }
 
 pub fn Stock.basket(self) -> List<Piece> {

@@ -138,9 +138,11 @@ fn Workshop.start_day(edit self) {
   }
 }
 
-// Short lengths can add up and still be no use, so a customer who's held up counts too.
+// The porter goes by the shelf as it will be once the table is clear. Short lengths can add up and
+// still be no use, so a customer who's held up counts too.
 fn Workshop.is_running_out(self, fabric: Fabric) -> Bool {
-  @stock.shelf(fabric).sum(piece => piece.length) < low_shelf_length or @held_up_by(fabric) > 0
+  shelf = on_shelf(@stock.pieces_after_cutting(@keep_rule, @basket_room()), fabric)
+  shelf.sum(piece => piece.length) < low_shelf_length or @held_up_by(fabric) > 0
 }
 
 // Returns how many customers are waiting for more of this fabric.

@@ -10,7 +10,9 @@ import ./layout { Layout }
 import ./market
 import ./orders { Garment, Order }
 import ./planner { missing_part, uses_smallest_pieces }
-import ./stock { KeepRule, Stock, is_thinned, lengths, pinned, put_away, scraps, with_pin_toggled }
+import ./stock {
+  KeepRule, Stock, is_thinned, lengths, on_shelf, pinned, put_away, scraps, with_pin_toggled,
+}
 import ./tools { Level, Tool }
 
 const starting_coins = 150

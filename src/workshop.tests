@@ -1,4 +1,5 @@
 import ./cloth { Side }
+import ./helpers { order_of }
 import ./orders { GarmentSize, Material }
 import ./slow_cutter { panels_placed }
 
@@ -143,15 +144,69 @@ test "the porter brings a standing order in the morning, if it's low and can be 
   expect shop.journal.last()?.text == "There weren't enough coins for the porter's wax print."
 }
 
-// NOTES.md asks the owner about this.
-test "the porter doesn't count a bolt that's on the table" {
+// It's the last tick before dawn, and he's cutting this order from the only bolt, whose fabric is
+// on standing order.
+fn cutting_before_dawn(order: Order) -> Workshop {
+  :cloth(fabric) = order.material else panic("patchwork isn't cut from a bolt")
   var shop = Workshop(quiet_seed)
-  _ = shop.buy_bolt(:calico)
-  shop.toggle_standing_order(:calico)
+  _ = shop.buy_bolt(fabric)
+  shop.toggle_standing_order(fabric)
   shop.wait(ticks_per_day - 5)
-  shop.seat("Ama", :bag, :cloth(:calico), :small)
+  shop.greet(Visitor { name: "Ama", order, budget: 100 })
+  shop.wait(4)
+  expect shop.job?.stage == :cutting and shop.stock.pieces.is_empty()
+  shop
+}
+
+test "the porter counts what will come back from the table" {
+  (order, comes_back, cost) = each(
+    (Order(:bag, :small, :cloth(:calico)), 18, 0),
+    (order_of(:cloth(:indigo), [(12, 10, :down)]), 12, 0),
+    (order_of(:cloth(:indigo), [(13, 10, :down)]), 11, 65),
+    (Order(:shirt, :medium, :cloth(:indigo)), 8, 65),
+    // What comes back is long, but it's a scrap.
+    (order_of(:cloth(:indigo), [(24, 1, :down)]), 0, 65),
+  )
+  var shop = cutting_before_dawn(order)
+  (coins, fabric) = (shop.coins, shop.standing_orders.keys()[0])
+  bolts = if cost == 0 { 0 } else { 1 }
+  shop.tick()
+  expect shop.coins == coins - cost and shop.stock.bought == 240 * (1 + bolts)
   shop.wait(ticks_per_day / 2)
-  expect shop.stock.shelf(:calico).sum(piece => piece.length) > 24 + 12
+  expect shop.stock.shelf(fabric).sum(piece => piece.length) == comes_back + 24 * bolts
+}
+
+test "the porter comes for a customer who's held up, though half a bolt will come back" {
+  var shop = cutting_before_dawn(order_of(:cloth(:calico), [(12, 10, :down)]))
+  shop.seat("Ben", :shirt, :cloth(:calico), :large)
+  shop.tick()
+  expect shop.stock.bought == 480 and shop.bench[0].missing is none
+}
+
+test "at every dawn, the porter brings just what would be short if the cutting were done" (
+  seed: u64,
+) {
+  set_time_limit(120s)
+  var shop = left_alone(seed, weeks: 0)
+  shop.earn(100_000)
+  for _ in 0..21 {
+    shop.wait(ticks_per_day - 1 - shop.now % ticks_per_day)
+    var later = copy shop
+    while later.stock.table is not none { later.carry_on() }
+    short = Fabric.all.filter(fabric => {
+      is_held_up = shop.bench.any(customer => {
+        customer.order.material == :cloth(fabric)
+          and panels_placed(customer.order, later.stock.pieces) < customer.order.panels.size
+      })
+
+      is_held_up or later.stock.shelf(fabric).sum(piece => piece.length) < 12
+    })
+
+    var at_dawn = copy shop
+    at_dawn.start_day()
+    expect at_dawn.stock.pieces == shop.stock.pieces + short.map(Piece.bolt)
+    shop.tick()
+  }
 }
 
 test "a player with no coins and no cloth can buy a bolt again within three days" (seed: u64) {
