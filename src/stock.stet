@@ -1,9 +1,9 @@
 // All the cloth in the workshop, and the books that say where the rest went.
 import bytes { Bytes }
 import ./cloth { Fabric, Piece, Side, total_area }
-import ./cuts { Spot }
-import ./layout { Layout, offcut_area, panel_area }
+import ./layout { Layout, panel_area }
 import ./orders { Order }
+import ./pins { leftovers, pinned }
 import ./planner { find_plan, missing_part, uses_smallest_pieces }
 
 // Which scraps are worth keeping.
@@ -33,8 +33,6 @@ spec fn area_on(table: Layout?) -> Int {
   if table is some(layout) { total_area(layout.taken) } else { 0 }
 }
 
-pub spec fn pinned(pieces: [Piece]) -> [Piece] { pieces.filter(piece => piece.is_pinned) }
-
 // These say again what the notes mean by a scrap, so that a slip in the code can't hide in a claim.
 spec fn belongs_on_shelf(piece: Piece) -> Bool { piece.width >= 10 and piece.length >= 6 }
 
@@ -49,16 +47,15 @@ spec fn spare(pieces: [Piece]) -> [Piece] {
   pieces.filter(piece => not belongs_on_shelf(piece) and not piece.is_pinned)
 }
 
-// The offcuts that he puts away, each with the fabric, shape and stripes that it had on the table.
-pub spec fn put_away(offcuts: [Spot], rule: KeepRule) -> [Piece] {
-  offcuts
-    .map(spot => Piece { ..spot.piece, is_pinned: false })
-    .filter(
-      piece => belongs_on_shelf(piece)
-        or (piece.length >= rule.narrowest
-          and piece.width >= rule.narrowest
-          and piece.length * piece.width >= rule.smallest_area)
-    )
+// The offcuts that he puts away.
+pub spec fn put_away(offcuts: [Piece], rule: KeepRule) -> [Piece] {
+  offcuts.filter(
+    piece => belongs_on_shelf(piece)
+      or piece.is_pinned
+      or (piece.length >= rule.narrowest
+        and piece.width >= rule.narrowest
+        and piece.length * piece.width >= rule.smallest_area)
+  )
 }
 
 // Says that `after` is `before`, less just enough of its oldest spare scraps to fit in the basket.
@@ -120,18 +117,20 @@ pub fn Stock.clear_table(edit self, rule: KeepRule, room: Size) -> Layout {
 
   claim old @table == some(result) and @table is none
   claim @bought == old @bought and @panels == old @panels + panel_area(result.marks)
-  claim pinned(@pieces) == pinned(old @pieces)
-  claim is_thinned(old @pieces + put_away(result.offcuts, rule), @pieces, room)
+  claim is_thinned(old @pieces + put_away(leftovers(result), rule), @pieces, room)
+
+  // No pinned scrap is thrown out, and nor is an offcut that has taken over a pin.
+  claim pinned(@pieces) == pinned(old @pieces) + pinned(leftovers(result))
 
   layout = @table.take() else panic("the table is empty")
+  offcuts = leftovers(layout)
   var thrown_out = 0
-  for at, offcut in layout.offcuts {
+  for at, piece in offcuts {
     invariant total_area(@pieces) + thrown_out
-      == total_area(old @pieces) + offcut_area(layout.offcuts[..at])
-    invariant @pieces == old @pieces + put_away(layout.offcuts[..at], rule)
+      == total_area(old @pieces) + total_area(offcuts[..at])
+    invariant @pieces == old @pieces + put_away(offcuts[..at], rule)
 
-    piece = Piece { ..offcut.piece, is_pinned: false }
-    if piece.is_scrap() and not rule.keeps(piece) {
+    if piece.is_scrap() and not piece.is_pinned and not rule.keeps(piece) {
       thrown_out += piece.area()
     } else {
       @pieces.push(piece)

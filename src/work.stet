@@ -21,12 +21,12 @@ pub fn Workshop.tick(edit self) {
     uses_smallest_pieces(job.customer.order, @stock.pieces + job.layout.taken, job.layout.marks)
   }
 
-  // A pinned scrap leaves the basket only to be cut.
+  // A pinned scrap leaves the basket only to be cut, and the offcut that takes its pin comes back.
   claim if old @job is none and @job is some(job) {
     is_permutation(pinned(@stock.pieces + job.layout.taken), pinned(old @stock.pieces))
       and job.layout.uses_all_taken()
   } else {
-    pinned(@stock.pieces) == pinned(old @stock.pieces)
+    pinned(@stock.pieces) == pinned(old @stock.pieces) + pins_back(old @stock.table, @stock.table)
   }
 
   // He doesn't stay idle while an order fits.
@@ -96,6 +96,11 @@ spec fn fee(before: Job?, after: Job?) -> Int {
 
 spec fn times_settled(deal: Customer, before: Job?, after: Job?) -> Int {
   if before is some(job) and after is none and job.customer.deal() == deal { 1 } else { 0 }
+}
+
+// The pinned offcuts that come back when the table goes from `before` to `after`.
+spec fn pins_back(before: Layout?, after: Layout?) -> [Piece] {
+  if before is some(layout) and after is none { pinned(leftovers(layout)) } else { [] }
 }
 
 spec fn is_further_on(job: Job, was: Job) -> Bool {
@@ -246,7 +251,7 @@ fn Workshop.carry_on(edit self) {
   // The offcuts are put away by the player's rule, in the basket that the player has.
   claim if old @stock.table is some(layout) and @stock.table is none {
     is_thinned(
-      old @stock.pieces + put_away(layout.offcuts, @keep_rule),
+      old @stock.pieces + put_away(leftovers(layout), @keep_rule),
       @stock.pieces,
       @basket_room(),
     )
@@ -254,7 +259,8 @@ fn Workshop.carry_on(edit self) {
     @stock.pieces == old @stock.pieces
   }
 
-  claim pinned(@stock.pieces) == pinned(old @stock.pieces)
+  claim pinned(@stock.pieces)
+    == pinned(old @stock.pieces) + pins_back(old @stock.table, @stock.table)
 
   var job = @job else panic("he has no job")
   job.progress += @effect(if job.stage is :cutting { :shears } else { :treadle })

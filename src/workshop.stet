@@ -9,9 +9,10 @@ import ./customers { Customer, Price, Visitor, quote }
 import ./layout { Layout }
 import ./market
 import ./orders { Garment, Order }
+import ./pins { leftovers, pinned }
 import ./planner { missing_part, uses_smallest_pieces }
 import ./stock {
-  KeepRule, Stock, is_thinned, lengths, on_shelf, pinned, put_away, scraps, with_pin_toggled,
+  KeepRule, Stock, is_thinned, lengths, on_shelf, put_away, scraps, with_pin_toggled,
 }
 import ./tools { Level, Tool }
 

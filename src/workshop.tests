@@ -1,5 +1,5 @@
 import ./cloth { Side }
-import ./helpers { order_of }
+import ./helpers { order_of, pinned_piece }
 import ./orders { GarmentSize, Material }
 import ./slow_cutter { panels_placed }
 
@@ -112,6 +112,28 @@ test "scraps from two garments become patchwork, at no cost in cloth" {
 
   shop.wait(250)
   expect shop.takings.orders == 3 and shop.takings.from_patchwork == 17 and shop.stock.bought == 480
+}
+
+test "the bench counts on the offcut that will take over a pin" {
+  var shop = Workshop(quiet_seed)
+  _ = shop.buy_bolt(:indigo)
+  shop.greet(Visitor {
+    name: "Ama",
+    order: order_of(:cloth(:indigo), [(24, 6, :down)]),
+    budget: 100,
+  })
+
+  shop.wait(30)
+  shop.toggle_pin(0)
+  shop.set_keep_rule(KeepRule { narrowest: 10 })
+  for name in ["Ben", "Cal"] {
+    shop.greet(Visitor { name, order: order_of(:cloth(:indigo), [(9, 4, :down)]), budget: 100 })
+  }
+
+  shop.wait(1)
+  expect shop.job?.customer.name == "Ben" and shop.bench[0].missing is none
+  shop.wait(60)
+  expect shop.stock.pieces == [pinned_piece(:indigo, 6, 4)] and shop.stock.waste == 0
 }
 
 test "a festival week brings a rush" {
