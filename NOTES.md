@@ -37,8 +37,8 @@ None.
 - The selection keeps to the customer or scrap that the player chose as the list changes. If that
   one goes, the mark fades, and the next x, p or n only says so. Scraps that are exactly alike may
   stand in for one another.
-- A price is from 1 to 999, and is for a medium garment. The quote varies with size and fabric, and
-  is fixed when the customer sits down.
+- A price is from 1 to 999, and a step that would pass either end stops there. It's for a medium
+  garment. The quote varies with size and fabric, and is fixed when the customer sits down.
 - A day is 30 seconds at normal speed. Weeks 2, 5, 8 and so on are festivals, with two and a half
   times the visitors, who pay more. Half of them want the festival's own garment.
 - Cloth prices change each Monday. A festival's own fabric is dear during it.
@@ -49,7 +49,10 @@ None.
 - In a window that's too small, the game goes on unseen, and only q and Ctrl-C work. Other keys,
   even Ctrl-Z, are dropped and don't act later.
 - With 256 colors, the leaves are green and the trunk and the table are brown, at any time of day,
-  and the five fabrics are easy to tell apart.
+  and the five fabrics are easy to tell apart. Only the sky shows the dusk there, and a panel that
+  isn't yet sewn shows only its weave.
+- Every cut, chalked or made, is drawn unbroken except under the scissors. A name that lies along a
+  cut is underlined by it, and takes its color.
 - When the week and the coins leave no room for the game's name, the header shortens it to "Tailor".
 - Time stands still while the game is closed.
 - The game is saved every 10 seconds and at the end. It won't start if the save is damaged or is

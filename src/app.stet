@@ -1,4 +1,5 @@
 // The game, together with where the player is in its pages and how fast time is passing.
+import ./screen/paint { Palette }
 import ./selection { Selection }
 import ./workshop { Workshop }
 
@@ -28,6 +29,8 @@ pub data App {
   scrap: Selection = Selection {},
   speed: Speed = :normal,
   is_paused: Bool = false,
+  // The colors that suit the terminal.
+  palette: Palette = :full,
   // Why the last key did nothing, or some other warning.
   notice: Text = "",
 }

@@ -74,6 +74,7 @@ fn play(path: Path) -> ui.Ending {
   var app = loaded
   options = ui.Options { uses_mouse: false }
   (ending, received) = terminal.full_screen(time_to_stop, screen => with ScreenIo = screen.io() {
+    if ScreenIo.palette() is :ansi256 { app.palette = :coarse }
     ui.run(edit app, options, (edit draft, edit provider) => with ui.View = edit provider {
       view.show(edit draft)
       autosave(folder, edit draft)

@@ -63,6 +63,15 @@ test "keys stop working as soon as the window shrinks, and work as soon as it gr
   expect main() == 0 and saved_shop().takings.spent == 50
 }
 
+test "the table's color suits the terminal" {
+  run_as_written()
+  (color_term, board) = each(("", "48;5;94m"), ("truecolor", "48;2;107;74;48m"))
+  Env.vars["TERM"] = "xterm-256color"
+  Env.vars["COLORTERM"] = color_term
+  Stdin.after(1s, "q")
+  expect main() == 0 and Stdout.out.contains(board)
+}
+
 test "after SIGTERM, the workshop is saved and the terminal is put back" {
   run_as_written()  // If the signal were lost, the program would rightly keep running.
   Stdin.after(500ms, "2b")

@@ -80,9 +80,19 @@ fn draw(edit screen: Frame, app: App) {
   screen.put_frame(
     left,
     1,
-    yard.draw(app.shop, columns - cutting_table.columns, yard_rows, app.speed is :racing),
+    yard.draw(
+      app.shop,
+      columns - cutting_table.columns,
+      yard_rows,
+      app.palette,
+      app.speed is :racing,
+    ),
   )
-  screen.put_frame(left + columns - cutting_table.columns, 1, cutting_table.draw(app.shop))
+  screen.put_frame(
+    left + columns - cutting_table.columns,
+    1,
+    cutting_table.draw(app.shop, app.palette),
+  )
   screen.put_frame(left, yard_rows + 1, tabs(columns, app.page))
   screen.put_frame(left, yard_rows + 2, page_body(columns, screen.rows - yard_rows - 4, app))
   screen.put_frame(left, screen.rows - 2, footer(columns, app))

@@ -361,9 +361,9 @@ test "the treadle moves while he sews" {
   var player = Player()
   _ = player.press("bjbjb")
   player.skip_until(shop => shop.job?.stage == :sewing)
-  before = yard.draw(player.app.shop, 28, 12).text()
+  before = yard.draw(player.app.shop, 28, 12, :full).text()
   _ = player.watch(3)
-  expect yard.draw(player.app.shop, 28, 12).text() != before
+  expect yard.draw(player.app.shop, 28, 12, :full).text() != before
 }
 
 test "Tab goes through every page, and ? opens the help" {

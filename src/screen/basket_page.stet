@@ -5,7 +5,7 @@ import ../cloth { Piece, bolt_length, bolt_width }
 import ../selection { Selection }
 import ../stock { KeepRule }
 import ./keys { choose_row, is_typed, sideways_step }
-import ./paint { faint, ink, look_of, paper, plain, row_title, strong }
+import ./paint { Palette, faint, ink, paper, plain, row_title, strong }
 
 type Row = scraps | narrowest | smallest_area
 
@@ -100,7 +100,7 @@ pub fn draw(edit frame: Frame, app: App) {
       faint
     }
 
-    draw_scrap(edit frame, left, basket[at], label_style)
+    draw_scrap(edit frame, left, basket[at], label_style, app.palette)
     left += slot_width(basket[at])
   }
 }
@@ -110,8 +110,8 @@ fn size_of(scrap: Piece) -> Text { "{scrap.length}×{scrap.width}" }
 fn slot_width(scrap: Piece) -> Int { max(scrap.length, size_of(scrap).char_count() + 1) + 2 }
 
 // Here a square is one cell wide and half a cell high.
-fn draw_scrap(edit frame: Frame, left: Int, scrap: Piece, label_style: Style) {
-  look = look_of(scrap.fabric)
+fn draw_scrap(edit frame: Frame, left: Int, scrap: Piece, label_style: Style, palette: Palette) {
+  look = palette.look_of(scrap.fabric)
   whole_rows = scrap.width / 2
   weave = look.weave.repeat(scrap.length).char_list()
   for row in picture_rows - whole_rows..picture_rows {

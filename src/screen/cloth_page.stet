@@ -21,7 +21,7 @@ pub fn draw(edit frame: Frame, app: App) {
   for at, fabric in Fabric.all {
     row = at + 1
     row_title(edit frame, row, fabric.title, at == app.row)
-    swatch(edit frame, 17, row, fabric)
+    swatch(edit frame, 17, row, app.palette.look_of(fabric))
     price = app.shop.bolt_price(fabric)
     frame.put(21, row, number(price, 5), plain)
     if 10 * price < 9 * fabric.usual_price { frame.put(27, row, "cheap", good) }

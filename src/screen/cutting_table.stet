@@ -5,22 +5,21 @@ import ../cuts { Cut, Spot, Way }
 import ../layout { Mark }
 import ../orders { Part }
 import ../workshop { Job, Workshop, effort_per_panel }
-import ./paint { Look, Rgb, blank, cream, gold, ink, look_of, rgb, wood }
+import ./paint { Look, Palette, Rgb, blank, cream, gold, ink, rgb }
 
 pub const columns = 2 * bolt_length + 4
 pub const rows = bolt_width + 2
 
-const board = rgb(0x6b4a30)
 const chalk = rgb(0xff3d8b)
 const white = rgb(0xffffff)
 const shadow = rgb(0x120c08)
 
-pub fn draw(shop: Workshop) -> Frame {
-  var frame = blank(columns, rows, board)
+pub fn draw(shop: Workshop, palette: Palette) -> Frame {
+  var frame = blank(columns, rows, palette.board)
   job = shop.job else {
-    frame.put(2, 0, "The table is clear. On the shelf:", ink(gold, board))
-    draw_shelf(edit frame, shop)
-    frame.put(2, rows - 1, why_idle(shop), ink(cream, board))
+    frame.put(2, 0, "The table is clear. On the shelf:", ink(gold, palette.board))
+    draw_shelf(edit frame, shop, palette)
+    frame.put(2, rows - 1, why_idle(shop), ink(cream, palette.board))
     return frame
   }
 
@@ -28,23 +27,28 @@ pub fn draw(shop: Workshop) -> Frame {
     2,
     0,
     "{job.customer.name}'s {job.customer.order.title()}, for {job.customer.price}",
-    ink(gold, board),
+    ink(gold, palette.board),
   )
   match job.stage {
-    :cutting => draw_cutting(edit frame, job)
-    :sewing => draw_sewing(edit frame, job)
+    :cutting => draw_cutting(edit frame, job, palette)
+    :sewing => draw_sewing(edit frame, job, palette)
   }
 
   frame
 }
 
 // Each fabric is a strip that grows with its length, up to two bolts.
-fn draw_shelf(edit frame: Frame, shop: Workshop) {
+fn draw_shelf(edit frame: Frame, shop: Workshop, palette: Palette) {
   for at, fabric in Fabric.all {
-    (row, look) = (3 + at, look_of(fabric))
+    (row, look) = (3 + at, palette.look_of(fabric))
     length = shop.stock.shelf(fabric).sum(piece => piece.length)
-    frame.put(2, row, fabric.title, ink(cream, board))
-    frame.put(16, row, if length == 0 { "none" } else { "{length} long" }, ink(cream, board))
+    frame.put(2, row, fabric.title, ink(cream, palette.board))
+    frame.put(
+      16,
+      row,
+      if length == 0 { "none" } else { "{length} long" },
+      ink(cream, palette.board),
+    )
     frame.put(
       26,
       row,
@@ -66,17 +70,17 @@ fn why_idle(shop: Workshop) -> Str {
   }
 }
 
-fn draw_cutting(edit frame: Frame, job: Job) {
+fn draw_cutting(edit frame: Frame, job: Job, palette: Palette) {
   layout = job.layout
   mark = layout.marks[job.current_panel()]
   for (source, left) in pieces_in_view(layout.taken, mark.spot.source) {
-    draw_piece(edit frame, job, source, 2 + 2 * left)
+    draw_piece(edit frame, job, source, 2 + 2 * left, palette)
   }
 
   (panel, from) = (mark.panel, mark.from.piece)
   caption =
     "Cutting a {panel.part.name}, {panel.size_text()}, from a piece {from.length}×{from.width}"
-  frame.put(2, rows - 1, caption, ink(cream, board))
+  frame.put(2, rows - 1, caption, ink(cream, palette.board))
 }
 
 // He spreads out as many pieces as the table holds. Returns those in the same spread as `wanted`,
@@ -97,16 +101,16 @@ fn pieces_in_view(taken: [Piece], wanted: Size) -> List<(Size, Int)> {
   spread
 }
 
-fn draw_piece(edit frame: Frame, job: Job, source: Size, left: Int) {
+fn draw_piece(edit frame: Frame, job: Job, source: Size, left: Int, palette: Palette) {
   piece = job.layout.taken[source]
-  look = look_of(piece.fabric)
+  look = palette.look_of(piece.fabric)
   current = job.current_panel()
   for y in 0..piece.width {
     for x in 0..piece.length {
       owner = job.layout.marks.find_where(
         mark => mark.spot.source == source and has_square(mark.spot, x, y)
       )
-      square = if owner is some(at) { panel_look(look, at - current) } else { look }
+      square = if owner is some(at) { panel_look(look, at - current, palette) } else { look }
       frame.put(left + 2 * x, 1 + y, square.weave, ink(square.thread, square.ground))
       draw_edges(edit frame, job, Square { source, x, y }, left, square.ground)
     }
@@ -115,7 +119,7 @@ fn draw_piece(edit frame: Frame, job: Job, source: Size, left: Int) {
   for at, mark in job.layout.marks {
     if mark.spot.source != source { continue }
     color = if at < current { cream } else { shadow }
-    draw_name(edit frame, job, mark, left, color, panel_look(look, at - current).ground)
+    draw_name(edit frame, job, mark, left, color, panel_look(look, at - current, palette).ground)
   }
 
   mark = job.layout.marks[current]
@@ -129,8 +133,11 @@ fn has_square(spot: Spot, x: Int, y: Int) -> Bool {
 }
 
 // `turn` is 0 for the panel that's being cut, and negative for one that has been lifted off.
-fn panel_look(look: Look, turn: Int) -> Look {
-  if turn < 0 { return Look { ground: wood, thread: wood, weave: "  " } }
+fn panel_look(look: Look, turn: Int, palette: Palette) -> Look {
+  if turn < 0 {
+    return Look { ground: palette.hole, thread: palette.hole, weave: "  " }
+  }
+
   Look { ..look, ground: look.ground.mixed(white, if turn == 0 { 55 } else { 30 }) }
 }
 
@@ -218,7 +225,7 @@ fn draw_scissors(edit frame: Frame, mark: Mark, effort: Int, left: Int) {
   }
 }
 
-fn draw_sewing(edit frame: Frame, job: Job) {
+fn draw_sewing(edit frame: Frame, job: Job, palette: Palette) {
   marks = job.layout.marks
   current = job.current_panel()
   breadth = marks.map(mark => mark.panel.left + mark.panel.width).max() else panic("no panels")
@@ -226,7 +233,7 @@ fn draw_sewing(edit frame: Frame, job: Job) {
   (left, top) = (columns / 2 - breadth, 1 + (bolt_width - height) / 2)
 
   for at, mark in marks {
-    look = sewn_look(mark, at <= current)
+    look = sewn_look(mark, at <= current, palette)
     for y in 0..mark.panel.height {
       row = top + mark.panel.top + y
       frame.put(
@@ -240,31 +247,39 @@ fn draw_sewing(edit frame: Frame, job: Job) {
 
   panel = marks[current].panel
   stitches = 2 * panel.width * (job.progress % effort_per_panel) / effort_per_panel
-  seam = ink(shadow, sewn_look(marks[current], true).ground, bold: true)
+  seam = ink(shadow, sewn_look(marks[current], true, palette).ground, bold: true)
   frame.put(left + 2 * panel.left, top + panel.top, "╌".repeat(stitches) + "▼", seam)
   frame.put(
     2,
     rows - 1,
     "Sewing a {panel.part.name}, {current + 1} of {marks.size}",
-    ink(cream, board),
+    ink(cream, palette.board),
   )
 }
 
 // The stripes are drawn from how the panel was really cut, and not from what the order asked for.
-fn sewn_look(mark: Mark, is_attached: Bool) -> Look {
+fn sewn_look(mark: Mark, is_attached: Bool, palette: Palette) -> Look {
   fabric = mark.spot.piece.fabric
-  look = look_of(fabric)
+  look = palette.look_of(fabric)
   ground = look.ground.mixed(shadow, shading(mark.panel.part))
-  fade = if is_attached { 0 } else { 75 }
+  (ground_fade, thread_fade) = fading(is_attached, palette)
   Look {
-    ground: ground.mixed(board, fade),
-    thread: look.thread.mixed(board, fade),
+    ground: ground.mixed(palette.board, ground_fade),
+    thread: look.thread.mixed(palette.board, thread_fade),
     weave: if fabric.is_striped and mark.upright is :lengthwise {
       look.turned_weave
     } else {
       look.weave
     },
   }
+}
+
+// How far a panel's ground and thread fade into the table, in percent. With 256 colors there are no
+// shades between the two, so one that isn't yet sewn shows only its weave.
+table fading(is_attached: Bool, palette: Palette) -> (Int, Int) {
+  true  | _       => (0, 0)
+  false | :full   => (75, 75)
+  false | :coarse => (100, 0)
 }
 
 // Small parts are a little darker, so that they stand out from the ones that they touch.

@@ -1,10 +1,10 @@
 import random
-import extra/tui { Style }
 import ../customers { Customer }
 import ../helpers { order_of, piece }
 import ../orders { Garment, GarmentSize, Material, Order }
 import ../planner { find_plan }
 import ../workshop { Stage }
+import ./cells { Cell, among_256, cells_of, is_brown }
 
 fn job_for(order: Order, stock: [Piece], stage: Stage, progress: Size) -> Job {
   customer = Customer { name: "Ama", order, price: 1, leaves_at: 0 }
@@ -12,8 +12,13 @@ fn job_for(order: Order, stock: [Piece], stage: Stage, progress: Size) -> Job {
 }
 
 fn frame_of(job: Job) -> Frame {
-  var frame = blank(columns, rows, board)
-  if job.stage is :cutting { draw_cutting(edit frame, job) } else { draw_sewing(edit frame, job) }
+  var frame = blank(columns, rows, Palette.full.board)
+  if job.stage is :cutting {
+    draw_cutting(edit frame, job, :full)
+  } else {
+    draw_sewing(edit frame, job, :full)
+  }
+
   frame
 }
 
@@ -48,22 +53,14 @@ test "pieces that don't fit on the table together take turns" {
   expect pieces_in_view(taken, 3) == [(3, 0)]
 }
 
-data Cell { char: Char, style: Style }
+fn has_line_on_right(cell: Cell) -> Bool { cell.char is '▕' | '✂' }
 
-fn cells_of(frame: Frame) -> List<List<Cell>> {
-  frame.runs().map(runs => {
-    runs.flat_map(run => run.text.char_list().map(char => Cell { char, style: run.style }))
-  })
-}
+fn has_line_below(cell: Cell) -> Bool { cell.char is '▁' | '✂' or cell.style.underline }
 
-fn Cell.has_line_on_right(self) -> Bool { @char is '▕' | '✂' }
-
-fn Cell.has_line_below(self) -> Bool { @char is '▁' | '✂' or @style.underline }
-
-fn cutting_abenas_sleeve() -> Frame {
+fn cutting_abenas_sleeve(palette: Palette = :full) -> Frame {
   var shop = Workshop.opening_day(1)
   while shop.job?.current_panel() != 2 { shop.tick() }
-  draw(shop)
+  draw(shop, palette)
 }
 
 test "a panel that lies crosswise has the size that Orders gives, and its piece is length by width" {
@@ -72,13 +69,13 @@ test "a panel that lies crosswise has the size that Orders gives, and its piece 
 
 test "on Abena's shirt, the cuts beside the front and under the collar have no gaps" {
   frame = cutting_abenas_sleeve()
-  cells = cells_of(frame)
-  expect cells[1..=10].count(row => row[2 + 2 * 7 - 1].has_line_on_right()) == 10
+  grid = cells_of(frame)
+  expect grid[1..=10].count(row => has_line_on_right(row[2 + 2 * 7 - 1])) == 10
 
   row = frame.text().lines().find_where(line => line.contains("collar")) else panic("no collar")
   (before, _) = frame.text().lines()[row].cut_text("collar")
-  under_collar = cells[row][before.char_count()..][..2 * 5]
-  expect under_collar.all(cell => cell.has_line_below() and cell.style.color == chalk.color())
+  under_collar = grid[row][before.char_count()..][..2 * 5]
+  expect under_collar.all(cell => has_line_below(cell) and cell.style.color == chalk.color())
 }
 
 test "all through any order, every cut is drawn whole and every panel is named" (seed: u64) {
@@ -105,7 +102,7 @@ test "all through any order, every cut is drawn whole and every panel is named" 
 // Works out from the layout which cells should have a line on their right or below them, and checks
 // that just those do. The one cell with the scissors in it is let off.
 fn check_lines(job: Job) {
-  cells = cells_of(frame_of(job))
+  grid = cells_of(frame_of(job))
   spread = pieces_in_view(job.layout.taken, job.layout.marks[job.current_panel()].spot.source)
   var on_right = Set<(Int, Int)>(), below = Set<(Int, Int)>()
   for (source, start) in spread {
@@ -120,20 +117,38 @@ fn check_lines(job: Job) {
       }
 
       name = mark.panel.part.name.first_bytes(2 * mark.spot.piece.length - 1)
-      from_corner = cells[1 + mark.spot.y][2 + 2 * (start + mark.spot.x)..]
+      from_corner = grid[1 + mark.spot.y][2 + 2 * (start + mark.spot.x)..]
       for at, letter in name.char_list() {
         expect from_corner[at].char == letter or from_corner[at].char == '✂'
       }
     }
   }
 
-  expect cells.sum(row => row.count(cell => cell.char == '✂')) <= 1
-  for y, row in cells {
+  expect grid.sum(row => row.count(cell => cell.char == '✂')) <= 1
+  for y, row in grid {
     expect row.size == columns
     for x, cell in row {
       if cell.char == '✂' { continue }
-      expect cell.has_line_on_right() == on_right.has((x, y))
-      expect cell.has_line_below() == below.has((x, y))
+      expect has_line_on_right(cell) == on_right.has((x, y))
+      expect has_line_below(cell) == below.has((x, y))
     }
+  }
+}
+
+test "with 256 colors the table is brown, around the cloth and where a panel has been lifted" {
+  grid = cells_of(cutting_abenas_sleeve(:coarse))
+  for cell in [grid[0][0], grid[3][5], grid[rows - 1][columns - 1]] {
+    expect is_brown(among_256(cell.style.background))
+  }
+}
+
+test "with 256 colors, every panel shows against the table while he sews" {
+  fabric = each(Fabric.all)
+  job = job_for(Order(:shirt, :medium, :cloth(fabric)), [Piece.bolt(fabric)], :sewing, 0)
+  board = among_256(Palette.coarse.board.color())
+  for mark in job.layout.marks {
+    (sewn, waiting) = (sewn_look(mark, true, :coarse), sewn_look(mark, false, :coarse))
+    expect among_256(sewn.ground.color()) != board
+    expect [waiting.ground, waiting.thread].any(color => among_256(color.color()) != board)
   }
 }

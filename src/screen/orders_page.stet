@@ -38,7 +38,10 @@ pub fn draw(edit frame: Frame, app: App) {
     }
 
     row_title(edit frame, seat, customer.name, seat == app.seat.at)
-    if customer.order.material is :cloth(fabric) { swatch(edit frame, 11, seat, fabric) }
+    if customer.order.material is :cloth(fabric) {
+      swatch(edit frame, 11, seat, app.palette.look_of(fabric))
+    }
+
     frame.put(14, seat, customer.order.title(), plain)
     frame.put(42, seat, number(customer.price, 5), plain)
     frame.put(49, seat, meter(customer.leaves_at - shop.now, patience, 5), faint)

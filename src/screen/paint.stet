@@ -36,11 +36,26 @@ pub const strong = ink(gold, paper, bold: true)
 pub const good = ink(rgb(0x8fd16a), paper)
 pub const bad = ink(rgb(0xf08a6c), paper)
 
+// A terminal with 256 colors has few dark ones, and shows most dark greens and browns as gray. So
+// `coarse` has colors that it can show exactly. `hole` is where a panel has been lifted off the
+// cutting table's `board`.
+pub table Palette | board: Rgb    | hole: Rgb {
+  full            | rgb(0x6b4a30) | wood
+  coarse          | rgb(0x875f00) | rgb(0x875f00)
+}
+
 // A square of cloth is two cells wide. Each fabric has its own `weave`, so it can be told from the
 // others without color. Stripes have a second one, for when they run down the screen.
 pub data Look { ground: Rgb, thread: Rgb, weave: Str, turned_weave: Str = "" }
 
-pub table look_of(fabric: Fabric) -> Look {
+pub fn Palette.look_of(self, fabric: Fabric) -> Look {
+  look = full_look(fabric)
+
+  // The nearest of the 256 to indigo is a teal, which is too like the wax print.
+  if self is :coarse and fabric is :indigo { Look { ..look, ground: rgb(0x005faf) } } else { look }
+}
+
+table full_look(fabric: Fabric) -> Look {
   :calico => Look { ground: rgb(0xe3d5b5), thread: rgb(0xbfae88), weave: "· " }
   :khaki  => Look { ground: rgb(0x9c8c55), thread: rgb(0x857542), weave: "░░" }
   :indigo => Look { ground: rgb(0x2f4590), thread: rgb(0xaabcf0), weave: "──", turned_weave: "│ " }
@@ -48,8 +63,7 @@ pub table look_of(fabric: Fabric) -> Look {
   :wax    => Look { ground: rgb(0x14806e), thread: rgb(0xf5d04a), weave: "◆ " }
 }
 
-pub fn swatch(edit frame: Frame, column: Int, row: Int, fabric: Fabric) {
-  look = look_of(fabric)
+pub fn swatch(edit frame: Frame, column: Int, row: Int, look: Look) {
   frame.put(column, row, look.weave, ink(look.thread, look.ground))
 }
 

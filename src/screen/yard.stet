@@ -3,7 +3,7 @@ import extra/tui { Frame }
 import ../calendar { ticks_per_day }
 import ../customers { Customer }
 import ../workshop { Workshop }
-import ./paint { Rgb, look_of, rgb }
+import ./paint { Palette, Rgb, rgb }
 import ./pixels { Picture }
 
 const horizon = 18
@@ -120,10 +120,23 @@ table color_of(letter: u8) -> Rgb? {
   else => none
 }
 
+table tree_color(palette: Palette, letter: u8) -> Rgb? {
+  :coarse | 'l'        => rgb(0x008700)
+  :coarse | 'e'        => rgb(0x005f00)
+  :coarse | 'b' or 'B' => rgb(0x875f00)
+  _       | _          => color_of(letter)
+}
+
 const bright_colors = [rgb(0xe5484d), rgb(0xffd23f), rgb(0x3e63dd), rgb(0xd6409f), rgb(0x12a594)]
 
 // If the days are racing by, the sun stays at noon, so that the picture doesn't flash.
-pub fn draw(shop: Workshop, columns: Size, rows: Size, is_racing: Bool = false) -> Frame {
+pub fn draw(
+  shop: Workshop,
+  columns: Size,
+  rows: Size,
+  palette: Palette,
+  is_racing: Bool = false,
+) -> Frame {
   time_of_day = if is_racing { ticks_per_day / 2 } else { shop.now % ticks_per_day }
   var picture = Picture(columns, rows, rgb(0xc98d52))
   draw_sky(edit picture, time_of_day)
@@ -131,14 +144,16 @@ pub fn draw(shop: Workshop, columns: Size, rows: Size, is_racing: Bool = false) 
   // In a wide window, the tree moves in from the edge.
   left = (columns - 28) / 4
   picture.block(left, horizon + 2, 22, 3, rgb(0xa9713f))
-  picture.stamp(left, 0, tree, color_of)
+  picture.stamp(left, 0, tree, letter => tree_color(palette, letter))
   if shop.festival() is not none { draw_bunting(edit picture, left + 5, shop.now) }
 
   for seat, customer in shop.bench { draw_customer(edit picture, left + 21, seat, customer) }
 
-  draw_tailor(edit picture, left + 6, shop)
-  draw_basket(edit picture, left + 1, shop)
-  picture.tint(rgb(0x2a1a4a), dusk(time_of_day) / 3)
+  draw_tailor(edit picture, left + 6, shop, palette)
+  draw_basket(edit picture, left + 1, shop, palette)
+
+  // With 256 colors, this would turn the tree gray, so only the sky shows the dusk.
+  if palette is :full { picture.tint(rgb(0x2a1a4a), dusk(time_of_day) / 3) }
   picture.frame()
 }
 
@@ -171,7 +186,7 @@ fn draw_bunting(edit picture: Picture, left: Int, now: Int) {
   }
 }
 
-fn draw_tailor(edit picture: Picture, left: Int, shop: Workshop) {
+fn draw_tailor(edit picture: Picture, left: Int, shop: Workshop, palette: Palette) {
   top = 10
   is_pedaling = shop.is_mending() or shop.job?.stage == :sewing
   picture.stamp(left, top, tailor, color_of)
@@ -183,7 +198,7 @@ fn draw_tailor(edit picture: Picture, left: Int, shop: Workshop) {
   )
 
   job = shop.job else return
-  cloth = look_of(job.layout.marks[job.current_panel()].spot.piece.fabric).ground
+  cloth = palette.look_of(job.layout.marks[job.current_panel()].spot.piece.fabric).ground
   picture.block(left + 7, top + 6, 4, 1, cloth)
   picture.block(left + 7, top + 7, 2, if job.stage is :sewing { 3 } else { 1 }, cloth)
   if job.stage is :cutting {
@@ -192,10 +207,10 @@ fn draw_tailor(edit picture: Picture, left: Int, shop: Workshop) {
 }
 
 // The newest scraps are heaped on top.
-fn draw_basket(edit picture: Picture, left: Int, shop: Workshop) {
+fn draw_basket(edit picture: Picture, left: Int, shop: Workshop, palette: Palette) {
   picture.stamp(left, 20, basket, color_of)
   for at, scrap in shop.stock.basket().last_items(7) {
-    picture.dot(left + at % 4, 19 - at / 4, look_of(scrap.fabric).ground)
+    picture.dot(left + at % 4, 19 - at / 4, palette.look_of(scrap.fabric).ground)
   }
 }
 
