@@ -28,15 +28,16 @@ spec fn is_heir(offcuts: [Spot], source: Int, at: Int) -> Bool {
   }
 }
 
+spec fn takes_pin(layout: Layout, at: Int) -> Bool {
+  source = layout.offcuts[at].source
+  layout.taken[source].is_pinned and is_heir(layout.offcuts, source, at)
+}
+
 // Returns the offcuts as they leave the table, where each pinned piece has passed on its own pin.
 pub fn leftovers(layout: Layout) -> List<Piece> {
   // Each has the fabric, shape and stripes that it had on the table, and only an heir is pinned.
   claim result.size == layout.offcuts.size and every at, offcut in layout.offcuts {
-    result[at] == Piece {
-      ..offcut.piece,
-      is_pinned: layout.taken[offcut.source].is_pinned
-        and is_heir(layout.offcuts, offcut.source, at),
-    }
+    result[at] == Piece { ..offcut.piece, is_pinned: takes_pin(layout, at) }
   }
 
   // Cutting never adds to the number of pins.
@@ -44,6 +45,12 @@ pub fn leftovers(layout: Layout) -> List<Piece> {
 
   var pieces = layout.offcuts.map(offcut => Piece { ..offcut.piece, is_pinned: false })
   for source, whole in layout.taken {
+    invariant pinned(pieces).size <= pinned(layout.taken[..source]).size
+    invariant pieces.size == layout.offcuts.size and every at, offcut in layout.offcuts {
+      pieces[at]
+        == Piece { ..offcut.piece, is_pinned: offcut.source < source and takes_pin(layout, at) }
+    }
+
     if whole.is_pinned and heir_of(layout.offcuts, source) is some(at) {
       pieces[at].is_pinned = true
     }

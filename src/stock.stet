@@ -129,6 +129,7 @@ pub fn Stock.clear_table(edit self, rule: KeepRule, room: Size) -> Layout {
     invariant total_area(@pieces) + thrown_out
       == total_area(old @pieces) + total_area(offcuts[..at])
     invariant @pieces == old @pieces + put_away(offcuts[..at], rule)
+    invariant pinned(@pieces) == pinned(old @pieces) + pinned(offcuts[..at])
 
     if piece.is_scrap() and not piece.is_pinned and not rule.keeps(piece) {
       thrown_out += piece.area()
