@@ -40,6 +40,19 @@ pub fn leftovers(layout: Layout) -> List<Piece> {
     result[at] == Piece { ..offcut.piece, is_pinned: takes_pin(layout, at) }
   }
 
+  // If any useful part of a pinned piece is left, a part at least as large is still pinned.
+  claim every offcut in layout.offcuts {
+    if layout.taken[offcut.source].is_pinned
+        and offcut.piece.length >= 2
+        and offcut.piece.width >= 2 {
+      any at in 0..result.size {
+        result[at].is_pinned
+          and layout.offcuts[at].source == offcut.source
+          and result[at].length * result[at].width >= offcut.piece.length * offcut.piece.width
+      }
+    }
+  }
+
   // Cutting never adds to the number of pins.
   claim pinned(result).size <= pinned(layout.taken).size
 
@@ -49,6 +62,14 @@ pub fn leftovers(layout: Layout) -> List<Piece> {
     invariant pieces.size == layout.offcuts.size and every at, offcut in layout.offcuts {
       pieces[at]
         == Piece { ..offcut.piece, is_pinned: offcut.source < source and takes_pin(layout, at) }
+    }
+
+    invariant every offcut in layout.offcuts {
+      if offcut.source < source
+          and layout.taken[offcut.source].is_pinned
+          and can_inherit(offcut, offcut.source) {
+        any at in 0..layout.offcuts.size { is_heir(layout.offcuts, offcut.source, at) }
+      }
     }
 
     if whole.is_pinned and heir_of(layout.offcuts, source) is some(at) {

@@ -67,6 +67,22 @@ pub spec fn is_thinned(before: [Piece], after: [Piece], room: Int) -> Bool {
     and scraps(after).size == scraps(before).size - excess
 }
 
+// Says that the basket holds no more than `room`, even with a place kept for each pin that's on the
+// table. That could be undone by a pin on anything but a scrap, so there's none.
+pub spec fn Stock.fits_in(self, room: Int) -> Bool {
+  scraps(@pieces).size + pinned(taken_for(@table)).size <= room
+    and pins_only_scraps(@pieces)
+    and pins_only_scraps(taken_for(@table))
+}
+
+spec fn taken_for(table: Layout?) -> [Piece] {
+  if table is some(layout) { layout.taken } else { [] }
+}
+
+spec fn pins_only_scraps(pieces: [Piece]) -> Bool {
+  every piece in pieces { not (piece.is_pinned and belongs_on_shelf(piece)) }
+}
+
 pub fn Stock.new() -> Stock { Stock {} }
 
 // Returns the lengths of this fabric that are on the shelf.
@@ -85,6 +101,9 @@ pub fn Stock.basket(self) -> List<Piece> {
 pub fn Stock.add_bolt(edit self, fabric: Fabric) {
   claim @pieces == old @pieces + [Piece { fabric, length: 24, width: 10 }]
   claim @table == old @table and @bought == old @bought + 240
+  claim every room: Int {
+    if (old self).fits_in(room) { @fits_in(room) }
+  }
 
   bolt = Piece.bolt(fabric)
   @pieces.push(bolt)
@@ -104,10 +123,27 @@ pub fn Stock.lay_out(edit self, order: Order) {
   claim if @table is some(layout) { layout.uses_all_taken() }
   claim if @table is some(layout) { uses_smallest_pieces(order, old @pieces, layout.marks) }
   claim @bought == old @bought and @panels == old @panels and @waste == old @waste
+  claim every room: Int {
+    if (old self).fits_in(room) { @fits_in(room) }
+  }
 
   plan = find_plan(order, @pieces)
+  prove scraps(plan.untouched + plan.layout.taken).size == scraps(@pieces).size
+  proof pins_are_among_scraps(plan.layout.taken)
   @pieces = plan.untouched
   @table = plan.layout
+}
+
+proof fn pins_are_among_scraps(pieces: [Piece]) {
+  claim if pins_only_scraps(pieces) { pinned(pieces).size <= scraps(pieces).size }
+}
+
+proof fn scraps_are_pinned_or_spare(pieces: [Piece]) {
+  claim scraps(pieces).size <= pinned(pieces).size + spare(pieces).size
+}
+
+proof fn pins_decide(pieces: [Piece]) {
+  claim pins_only_scraps(pieces) == pins_only_scraps(pinned(pieces))
 }
 
 // Lifts the panels and puts the offcuts away. If the basket then has more than `room` scraps, the
@@ -118,6 +154,7 @@ pub fn Stock.clear_table(edit self, rule: KeepRule, room: Size) -> Layout {
   claim old @table == some(result) and @table is none
   claim @bought == old @bought and @panels == old @panels + panel_area(result.marks)
   claim is_thinned(old @pieces + put_away(leftovers(result), rule), @pieces, room)
+  claim if (old self).fits_in(room) { @fits_in(room) }
 
   // No pinned scrap is thrown out, and nor is an offcut that has taken over a pin.
   claim pinned(@pieces) == pinned(old @pieces) + pinned(leftovers(result))
@@ -138,7 +175,12 @@ pub fn Stock.clear_table(edit self, rule: KeepRule, room: Size) -> Layout {
     }
   }
 
+  prove if pins_only_scraps(layout.taken) { pins_only_scraps(offcuts) }
+  proof pins_are_among_scraps(old @pieces)
+  proof scraps_are_pinned_or_spare(@pieces)
+  proof pins_decide(@pieces)
   @waste += thrown_out + make_room(edit @pieces, room)
+  proof pins_decide(@pieces)
   @panels += layout.marks.sum(mark => mark.panel.height * mark.panel.width)
   layout
 }
@@ -214,6 +256,9 @@ pub fn Stock.toggle_pin(edit self, at: Size) {
   require at < @pieces.size
 
   claim @pieces == (old @pieces).with_item_at(at, with_pin_toggled((old @pieces)[at]))
+  claim every room: Int {
+    if (old self).fits_in(room) and not belongs_on_shelf((old @pieces)[at]) { @fits_in(room) }
+  }
 
   @pieces[at].is_pinned = not @pieces[at].is_pinned
 }
@@ -224,6 +269,9 @@ pub fn Stock.throw_out(edit self, at: Size) {
 
   claim @pieces == (old @pieces).without(at)
   claim if not belongs_on_shelf((old @pieces)[at]) { lengths(@pieces) == lengths(old @pieces) }
+  claim every room: Int {
+    if (old self).fits_in(room) { @fits_in(room) }
+  }
 
   @waste += @pieces.remove(at).area()
 }

@@ -74,6 +74,11 @@ pub type Workshop {
     if (old self).is_reviewed() { @is_reviewed() }
   }
 
+  // The basket never overflows.
+  claim every method {
+    if (old self).has_room() { @has_room() }
+  }
+
   // Nothing that the player does alters a deal, repeats one, or gets one paid.
   claim every pub method except [tick] {
     @job == old @job
@@ -89,6 +94,11 @@ pub type Workshop {
   // Only buying a bolt, and p and x on a scrap, touch the cloth.
   claim every pub method except [tick, buy_bolt, toggle_pin, throw_out] { @stock == old @stock }
 
+  // Of those, only p adds or removes a pinned scrap.
+  claim every pub method except [tick, toggle_pin] {
+    pinned(@stock.pieces) == pinned(old @stock.pieces)
+  }
+
 pub Workshop is Bytes { is_saved = true }
 
 // Says that "every panel fits" is shown for just those orders that he could lay out next.
@@ -98,6 +108,8 @@ pub spec fn Workshop.is_reviewed(self) -> Bool {
       == missing_part(customer.order, @stock.pieces_after_cutting(@keep_rule, @basket_room()))
   }
 }
+
+spec fn Workshop.has_room(self) -> Bool { @stock.fits_in(10 + 5 * @level(:basket)) }
 
 spec fn deals(bench: [Customer]) -> [Customer] { bench.map(customer => customer.deal()) }
 
@@ -111,14 +123,14 @@ spec fn Workshop.unpaid(self, deal: Customer) -> Int {
 
 // The same seed brings the same visitors at the same times.
 pub fn Workshop.new(seed: u64) -> Workshop {
-  claim result.is_reviewed()
+  claim result.is_reviewed() and result.has_room()
 
   Workshop { seed, coins: starting_coins, stock: Stock.new() }
 }
 
 // A new game has a bolt and a customer already, so there's something to watch from the start.
 pub fn Workshop.opening_day(seed: u64) -> Workshop {
-  claim result.is_reviewed()
+  claim result.is_reviewed() and result.has_room()
 
   var shop = Workshop(seed)
   shop.stock.add_bolt(:indigo)
