@@ -142,7 +142,7 @@ proof fn scraps_are_pinned_or_spare(pieces: [Piece]) {
   claim scraps(pieces).size <= pinned(pieces).size + spare(pieces).size
 }
 
-proof fn pins_decide(pieces: [Piece]) {
+proof fn only_pinned_ones_matter(pieces: [Piece]) {
   claim pins_only_scraps(pieces) == pins_only_scraps(pinned(pieces))
 }
 
@@ -175,12 +175,13 @@ pub fn Stock.clear_table(edit self, rule: KeepRule, room: Size) -> Layout {
     }
   }
 
+  // The pins alone fit in the basket, so there are enough spare scraps to make room.
   prove if pins_only_scraps(layout.taken) { pins_only_scraps(offcuts) }
   proof pins_are_among_scraps(old @pieces)
   proof scraps_are_pinned_or_spare(@pieces)
-  proof pins_decide(@pieces)
+  proof only_pinned_ones_matter(@pieces)
   @waste += thrown_out + make_room(edit @pieces, room)
-  proof pins_decide(@pieces)
+  proof only_pinned_ones_matter(@pieces)
   @panels += layout.marks.sum(mark => mark.panel.height * mark.panel.width)
   layout
 }
