@@ -12,14 +12,14 @@ just one. So he may refuse an order that could be cut.
     tmp/main              # saves in ~/.local/state/mango-tailor, or under $XDG_STATE_HOME
     tmp/main second-game  # saves in that folder instead
 
-It needs a terminal of at least 80×24, and looks best in full color.
+It needs a terminal of at least 80×24. It looks best in full color, and also suits 256 colors.
 
 | Key | Page | There you can |
 |-|-|-|
 | 1 | Orders | see whose panels fit, serve someone next (n) or turn them away (x) |
 | 2 | Cloth | buy a bolt (b), or have a porter keep a fabric in stock (s) |
 | 3 | Prices | change a price by 1 (← →) or by 5 (- +) |
-| 4 | Basket | pin a scrap (p), throw it out (x), or say how small a scrap he should keep (← →) |
+| 4 | Basket | pin a scrap (p), throw out one that isn't pinned (x), or say how small a scrap he should keep (← →) |
 | 5 | Books | see where every square of cloth has gone |
 | 6 | Tools | buy (b) a deeper basket, faster tools or a better sign |
 | 7 | Help | read a few lines of advice |
@@ -41,9 +41,16 @@ The proofs are about calls that finish. They don't show that the game never pani
   comes, among all the workshop's stock and the earlier panels' offcuts.
 - When he lays out an order, every piece either stays or goes to the table, just as it was. Offcuts
   come back with the same fabric, shape and direction of stripes.
-- When he puts offcuts away, he throws out only new scraps that your rule rejects, and then just
-  enough of the oldest unpinned ones to fit the basket. As time passes, a pinned scrap leaves the
-  basket only to be cut.
+- When he puts offcuts away, he throws out only new unpinned scraps that your rule rejects, and then
+  just enough of the oldest unpinned ones to fit the basket.
+- From a new game on, the basket never overflows, whatever you or he does. A save isn't checked for
+  this as it's loaded.
+
+**Pins**
+- A pinned scrap leaves the basket only to be cut. Throwing it out is refused until you unpin it.
+- Once the order is cut, each pinned scrap's pin is on its largest offcut that's at least 2 both
+  ways, or on the longer of two with the same area. That offcut comes back to the basket, whatever
+  your rule says. No other offcut is pinned, so cutting never adds to the number of pins.
 
 **Orders and coins**
 - The bench's "every panel fits" is never stale: in a new or loaded game, and after each tick or
@@ -75,13 +82,16 @@ The proofs are about calls that finish. They don't show that the game never pani
   fitting a shirt, uniform or bag on a new bolt. A cleverer one could fit some that both refuse.
 - Which of two pieces with the same area he takes, and that the stock stays in order of age when he
   takes some.
+- That a pin has no effect on which piece he picks, or how he cuts it.
 - That x, p and n act on the scrap or customer that you chose, though the list has moved. The step
   that finds it again is proved, and so is what x and p do to the basket, but not the keys.
 - That a player with nothing soon has a bolt that earns, and that a ruined shop recovers, with any
   standing orders.
-- The patterns, which fabrics have stripes, quotes, market prices, festivals, tools, when the porter
-  comes, and that the basket never overflows.
+- The patterns, which fabrics have stripes, quotes, market prices, festivals, tools, and when the
+  porter comes.
 - That a job goes through all of its cutting and sewing before it's paid.
-- That the screen shows what's really happening.
+- That the screen shows what's really happening, with every cut unbroken, and its look in 256
+  colors.
+- That only q and Ctrl-C work in a small window, and how far each key moves a price.
 - That it's the workshop you're playing that gets saved, that a save survives a crash, that a
   damaged one is noticed, and that a second copy is refused.
