@@ -10,11 +10,15 @@ None.
    cloth, with the stripes running the required way.
 3. Every cut goes straight from one edge of a piece to the opposite edge.
 4. Each panel comes from the smallest piece that suits it. A piece suits a panel if that panel fits
-   it, so he never takes a larger one to save an order.
+   it, so he never takes a larger one to save an order. For the rail, pinned scraps don't count.
 5. He never throws out a scrap that I've pinned, or the offcut that takes over its pin.
 6. Cutting never adds to the number of pins, and the basket never overflows.
 7. A customer pays the price that was agreed, once. I'm never in debt, and never stuck for good.
 8. My saved workshop is never damaged or replaced by a new one.
+9. Every garment begun for the rail is being made, is hanging, or has been sold exactly once.
+   Nothing is sold that he didn't cut and sew.
+10. He never cuts a pinned scrap for the rail, and never starts for the rail while a waiting
+    customer's order fits.
 
 ## Other rules that a player would notice
 - A square is 10 cm, and a bolt is 24 long and 10 wide. Stripes run along its length.
@@ -27,10 +31,11 @@ None.
 - He has one order at a time, and cloth isn't set aside for those who wait. So "every panel fits"
   is true of each order alone, given what will be left of the cloth that's being cut.
 - Patchwork comes only from scraps, and each patch is in another fabric than the one cut before it.
-- A pin has no effect on which piece he picks, or how he cuts it. Once the whole order is cut, each
-  pinned scrap passes its pin to its largest offcut that's at least 2 squares both ways, whatever
-  the rule for keeping scraps says. Of two with the same area, it's the one that's longer along the
-  bolt. If no offcut is 2 both ways, the pin ends. The other offcuts come back like any others.
+- For a customer, a pin has no effect on which piece he picks, or how he cuts it. Once the whole
+  order is cut, each pinned scrap passes its pin to its largest offcut that's at least 2 squares
+  both ways, whatever the rule for keeping scraps says. Of two with the same area, it's the one
+  that's longer along the bolt. If no offcut is 2 both ways, the pin ends. The other offcuts come
+  back like any others.
 - x leaves a pinned scrap alone, and says to unpin it first.
 - The rule for keeping scraps applies only to new offcuts. A new game keeps them all.
 - The bench has five seats. A customer waits for a day and a half, but never leaves once he starts.
@@ -44,7 +49,23 @@ None.
 - Cloth prices change each Monday. A festival's own fabric is dear during it.
 - A standing order brings one bolt at dawn, if the shelf will have less than half a bolt once the
   table is cleared or a customer is held up, and if it can be paid for.
-- While he has no order and the player has under 100 coins, he mends clothes for 20 coins a day.
+- While he has no job and the player has under 100 coins, he mends clothes for 20 coins a day.
+- The rail has six pegs, which start blank and empty, also in an older save. Each holds one garment.
+  A label is anything that a customer could ask for, so there's no khaki shirt, and a uniform is
+  khaki or indigo. It counts only once it's confirmed. Changing or clearing it leaves alone what
+  hangs there or is being made for it, and no sale changes it.
+- With no job, no order that fits and at least 100 coins, he works for the first empty, labeled peg
+  whose every panel has a place. He skips a peg whose fabric a waiting customer wants, and patchwork
+  while anyone waits for patchwork. He finishes even if a customer comes.
+- A visitor who agrees to the price, and finds that very order hanging, buys it at once from the
+  first such peg, even if the bench is full. They pay today's quote and a fifth, rounded down.
+- A rail garment that someone is waiting for when it's finished goes to the first such customer on
+  the bench, at the price that they agreed. It counts as a rail garment sold.
+- The peddler pays a third of the quote at the usual price, rounded down. That counts in coins
+  earned and in "by patchwork", but isn't an order finished. The journal tells of every sale.
+- The Rail page counts, for this week and last, the rail garments sold to customers and the
+  customers who gave up or found the bench full. It names the order lost most often, and of several,
+  the one lost latest.
 - A new game has 150 coins, a bolt of indigo and one customer. The books count that bolt as bought.
 - In a window that's too small, the game goes on unseen, and only q and Ctrl-C work. Other keys,
   even Ctrl-Z, are dropped and don't act later.
