@@ -1,5 +1,6 @@
 import sim
 import system { FakeDisk }
+import ./workshop { Takings }
 
 with Fs, Disk, FileInfo, FileControl = FakeDisk.new()
 
@@ -44,4 +45,23 @@ test "a save that's cut short, or has any byte damaged, is refused" {
     damaged[at] ^= 1
     expect decode(damaged) is none and decode(saved[..at]) is none
   }
+}
+
+// The last version without a rail wrote this, in the middle of a cut, and gave the figures below.
+const before_the_rail: [u8] = embed "before_the_rail.save"
+
+test "a save from before the rail has the same customers, cuts and coins for six more weeks" {
+  var shop = decode(before_the_rail) else panic("it didn't open")
+  expect shop.job?.stage == :cutting and shop.job?.current_panel() == 2
+
+  var history: u32 = 0
+  for _ in 0..12_600 {
+    shop.tick()
+    waiting = shop.bench.map(each => (each.name, each.order.title(), each.price))
+    history = crc.crc32(history, "{shop.coins} {waiting}")
+    history = crc.crc32(history, bytes.encode(shop.stock))
+  }
+
+  expect shop.takings == Takings { orders: 101, earned: 5651, from_patchwork: 685, spent: 3429 }
+  expect history == 1_125_891_138
 }
