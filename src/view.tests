@@ -121,6 +121,16 @@ test "the bench shows what's missing, and can be reordered and thinned" {
   expect player.app.shop.bench == [third, second]
 }
 
+test "an empty bench says so, until someone sits down" {
+  var player = Player()
+  expect player.press("1").lines()[14..20].join("").trim() == "Nobody is waiting."
+  player.skip_until(shop => shop.bench.size == 1)
+  expect not player.screen().contains("Nobody is waiting.")
+
+  screen = player.press("x")
+  expect screen.contains("Nobody is waiting.") and screen.contains("was told to try another day.")
+}
+
 test "a price can be changed, and the share who agree follows it" {
   var player = Player()
   expect player.press("3").contains("75%")

@@ -78,8 +78,12 @@ fn draw_cutting(edit frame: Frame, job: Job, palette: Palette) {
   }
 
   (panel, from) = (mark.panel, mark.from.piece)
-  caption =
+  caption = if mark.cuts.is_empty() {
+    "Lifting a {panel.part.name}, {panel.size_text()}, which needs no cut"
+  } else {
     "Cutting a {panel.part.name}, {panel.size_text()}, from a piece {from.length}×{from.width}"
+  }
+
   frame.put(2, rows - 1, caption, ink(cream, palette.board))
 }
 

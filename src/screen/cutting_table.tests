@@ -67,6 +67,13 @@ test "a panel that lies crosswise has the size that Orders gives, and its piece 
   expect cutting_abenas_sleeve().text().contains("Cutting a sleeve, 3×4, from a piece 17×10")
 }
 
+test "a panel that's already loose is lifted, with no scissors" {
+  shirt = Order(:shirt, :medium, :cloth(:indigo))
+  lines = picture(shirt, [Piece.bolt(:indigo)], :cutting, 150)
+  expect lines.last() == "Lifting a back, 7×5, which needs no cut"
+  expect not lines.any(line => line.contains("✂"))
+}
+
 test "on Abena's shirt, the cuts beside the front and under the collar have no gaps" {
   frame = cutting_abenas_sleeve()
   grid = cells_of(frame)

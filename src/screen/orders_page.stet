@@ -30,6 +30,19 @@ fn confirm_customer(edit app: App) -> Bool {
 }
 
 pub fn draw(edit frame: Frame, app: App) {
+  if app.shop.bench.is_empty() {
+    frame.put(3, 0, "Nobody is waiting.", faint)
+  } else {
+    draw_bench(edit frame, app)
+  }
+
+  first_row = bench_seats + 1
+  for at, entry in app.shop.journal.last_items(frame.rows - first_row) {
+    frame.put(1, first_row + at, entry.text, style_of(entry.tone))
+  }
+}
+
+fn draw_bench(edit frame: Frame, app: App) {
   shop = app.shop
   for seat in 0..bench_seats {
     customer = shop.bench.get(seat) else {
@@ -55,11 +68,6 @@ pub fn draw(edit frame: Frame, app: App) {
   if app.seat.is_lost { frame.put(1, app.seat.at, "▹", plain) }
   if shop.bench.get(app.seat.at) is some(customer) {
     frame.put(3, bench_seats, panel_list(customer.order), faint)
-  }
-
-  first_row = bench_seats + 1
-  for at, entry in shop.journal.last_items(frame.rows - first_row) {
-    frame.put(1, first_row + at, entry.text, style_of(entry.tone))
   }
 }
 
