@@ -3,7 +3,7 @@ import bytes { Bytes }
 import ./cloth { Fabric, Piece, Side, total_area }
 import ./layout { Layout, panel_area }
 import ./orders { Order }
-import ./pins { leftovers, pinned }
+import ./pins { leftovers, pinned, unpinned }
 import ./planner { find_plan, missing_part, uses_smallest_pieces }
 
 // Which scraps are worth keeping.
@@ -111,27 +111,46 @@ pub fn Stock.add_bolt(edit self, fabric: Fabric) {
 }
 
 // Moves the cloth for this order to the table, with every panel marked.
-pub fn Stock.lay_out(edit self, order: Order) {
+pub fn Stock.lay_out(edit self, order: Order, spares_pins: Bool = false) {
   require @table is none
 
   claim if succeeds { @table is some(layout) and layout.order == order }
-  claim fails == (missing_part(order, old @pieces) is not none)
+  claim fails == (missing_part(order, usable(old @pieces, spares_pins)) is not none)
   claim if fails { self == old self }
 
   // Each piece either stays or is on the table, just as it was.
   claim if @table is some(layout) { is_permutation(@pieces + layout.taken, old @pieces) }
   claim if @table is some(layout) { layout.uses_all_taken() }
-  claim if @table is some(layout) { uses_smallest_pieces(order, old @pieces, layout.marks) }
+  claim if @table is some(layout) {
+    uses_smallest_pieces(order, usable(old @pieces, spares_pins), layout.marks)
+  }
+
+  claim if spares_pins { pinned(@pieces) == pinned(old @pieces) }
   claim @bought == old @bought and @panels == old @panels and @waste == old @waste
   claim every room: Int {
     if (old self).fits_in(room) { @fits_in(room) }
   }
 
-  plan = find_plan(order, @pieces)
-  prove scraps(plan.untouched + plan.layout.taken).size == scraps(@pieces).size
-  proof pins_are_among_scraps(plan.layout.taken)
-  @pieces = plan.untouched
-  @table = plan.layout
+  layout = find_plan(order, usable(@pieces, spares_pins)).layout
+  left = without_taken(@pieces, layout.taken)
+  prove scraps(left + layout.taken).size == scraps(@pieces).size
+  proof pins_are_among_scraps(layout.taken)
+  @pieces = left
+  @table = layout
+}
+
+fn usable(pieces: [Piece], spares_pins: Bool) -> List<Piece> {
+  if spares_pins { unpinned(pieces) } else { copy pieces }
+}
+
+// The rest stay in order of age, and of two that are alike it's the older that goes.
+fn without_taken(pieces: [Piece], taken: [Piece]) -> List<Piece> {
+  var left = copy pieces
+  for piece in taken {
+    left.remove(left.find(piece) else panic("it wasn't in stock"))
+  }
+
+  left
 }
 
 proof fn pins_are_among_scraps(pieces: [Piece]) {

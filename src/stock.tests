@@ -117,27 +117,54 @@ test "from a full basket, he cuts as if there were no pins, and passes each one 
       List.filled_by(10, _ => piece(fabrics[rng.below(2)], rng.between(1, 13), rng.between(1, 9)))
     chance = [0.3, 0.9, 1.0][rng.below(3)]
     var stock = stock_of(bare.map(scrap => Piece { ..scrap, is_pinned: rng.chance(chance) }))
-    var unpinned = stock_of(bare)
+    var pinless = stock_of(bare)
     for fabric in fabrics {
       stock.add_bolt(fabric)
-      unpinned.add_bolt(fabric)
+      pinless.add_bolt(fabric)
     }
 
     garment = Garment.all[rng.below(Garment.all.size)]
     material: Material = if garment.is_patchwork { :scraps } else { :cloth(fabrics[rng.below(2)]) }
     order = Order(garment, GarmentSize.all[rng.below(3)], material)
-    expect missing_part(order, stock.pieces) == missing_part(order, unpinned.pieces)
+    expect missing_part(order, stock.pieces) == missing_part(order, pinless.pieces)
     stock.lay_out(order) catch _ { continue }
-    unpinned.lay_out(order)
-    expect stock.pieces.map(without_pin) == unpinned.pieces
+    pinless.lay_out(order)
+    expect stock.pieces.map(without_pin) == pinless.pieces
 
     untouched = stock.pieces.filter(scrap => scrap.is_pinned)
     rule = KeepRule { narrowest: rng.between(1, 5), smallest_area: rng.between(1, 20) }
     layout = stock.clear_table(rule, 10)
-    expect chalk_marks(layout) == chalk_marks(unpinned.clear_table(rule, 10))
+    expect chalk_marks(layout) == chalk_marks(pinless.clear_table(rule, 10))
     expect stock.basket().size <= 10
     expect shapes(stock.basket().filter(scrap => scrap.is_pinned))
       == shapes(untouched + expected_heirs(layout))
+  }
+}
+
+test "sparing the pins, he cuts as if those scraps weren't there, and they keep their age" (
+  seed: u64,
+) {
+  var rng = random.new(seed)
+  fabrics = [Fabric.khaki, Fabric.indigo]
+  for garment in Garment.all {
+    // No two have the same length, so each can be told from the others.
+    pieces = List.filled_by(10, at => Piece {
+      ..piece(fabrics[rng.below(2)], 1 + 7 * at % 10, rng.between(1, 9)),
+      is_pinned: rng.chance(0.3),
+    })
+
+    var stock = stock_of(pieces), rest = stock_of(pieces.filter(each => not each.is_pinned))
+    material: Material = if garment.is_patchwork { :scraps } else { :cloth(fabrics[rng.below(2)]) }
+    order = Order(garment, GarmentSize.all[rng.below(3)], material)
+    rest.lay_out(order) catch _ {
+      expect stock.lay_out(order, spares_pins: true) fails NoPlace { .. }
+      expect stock == stock_of(pieces)
+      continue
+    }
+
+    stock.lay_out(order, spares_pins: true)
+    expect stock.table == rest.table
+    expect stock.pieces == pieces.filter(each => each.is_pinned or rest.pieces.has(each))
   }
 }
 
