@@ -35,7 +35,7 @@ pub fn load(folder: io.Folder) -> Workshop? {
   var shop = decode(saved) else fail Unreadable {}
 
   // The version that saved it may have had another way of searching.
-  shop.review_bench()
+  shop.review_orders()
   shop
 }
 

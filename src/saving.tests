@@ -53,6 +53,8 @@ const before_the_rail: [u8] = embed "before_the_rail.save"
 test "a save from before the rail has the same customers, cuts and coins for six more weeks" {
   var shop = decode(before_the_rail) else panic("it didn't open")
   expect shop.job?.stage == :cutting and shop.job?.current_panel() == 2
+  expect shop.job?.customer()?.name == "Sefu"
+  expect shop.labels == [none; 6] and shop.hanging == [none; 6]
 
   var history: u32 = 0
   for _ in 0..12_600 {

@@ -6,7 +6,7 @@ const festival_rush = 2.5
 pub const patience = ticks_per_day * 3 / 2
 pub const porters_fee = 5
 const low_shelf_length = 12
-const mends_below_coins = 100
+pub const mends_below_coins = 100
 const ticks_per_mend = 15
 
 pub fn Workshop.tick(edit self) {
@@ -18,7 +18,7 @@ pub fn Workshop.tick(edit self) {
 
   // When he takes an order, the smallest piece is the smallest in the whole workshop.
   claim if old @job is none and @job is some(job) {
-    uses_smallest_pieces(job.customer.order, @stock.pieces + job.layout.taken, job.layout.marks)
+    uses_smallest_pieces(job.layout.order, @stock.pieces + job.layout.taken, job.layout.marks)
   }
 
   // A pinned scrap leaves the basket only to be cut, and the offcut that takes its pin comes back.
@@ -49,7 +49,7 @@ pub fn Workshop.tick(edit self) {
   }
 
   // He finishes what he starts, and is paid then. All else that he earns is a coin for mending.
-  claim if old @job is some(was) and @job is some(job) { job.customer == was.customer }
+  claim if old @job is some(was) and @job is some(job) { job.recipient == was.recipient }
   claim 0
     <= @takings.earned - old @takings.earned - fee(old @job, @job)
     <= if @job is none and @now % 15 == 0 { 1 } else { 0 }
@@ -80,7 +80,13 @@ pub fn Workshop.tick(edit self) {
     @greet(Visitor.random(edit rng, @festival(), @names_present()))
   }
 
-  if @job is none { @take_next_order() } else { @carry_on() }
+  if @job is none {
+    @take_next_order()
+    if @job is none { @sew_ahead() }
+  } else {
+    @carry_on()
+  }
+
   if @is_mending() and @now % ticks_per_mend == 0 { @earn(1) }
 }
 
@@ -91,11 +97,22 @@ spec fn Workshop.is_on_offer(self, deal: Customer) -> Bool {
 
 // What falls due when his job goes from `before` to `after`.
 spec fn fee(before: Job?, after: Job?) -> Int {
-  if before is some(job) and after is none { job.customer.price } else { 0 }
+  if before is some(job) and after is none and job.recipient is :customer(customer) {
+    customer.price
+  } else {
+    0
+  }
 }
 
 spec fn times_settled(deal: Customer, before: Job?, after: Job?) -> Int {
-  if before is some(job) and after is none and job.customer.deal() == deal { 1 } else { 0 }
+  if before is some(job)
+      and after is none
+      and job.recipient is :customer(customer)
+      and customer.deal() == deal {
+    1
+  } else {
+    0
+  }
 }
 
 // The pinned offcuts that come back when the table goes from `before` to `after`.
@@ -117,7 +134,7 @@ pub fn Workshop.is_mending(self) -> Bool { @job is none and @coins < mends_below
 
 fn Workshop.names_present(self) -> List<Text> {
   var names = @bench.map(customer => customer.name)
-  if @job is some(job) { names.push(job.customer.name) }
+  if @job?.customer() is some(served) { names.push(served.name) }
   names
 }
 
@@ -174,7 +191,7 @@ fn Workshop.deliver(edit self, fabric: Fabric) {
   }
 
   @stock.add_bolt(fabric)
-  @review_bench()
+  @review_orders()
   @note(:plain, "The porter brought a bolt of {fabric.title} for {cost}.")
 }
 
@@ -209,7 +226,7 @@ fn Workshop.greet(edit self, visitor: Visitor) {
     @note(:bad, "{name} saw that the bench was full, and walked on.")
   } else {
     @bench.push(Customer { name, order, price, leaves_at: @now + patience })
-    @review_bench()
+    @review_orders()
   }
 }
 
@@ -221,7 +238,7 @@ fn Workshop.take_next_order(edit self) {
   claim every deal: Customer { @unpaid(deal) == (old self).unpaid(deal) }
 
   claim if @job is some(job) {
-    uses_smallest_pieces(job.customer.order, @stock.pieces + job.layout.taken, job.layout.marks)
+    uses_smallest_pieces(job.layout.order, @stock.pieces + job.layout.taken, job.layout.marks)
       and is_permutation(pinned(@stock.pieces + job.layout.taken), pinned(old @stock.pieces))
       and job.layout.uses_all_taken()
   } else {
@@ -234,8 +251,8 @@ fn Workshop.take_next_order(edit self) {
   }
 
   layout = @stock.table else panic("nothing was laid out")
-  @job = Job { customer: @bench.remove(seat), layout, stage: :cutting }
-  @review_bench()
+  @job = Job { recipient: :customer(@bench.remove(seat)), layout, stage: :cutting }
+  @review_orders()
 }
 
 fn Workshop.carry_on(edit self) {
@@ -245,7 +262,7 @@ fn Workshop.carry_on(edit self) {
   claim @coins == old @coins + fee(old @job, @job)
   claim @takings.earned == old @takings.earned + fee(old @job, @job)
   claim if @job is some(job) {
-    old @job is some(was) and job.customer == was.customer and is_further_on(job, was)
+    old @job is some(was) and job.recipient == was.recipient and is_further_on(job, was)
   }
 
   // The offcuts are put away by the player's rule, in the basket that the player has.
@@ -268,15 +285,19 @@ fn Workshop.carry_on(edit self) {
     @job = job
   } else if job.stage is :cutting {
     layout = @stock.clear_table(@keep_rule, @basket_room())
-    @job = Job { customer: job.customer, layout, stage: :sewing }
+    @job = Job { recipient: job.recipient, layout, stage: :sewing }
   } else {
     @job = none
-    @earn(job.customer.price)
-    @takings.orders += 1
-    if job.customer.order.material is :scraps { @takings.from_patchwork += job.customer.price }
-    @note(
-      :good,
-      "{job.customer.name} paid {job.customer.price} for a {job.customer.order.title()}.",
-    )
+    match job.recipient {
+      :customer(customer) => @hand_over(customer)
+      :peg(peg) => @hanging[peg] = job.layout
+    }
   }
+}
+
+fn Workshop.hand_over(edit self, customer: Customer) {
+  @earn(customer.price)
+  @takings.orders += 1
+  if customer.order.material is :scraps { @takings.from_patchwork += customer.price }
+  @note(:good, "{customer.name} paid {customer.price} for a {customer.order.title()}.")
 }

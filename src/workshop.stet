@@ -1,5 +1,5 @@
 // The whole game, and what the player can do to it. Nothing here knows about the screen.
-part work
+part work, rail
 
 import bytes { Bytes }
 import random
@@ -8,8 +8,8 @@ import ./cloth { Fabric, Piece }
 import ./customers { Customer, Price, Visitor, quote }
 import ./layout { Layout }
 import ./market
-import ./orders { Garment, Order }
-import ./pins { leftovers, pinned }
+import ./orders { Garment, Material, Order, Part }
+import ./pins { leftovers, pinned, unpinned }
 import ./planner { missing_part, uses_smallest_pieces }
 import ./stock {
   KeepRule, Stock, is_thinned, lengths, on_shelf, put_away, scraps, with_pin_toggled,
@@ -22,8 +22,32 @@ pub const bench_seats = 5
 
 pub type Stage = cutting | sewing
 
+// Who a job is for.
+pub type Recipient = customer(Customer) | peg(Peg)
+
 // `progress` is through the current stage, and goes up by `effort_per_panel` for each panel.
-pub data Job { customer: Customer, layout: Layout, stage: Stage, progress: Size = 0 }
+pub data Job { recipient: Recipient, layout: Layout, stage: Stage, progress: Size = 0 }
+
+pub Job is Bytes {
+  version = 2
+  fn upgrade(take old: JobV1) -> Job {
+    Job {
+      recipient: :customer(old.customer),
+      layout: old.layout,
+      stage: old.stage,
+      progress: old.progress,
+    }
+  }
+}
+
+// A job as it was saved before there was a rail.
+data JobV1 { customer: Customer, layout: Layout, stage: Stage, progress: Size = 0 }
+
+pub JobV1 is Bytes
+
+pub fn Job.customer(self) -> Customer? {
+  if @recipient is :customer(customer) { customer } else { none }
+}
 
 pub const effort_per_panel = 100
 
@@ -51,14 +75,22 @@ pub type Workshop {
   pub readonly takings: Takings = Takings {},
   // What has happened lately, oldest first.
   pub readonly journal: List<Entry> = [],
+  // Each peg's label, and the garment that hangs there, as it was cut.
+  pub readonly labels: [Label?; peg_count] = [none; peg_count],
+  pub readonly hanging: [Layout?; peg_count] = [none; peg_count],
 }
   // Every coin is in the books, and the player is never in debt.
   claim @coins == starting_coins + @takings.earned - @takings.spent
 
   // He only ever works on an order that has a place for every panel.
+  claim if @job is some(job) { job.layout.marks.size == job.layout.order.panels.size }
+
+  // It's the order that the customer gave, or it's for a peg that's free.
   claim if @job is some(job) {
-    job.layout.order == job.customer.order
-      and job.layout.marks.size == job.customer.order.panels.size
+    match job.recipient {
+      :customer(customer) => job.layout.order == customer.order
+      :peg(peg) => @hanging[peg] is none
+    }
   }
 
   // What he's cutting is the cloth that the books say is on the table.
@@ -118,7 +150,12 @@ spec fn Workshop.waiting(self, deal: Customer) -> Int { deals(@bench).count_of(d
 
 // How many have this deal, on the bench or being served.
 spec fn Workshop.unpaid(self, deal: Customer) -> Int {
-  @waiting(deal) + if @job is some(job) and job.customer.deal() == deal { 1 } else { 0 }
+  @waiting(deal)
+    + if @job is some(job) and job.recipient is :customer(customer) and customer.deal() == deal {
+      1
+    } else {
+      0
+    }
 }
 
 // The same seed brings the same visitors at the same times.
@@ -173,7 +210,7 @@ pub fn Workshop.buy_bolt(edit self, fabric: Fabric) -> Bool {
 
   if not @spend(@bolt_price(fabric)) { return false }
   @stock.add_bolt(fabric)
-  @review_bench()
+  @review_orders()
   true
 }
 
@@ -194,7 +231,7 @@ pub fn Workshop.improve(edit self, tool: Tool) -> Bool {
   cost = tool.cost(@level(tool)) else return false
   if not @spend(cost) { return false }
   @levels[tool] = @level(tool) + 1
-  @review_bench()
+  @review_orders()
   true
 }
 
@@ -203,7 +240,7 @@ pub fn Workshop.basket_room(self) -> Size { @effect(:basket) }
 // The rule applies to new offcuts, and leaves what's in the basket alone.
 pub fn Workshop.set_keep_rule(edit self, rule: KeepRule) {
   @keep_rule = rule
-  @review_bench()
+  @review_orders()
 }
 
 // `scrap` is a position in the basket, here and below.
@@ -214,7 +251,7 @@ pub fn Workshop.toggle_pin(edit self, scrap: Size) {
   claim lengths(@stock.pieces) == lengths(old @stock.pieces)
 
   @stock.toggle_pin(@stock.position_of_scrap(scrap))
-  @review_bench()
+  @review_orders()
 }
 
 // Returns false, and leaves the scrap alone, if it's pinned.
@@ -232,7 +269,7 @@ pub fn Workshop.throw_out(edit self, scrap: Size) -> Bool {
   at = @stock.position_of_scrap(scrap)
   if @stock.pieces[at].is_pinned { return false }
   @stock.throw_out(at)
-  @review_bench()
+  @review_orders()
   true
 }
 
@@ -252,14 +289,19 @@ pub fn Workshop.turn_away(edit self, seat: Size) {
   @note(:plain, "{customer.name} was told to try another day.")
 }
 
-// Works out which of the waiting orders he could take next. Call this whenever the bench or the
-// cloth changes, since the search is too slow to repeat for every frame.
-pub fn Workshop.review_bench(edit self) {
+// Works out which of the waiting orders and the labels he could take next. Call this whenever they
+// or the cloth change, since the search is too slow to repeat for every frame.
+pub fn Workshop.review_orders(edit self) {
   claim @is_reviewed()
   claim deals(@bench) == deals(old @bench)
 
   pieces = @stock.pieces_after_cutting(@keep_rule, @basket_room())
   for edit customer in @bench { customer.missing = missing_part(customer.order, pieces) }
+
+  for_rail = unpinned(pieces)
+  for peg in 0..peg_count {
+    if edit @labels[peg] is some(label) { label.missing = missing_part(label.order, for_rail) }
+  }
 }
 
 fn Workshop.spend(edit self, cost: Size) -> Bool {

@@ -32,7 +32,7 @@ test "a bolt is bought only if there are coins for it" {
 test "on opening day, he starts a shirt at once" (seed: u64) {
   var shop = Workshop.opening_day(seed)
   shop.tick()
-  expect shop.job?.customer.name == "Abena" and shop.coins == 150
+  expect shop.job?.customer()?.name == "Abena" and shop.coins == 150
 }
 
 test "he cuts, sews and is paid by himself" {
@@ -55,7 +55,7 @@ test "he passes over an order that has no place, until the cloth is bought" {
   shop.seat("Ama", :shirt, :cloth(:wax))
   shop.seat("Ben", :bag, :cloth(:khaki))
   shop.wait(1)
-  expect shop.job?.customer.name == "Ben" and shop.bench[0].missing == :front
+  expect shop.job?.customer()?.name == "Ben" and shop.bench[0].missing == :front
   _ = shop.buy_bolt(:wax)
   expect shop.bench[0].missing is none
 }
@@ -103,7 +103,7 @@ test "scraps from two garments become patchwork, at no cost in cloth" {
   shop.seat("Ben", :shirt, :cloth(:calico), :large)
   shop.seat("Cal", :shirt, :cloth(:khaki), :large)
   shop.wait(130)
-  expect shop.job?.customer.name == "Cal" and shop.bench[0].missing is none
+  expect shop.job?.customer()?.name == "Cal" and shop.bench[0].missing is none
 
   // If he's told to keep nothing from Cal's shirt, there won't be a second fabric.
   var fussy = copy shop
@@ -131,7 +131,7 @@ test "the bench counts on the offcut that will take over a pin" {
   }
 
   shop.wait(1)
-  expect shop.job?.customer.name == "Ben" and shop.bench[0].missing is none
+  expect shop.job?.customer()?.name == "Ben" and shop.bench[0].missing is none
   shop.wait(60)
   expect shop.stock.pieces == [pinned_piece(:indigo, 6, 4)] and shop.stock.waste == 0
 }
@@ -363,7 +363,7 @@ test "whatever the player does, the bench tells the truth and the basket never o
   for action in actions {
     shop.act(action)
     var reviewed = copy shop
-    reviewed.review_bench()
+    reviewed.review_orders()
     expect shop.bench == reviewed.bench and shop.bench.size <= 5
     expect shop.stock.basket().size <= 10 + 5 * shop.level(:basket)
     check_bench_against_slow_cutter(shop)

@@ -23,12 +23,12 @@ pub fn draw(shop: Workshop, palette: Palette) -> Frame {
     return frame
   }
 
-  frame.put(
-    2,
-    0,
-    "{job.customer.name}'s {job.customer.order.title()}, for {job.customer.price}",
-    ink(gold, palette.board),
-  )
+  title = match job.recipient {
+    :customer(customer) => "{customer.name}'s {customer.order.title()}, for {customer.price}"
+    :peg(peg) => "For the rail, peg {peg + 1}: {job.layout.order.title()}"
+  }
+
+  frame.put(2, 0, title, ink(gold, palette.board))
   match job.stage {
     :cutting => draw_cutting(edit frame, job, palette)
     :sewing => draw_sewing(edit frame, job, palette)
@@ -61,12 +61,12 @@ fn draw_shelf(edit frame: Frame, shop: Workshop, palette: Palette) {
 fn why_idle(shop: Workshop) -> Str {
   if shop.is_mending() {
     "With no order to cut, he mends for small coins."
+  } else if shop.bench.any(customer => customer.missing is none) or shop.next_peg() is not none {
+    "He's reaching for his chalk."
   } else if shop.bench.is_empty() {
     "He's waiting for a customer."
-  } else if shop.bench.all(customer => customer.missing is not none) {
-    "No order fits the cloth that he has."
   } else {
-    "He's reaching for his chalk."
+    "No order fits the cloth that he has."
   }
 }
 

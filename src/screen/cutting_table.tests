@@ -8,7 +8,7 @@ import ./cells { Cell, among_256, cells_of, is_brown }
 
 fn job_for(order: Order, stock: [Piece], stage: Stage, progress: Size) -> Job {
   customer = Customer { name: "Ama", order, price: 1, leaves_at: 0 }
-  Job { customer, layout: find_plan(order, stock).layout, stage, progress }
+  Job { recipient: :customer(customer), layout: find_plan(order, stock).layout, stage, progress }
 }
 
 fn frame_of(job: Job) -> Frame {
@@ -65,6 +65,15 @@ fn cutting_abenas_sleeve(palette: Palette = :full) -> Frame {
 
 test "a panel that lies crosswise has the size that Orders gives, and its piece is length by width" {
   expect cutting_abenas_sleeve().text().contains("Cutting a sleeve, 3×4, from a piece 17×10")
+}
+
+test "the table says when a job is for the rail" {
+  var shop = Workshop(1)
+  _ = shop.buy_bolt(:khaki)
+  shop.set_label(2, Order(:uniform, :medium, :cloth(:khaki)))
+  expect draw(shop, :full).text().contains("He's reaching for his chalk.")
+  shop.tick()
+  expect draw(shop, :full).text().contains("For the rail, peg 3: medium khaki uniform")
 }
 
 test "a panel that's already loose is lifted, with no scissors" {

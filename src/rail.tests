@@ -1,0 +1,127 @@
+import ./helpers { piece, pinned_piece }
+
+const calico_bag = Order(:bag, :small, :cloth(:calico))
+const medium_purse = Order(:purse, :medium, :scraps)
+
+// Only its own module can build a Stock, so a test's is read as a saved one would be.
+data SavedStock { pieces: List<Piece>, bought: Size }
+
+SavedStock is Bytes
+
+fn shop_with(pieces: [Piece], coins: Size = 100) -> Workshop {
+  saved = SavedStock { pieces: copy pieces, bought: pieces.sum(each => each.area()) }
+  stock = bytes.try_decode<Stock>(bytes.encode(saved)) else panic("it isn't a stock")
+  var shop = Workshop { ..Workshop(quiet_seed), stock }
+  _ = shop.spend(shop.coins - coins)
+  shop
+}
+
+// Lets him start a job, if he hasn't, and finish it.
+fn Workshop.finish_job(edit self) {
+  @tick()
+  expect @job is not none
+  while @job is not none { @tick() }
+}
+
+test "he works for the first peg whose panels have a place, and then stops" {
+  var shop = shop_with([Piece.bolt(:calico)])
+  shop.set_label(0, Order(:shirt, :large, :cloth(:wax)))
+  shop.set_label(1, calico_bag)
+  shop.wait(50)
+  expect shop.status_of(1) == :making(calico_bag) and shop.stock.panels == 0
+  shop.wait(1)
+  expect shop.job?.stage == :sewing and shop.stock.panels == 39
+  shop.wait(500)
+  expect shop.status_of(0) == :no_place(:front) and shop.status_of(1) == :hanging(calico_bag)
+  expect shop.job is none and shop.stock.panels == 39
+  expect shop.coins == 100 and shop.takings.orders == 0
+}
+
+test "with 99 coins, he first mends his way to 100" {
+  var shop = shop_with([Piece.bolt(:calico)], coins: 99)
+  shop.set_label(1, calico_bag)
+  shop.wait(14)
+  expect shop.is_mending() and shop.status_of(1) == :too_few_coins
+  shop.wait(2)
+  expect shop.coins == 100 and shop.status_of(1) == :making(calico_bag)
+}
+
+test "an order that fits comes before any peg, but not before one that he has begun" {
+  var shop = shop_with([Piece.bolt(:calico), Piece.bolt(:khaki)])
+  for peg in [4, 2] { shop.set_label(peg, calico_bag) }
+  shop.tick()
+  shop.seat("Ama", :bag, :cloth(:khaki))
+  shop.finish_job()
+  expect shop.status_of(2) == :hanging(calico_bag) and shop.names() == ["Ama"]
+  shop.finish_job()
+  expect shop.takings.orders == 1 and shop.status_of(4) == :ready
+  shop.finish_job()
+  expect shop.status_of(4) == :hanging(calico_bag)
+}
+
+fn with_pinned_wax() -> Workshop {
+  shop_with([pinned_piece(:wax, 2, 2), piece(:calico, 2, 4), piece(:khaki, 3, 3)])
+}
+
+fn Workshop.fabrics_cut(self) -> List<Fabric> {
+  job = @job else return []
+  job.layout.marks.map(mark => mark.spot.piece.fabric)
+}
+
+test "for the rail he passes over a pinned scrap" {
+  var shop = with_pinned_wax()
+  shop.set_label(0, medium_purse)
+  shop.tick()
+  expect shop.fabrics_cut() == [:calico, :khaki, :calico]
+  shop.finish_job()
+  expect shop.stock.pieces[0] == pinned_piece(:wax, 2, 2)
+}
+
+test "for a customer he still cuts a pinned scrap" {
+  var shop = with_pinned_wax()
+  shop.set_label(0, medium_purse)
+  shop.seat("Ama", :purse, :scraps)
+  shop.tick()
+  expect shop.fabrics_cut() == [:wax, :calico, :khaki]
+}
+
+test "a peg that needs a pinned scrap waits until it's unpinned" {
+  var shop = with_pinned_wax()
+  shop.set_label(0, medium_purse)
+  shop.toggle_pin(2)
+  shop.wait(100)
+  expect shop.stock.panels == 0 and shop.status_of(0) == :no_place(:patch)
+  shop.toggle_pin(2)
+  shop.tick()
+  expect shop.fabrics_cut() == [:calico, :khaki, :calico]
+}
+
+test "he skips a peg whose fabric a waiting customer wants" {
+  var shop = shop_with([piece(:calico, 8, 10)])
+  shop.seat("Ama", :shirt, :cloth(:calico), :large)
+  shop.set_label(0, calico_bag)
+  shop.wait(100)
+  expect shop.stock.panels == 0 and shop.status_of(0) == :cloth_is_wanted(:cloth(:calico))
+  shop.turn_away(0)
+  shop.tick()
+  expect shop.status_of(0) == :making(calico_bag)
+}
+
+test "he skips patchwork while anyone waits for patchwork, and goes on to the next peg" {
+  var shop = with_pinned_wax()
+  shop.stock.add_bolt(:calico)
+  shop.seat("Ama", :quilt, :scraps)
+  shop.set_label(0, medium_purse)
+  shop.set_label(1, calico_bag)
+  shop.tick()
+  expect shop.status_of(0) == :cloth_is_wanted(:scraps) and shop.status_of(1) == :making(calico_bag)
+}
+
+test "clearing a label leaves alone what's being made, and what hangs there" {
+  var shop = shop_with([Piece.bolt(:calico)])
+  shop.set_label(0, calico_bag)
+  shop.wait(each(1, 60, 200))
+  shop.set_label(0, none)
+  shop.wait(200)
+  expect shop.labels[0] is none and shop.status_of(0) == :hanging(calico_bag)
+}
