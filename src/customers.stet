@@ -97,3 +97,12 @@ pub fn quote(order: Order, price: Price) -> Size {
   size_percent = 85 + 15 * Int(order.size.ease)
   (price * fabric_percent * size_percent).ceil_div(100 * 100)
 }
+
+// A visitor pays a fifth more for not having to wait.
+pub fn ready_made_quote(order: Order, price: Price) -> Size {
+  to_order = quote(order, price)
+  to_order + to_order / 5
+}
+
+// The peddler takes no notice of the player's prices.
+pub fn peddlers_offer(order: Order) -> Size { quote(order, order.garment.usual_price) / 3 }

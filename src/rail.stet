@@ -61,3 +61,40 @@ fn Workshop.sew_ahead(edit self) {
   @job = Job { recipient: :peg(peg), layout, stage: :cutting }
   @review_orders()
 }
+
+// Someone who's waiting for just this garment takes it before it's hung.
+fn Workshop.finish_for_rail(edit self, peg: Peg, take garment: Layout) {
+  if @bench.find_where(customer => customer.order == garment.order) is some(seat) {
+    customer = @bench.remove(seat)
+    @hand_over(customer)
+  } else {
+    @hanging[peg] = garment
+  }
+}
+
+// Returns the first peg where this very garment, size and fabric hangs.
+fn Workshop.peg_with(self, order: Order) -> Peg? {
+  for peg, garment in @hanging {
+    if garment?.order == order { return peg }
+  }
+
+  none
+}
+
+fn Workshop.sell_to_visitor(edit self, peg: Peg, name: Str) {
+  garment = @hanging[peg].take() else panic("nothing hangs there")
+  order = garment.order
+  price = ready_made_quote(order, @price(order.garment))
+  @book_sale(order, price)
+  @takings.orders += 1
+  @note(:good, "{name} paid {price} for a {order.title()} from the rail.")
+}
+
+// Returns false if nothing hangs there.
+pub fn Workshop.sell_to_peddler(edit self, peg: Peg) -> Bool {
+  garment = @hanging[peg].take() else return false
+  price = peddlers_offer(garment.order)
+  @book_sale(garment.order, price)
+  @note(:plain, "A peddler paid {price} for a {garment.order.title()}.")
+  true
+}

@@ -222,6 +222,8 @@ fn Workshop.greet(edit self, visitor: Visitor) {
   price = quote(order, asked)
   if not visitor.agrees_to(asked) {
     @note(:plain, "{name} thought {price} too dear for a {order.title()}.")
+  } else if @peg_with(order) is some(peg) {
+    @sell_to_visitor(peg, name)
   } else if @bench.size >= bench_seats {
     @note(:bad, "{name} saw that the bench was full, and walked on.")
   } else {
@@ -290,14 +292,13 @@ fn Workshop.carry_on(edit self) {
     @job = none
     match job.recipient {
       :customer(customer) => @hand_over(customer)
-      :peg(peg) => @hanging[peg] = job.layout
+      :peg(peg) => @finish_for_rail(peg, job.layout)
     }
   }
 }
 
 fn Workshop.hand_over(edit self, customer: Customer) {
-  @earn(customer.price)
+  @book_sale(customer.order, customer.price)
   @takings.orders += 1
-  if customer.order.material is :scraps { @takings.from_patchwork += customer.price }
   @note(:good, "{customer.name} paid {customer.price} for a {customer.order.title()}.")
 }

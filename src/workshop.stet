@@ -5,7 +5,7 @@ import bytes { Bytes }
 import random
 import ./calendar { Festival, festival_in, ticks_per_day, week_of }
 import ./cloth { Fabric, Piece }
-import ./customers { Customer, Price, Visitor, quote }
+import ./customers { Customer, Price, Visitor, peddlers_offer, quote, ready_made_quote }
 import ./layout { Layout }
 import ./market
 import ./orders { Garment, Material, Order, Part }
@@ -314,6 +314,11 @@ fn Workshop.spend(edit self, cost: Size) -> Bool {
 fn Workshop.earn(edit self, pay: Size) {
   @coins += pay
   @takings.earned += pay
+}
+
+fn Workshop.book_sale(edit self, order: Order, price: Size) {
+  @earn(price)
+  if order.material is :scraps { @takings.from_patchwork += price }
 }
 
 fn Workshop.note(edit self, tone: Tone, take text: Text) {
