@@ -67,6 +67,7 @@ fn Workshop.finish_for_rail(edit self, peg: Peg, take garment: Layout) {
   if @bench.find_where(customer => customer.order == garment.order) is some(seat) {
     customer = @bench.remove(seat)
     @hand_over(customer)
+    @demand.record(@now, :sold)
   } else {
     @hanging[peg] = garment
   }
@@ -87,6 +88,7 @@ fn Workshop.sell_to_visitor(edit self, peg: Peg, name: Str) {
   price = ready_made_quote(order, @price(order.garment))
   @book_sale(order, price)
   @takings.orders += 1
+  @demand.record(@now, :sold)
   @note(:good, "{name} paid {price} for a {order.title()} from the rail.")
 }
 

@@ -1,3 +1,4 @@
+import ./demand { Summary }
 import ./helpers { piece, pinned_piece }
 
 const calico_bag = Order(:bag, :small, :cloth(:calico))
@@ -182,6 +183,7 @@ test "the first customer who's waiting for a rail garment takes it, at the price
   expect shop.journal.last()?.text == "Ama paid 25 for a small calico bag."
   expect shop.coins == 125 and shop.takings.orders == 1
   expect shop.hanging[0] is none and shop.names() == ["Zed", "Ben"]
+  expect shop.demand.summary(shop.now).sold == 1
   shop.tick()
   expect shop.job?.customer()?.name == "Ben"
 }
@@ -214,4 +216,31 @@ test "the peddler goes by the usual price, and his purchase isn't an order finis
   shop.set_price(:quilt, each(1, 999))
   expect shop.sell_to_peddler(0)
   expect shop.takings == Takings { orders: 0, earned: 34, from_patchwork: 34, spent: 50 }
+}
+
+test "week 2's sales and losses are counted until week 3 ends" {
+  week = 7 * ticks_per_day
+  var shop = shop_with([Piece.bolt(:calico)])
+  for peg in [0, 1] { shop.make(peg, calico_bag) }
+  shop.now = week
+  shop.fill_bench()
+  for name in ["Ama", "Ben"] { shop.seat(name, :shirt, :cloth(:mango), :small) }
+  shop.greet(Visitor { name: "Cal", order: calico_bag, budget: 99 })
+  while not shop.bench.is_empty() { shop.turn_away(0) }
+
+  for name in ["Dee", "Eve"] { shop.seat(name, :quilt, :scraps, :large) }
+  shop.now += patience
+  shop.lose_impatient_customers()
+  shop.seat("Fay", :bag, :cloth(:calico), :small)
+  expect shop.sell_to_peddler(1)
+
+  // An order that's made for its customer isn't a rail garment.
+  shop.seat("Gus", :bag, :cloth(:calico))
+  shop.take_next_order()
+  while shop.job is not none { shop.carry_on() }
+  expect shop.takings.orders == 2
+
+  expected = Summary { sold: 1, lost: 4, most_lost: (Order(:quilt, :large, :scraps), 2) }
+  expect shop.demand.summary(shop.now) == expected and shop.demand.summary(3 * week - 1) == expected
+  expect shop.demand.summary(3 * week) == Summary { sold: 0, lost: 0, most_lost: none }
 }

@@ -1,5 +1,6 @@
 import sim
 import system { FakeDisk }
+import ./demand { Summary }
 import ./workshop { Takings }
 
 with Fs, Disk, FileInfo, FileControl = FakeDisk.new()
@@ -55,6 +56,7 @@ test "a save from before the rail has the same customers, cuts and coins for six
   expect shop.job?.stage == :cutting and shop.job?.current_panel() == 2
   expect shop.job?.customer()?.name == "Sefu"
   expect shop.labels == [none; 6] and shop.hanging == [none; 6]
+  expect shop.demand.summary(shop.now) == Summary { sold: 0, lost: 0, most_lost: none }
 
   var history: u32 = 0
   for _ in 0..12_600 {

@@ -207,6 +207,7 @@ fn Workshop.lose_impatient_customers(edit self) {
       == (old @bench).filter(customer => customer.leaves_at > @now)
 
     gone = @bench.remove(seat)
+    @demand.record(@now, :lost(gone.order))
     @note(:bad, "{gone.name} gave up waiting for a {gone.order.title()}.")
   }
 }
@@ -225,6 +226,7 @@ fn Workshop.greet(edit self, visitor: Visitor) {
   } else if @peg_with(order) is some(peg) {
     @sell_to_visitor(peg, name)
   } else if @bench.size >= bench_seats {
+    @demand.record(@now, :lost(order))
     @note(:bad, "{name} saw that the bench was full, and walked on.")
   } else {
     @bench.push(Customer { name, order, price, leaves_at: @now + patience })

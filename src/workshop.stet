@@ -6,6 +6,7 @@ import random
 import ./calendar { Festival, festival_in, ticks_per_day, week_of }
 import ./cloth { Fabric, Piece }
 import ./customers { Customer, Price, Visitor, peddlers_offer, quote, ready_made_quote }
+import ./demand { Demand }
 import ./layout { Layout }
 import ./market
 import ./orders { Garment, Material, Order, Part }
@@ -78,6 +79,7 @@ pub type Workshop {
   // Each peg's label, and the garment that hangs there, as it was cut.
   pub readonly labels: [Label?; peg_count] = [none; peg_count],
   pub readonly hanging: [Layout?; peg_count] = [none; peg_count],
+  pub readonly demand: Demand = Demand {},
 }
   // Every coin is in the books, and the player is never in debt.
   claim @coins == starting_coins + @takings.earned - @takings.spent
