@@ -1,4 +1,5 @@
 // The game, together with where the player is in its pages and how fast time is passing.
+import ./draft { Draft }
 import ./screen/paint { Palette }
 import ./selection { Selection }
 import ./workshop { Workshop }
@@ -10,7 +11,8 @@ pub table Page | title: Str | keys: Str {
   basket       | "Basket"   | "↑↓←→ choose  p pin  x throw out"
   books        | "Books"    | ""
   tools        | "Tools"    | "↑↓ choose  b buy"
-  help         | "Help"     | "1-7 or tab for a page"
+  rail         | "Rail"     | "↑↓ choose  enter label  c clear  x to peddler"
+  help         | "Help"     | "1-8 or tab for a page"
 }
 
 pub table Speed | ticks_per_beat: Int {
@@ -27,6 +29,8 @@ pub data App {
   // The selected seat on the bench, and scrap in the basket.
   seat: Selection = Selection {},
   scrap: Selection = Selection {},
+  // The label that's being written for the selected peg, until it's confirmed.
+  draft: Draft? = none,
   speed: Speed = :normal,
   is_paused: Bool = false,
   // The colors that suit the terminal.
@@ -67,7 +71,7 @@ pub fn App.change_speed(edit self) {
 }
 
 pub fn App.open(edit self, page: Page) {
-  (@page, @row) = (page, 0)
+  (@page, @row, @draft) = (page, 0, none)
   (@seat, @scrap) = (Selection {}, Selection { at: @scrap.at })
 }
 

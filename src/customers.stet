@@ -75,6 +75,10 @@ fn fabrics_for(garment: Garment) -> List<Fabric> {
   }
 }
 
+pub fn fabrics_asked_for(garment: Garment) -> List<Fabric> {
+  Fabric.all.filter(fabric => fabrics_for(garment).has(fabric))
+}
+
 fn pick<T: Copy>(edit rng: Rng, choices: [T]) -> T { choices[rng.below(choices.size)] }
 
 pub fn Visitor.agrees_to(self, price: Price) -> Bool { can_afford(@budget, @order.garment, price) }

@@ -11,6 +11,7 @@ import ./screen/prices_page
 import ./screen/basket_page
 import ./screen/books_page
 import ./screen/tools_page
+import ./screen/rail_page
 import ./screen/help_page
 import ./screen/paint { bad, blank, cream, faint, gold, ink, paper, plain, wood }
 import ./screen/yard
@@ -62,6 +63,7 @@ fn handle_keys(edit app: App) {
     :basket => basket_page.handle_keys(edit app)
     :books => {}
     :tools => tools_page.handle_keys(edit app)
+    :rail => rail_page.handle_keys(edit app)
     :help => {}
   }
 }
@@ -151,6 +153,7 @@ fn page_body(columns: Int, rows: Int, app: App) -> Frame {
     :basket => basket_page.draw(edit frame, app)
     :books => books_page.draw(edit frame, app)
     :tools => tools_page.draw(edit frame, app)
+    :rail => rail_page.draw(edit frame, app)
     :help => help_page.draw(edit frame)
   }
 
@@ -160,7 +163,7 @@ fn page_body(columns: Int, rows: Int, app: App) -> Frame {
 fn footer(columns: Int, app: App) -> Frame {
   var frame = blank(columns, 2)
   frame.put(1, 0, app.notice, bad)
-  frame.put(1, 1, app.page.keys, plain)
+  frame.put(1, 1, if app.draft is none { app.page.keys } else { rail_page.draft_keys }, plain)
 
   everywhere = "space pause  f speed  q quit "
   frame.put(columns - everywhere.size, 1, everywhere, faint)

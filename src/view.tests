@@ -2,6 +2,7 @@
 import ./calendar { ticks_per_day }
 import ./cloth { Piece }
 import ./helpers { piece }
+import ./orders { Order }
 import ./tools { Tool }
 import ./workshop { Stage, Workshop }
 
@@ -367,6 +368,91 @@ test "a tool is bought from its page" {
   expect player.app.shop.coins == 30 and player.press("4").contains("0 of 15")
 }
 
+// Returns what the Rail page shows for this peg, which is counted from 1.
+fn Player.peg_line(edit self, peg: Int) -> Text {
+  @screen().lines()[13 + peg].words().list().join(" ")
+}
+
+const label_calico_bag = "\rjj\r"
+
+test "7 is the rail and 8 is the help, and every tab and key fits" {
+  var player = Player()
+  screen = player.press("7")
+  expect screen.contains("6 Tools   7 Rail   8 Help") and screen.count("no label") == 6
+  expect screen.contains("This week and last: 0 sold to customers, 0 lost.")
+  expect not screen.contains("Lost most often")
+  expect screen.contains("{Page.rail.keys}  ")
+  expect player.press("\r").contains("{rail_page.draft_keys}  ")
+  expect player.press("8").contains("for a fifth more. A peddler pays a third.")
+}
+
+test "a label counts only once it's confirmed" {
+  var player = Player()
+  _ = player.press("jb7j\rjlk")
+  _ = player.watch(5)
+  expect player.peg_line(2) == "▸ 2 uniform, ‹large›, khaki not confirmed yet"
+  expect player.app.shop.job is none and player.app.shop.labels == [none; 6]
+
+  _ = player.press("\r")
+  expect player.peg_line(2) == "▸ 2 large khaki uniform he's about to start it"
+  _ = player.watch(1)
+  expect player.peg_line(2) == "▸ 2 large khaki uniform making: large khaki uniform"
+}
+
+test "Esc or another page drops a label that isn't confirmed, and c clears one that is" {
+  var player = Player()
+  _ = player.press("7{label_calico_bag}\rjc")
+  expect player.peg_line(1) == "▸ 1 ‹purse›, small not confirmed yet"
+  if each(true, false) {
+    player.session.send_event(:key(:escape, :plain))
+  } else {
+    _ = player.press("17")
+  }
+
+  expect player.peg_line(1) == "▸ 1 small calico bag no place for a side"
+  _ = player.press("c")
+  expect player.peg_line(1) == "▸ 1 · no label"
+}
+
+test "x sells the chosen peg's garment, and only once it hangs there" {
+  var player = Player()
+  _ = player.press("b7{label_calico_bag}j{label_calico_bag}")
+  expect player.peg_line(2) == "▸ 2 small calico bag an earlier peg comes first"
+  _ = player.watch(1)
+  expect player.peg_line(2) == "▸ 2 small calico bag he's busy with another job"
+  expect player.press("x").contains("Nothing hangs on that peg") and player.app.shop.coins == 110
+
+  player.skip_until(shop => shop.hanging[1] is not none)
+  expect player.screen().contains("A peddler offers 8.")
+  expect player.press("xx").contains("118 coins")
+  expect player.peg_line(1) == "1 small calico bag hanging: small calico bag"
+  expect player.press("1").contains("A peddler paid 8 for a small calico bag.")
+}
+
+test "a peg says when there are too few coins, or a customer wants its cloth" {
+  var player = Player()
+  _ = player.press("bb7{label_calico_bag}")
+  expect player.peg_line(1) == "▸ 1 small calico bag you have under 100 coins"
+
+  (order, wanted) = each(
+    (Order(:uniform, :medium, :cloth(:indigo)), "indigo stripe"),
+    (Order(:cushion, :medium, :scraps), "patchwork"),
+  )
+  player.app.shop.set_label(0, order)
+  player.skip_until(shop => shop.bench.any(each => each.order.material == order.material))
+  expect player.peg_line(1) == "▸ 1 {order.title()} a customer is waiting for {wanted}"
+}
+
+test "the Rail page counts the customers that the journal says were lost" {
+  var player = Player()
+  player.skip_until(shop => shop.journal.any(entry => entry.text.contains("gave up")))
+  entry = copy (player.app.shop.journal.last() else panic("someone gave up"))
+  (_, some(order)) = entry.text.cut_text("waiting for a ") else panic("it names no order")
+  screen = player.press("7")
+  expect screen.contains("This week and last: 0 sold to customers, 1 lost.")
+  expect screen.contains("Lost most often: {order.trim_suffix(".")} (1).")
+}
+
 test "the treadle moves while he sews" {
   var player = Player()
   _ = player.press("bjbjb")
@@ -387,7 +473,7 @@ test "Tab goes through every page, and ? opens the help" {
 
 test "while he's idle, the table shows what's on the shelf" {
   var player = Player()
-  expect player.press("bbb7").contains("calico        72 long")
+  expect player.press("bbb8").contains("calico        72 long")
 }
 
 test "any keys can be pressed, in a window of any size" (choices: List<u8>, columns: u8, rows: u8) {

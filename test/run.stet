@@ -38,8 +38,8 @@ fn play(steps: [(Str, Str)]) {
 }
 
 fn main() {
-  play([("150 coins", "2b"), ("110 coins", "1f"), ("Abena paid 60", "3+q")])
+  play([("150 coins", "2b"), ("110 coins", "1f"), ("Abena paid 60", "3+7\rjjlk\rq")])
 
-  // The second run finds the price that the first one set.
-  play([("Tailor Under the Mango Tree", "3"), ("65     60", "q")])
+  // The second run finds the price and the label that the first one set.
+  play([("Tailor Under the Mango Tree", "3"), ("65     60", "7"), ("1 large calico bag", "q")])
 }

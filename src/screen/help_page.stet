@@ -2,19 +2,20 @@
 import extra/tui { Frame }
 import ./paint { plain, strong }
 
-const advice: [(Str, Str); 7] = [
+const advice: [(Str, Str); 8] = [
   ("Orders", "He takes the first one that has a place for every panel."),
   ("Cloth", "Start here: buy a few bolts, and he'll carry on by himself."),
   ("Prices", "Ask more, and fewer will agree. In a festival, they'll pay more."),
-  ("Basket", "Keep scraps of several fabrics for patchwork, which is all profit."),
-  ("", "Slivers crowd out good scraps. A pinned one* is never thrown out."),
+  ("Basket", "Keep varied scraps for patchwork. A pin* saves one for customers."),
   ("Books", "Every square that you buy ends up as a panel, a scrap or waste."),
   ("Tools", "Spend the profits, so that he can keep up with the next rush."),
+  ("Rail", "Label a peg, and he sews ahead if he's idle and you have 100 coins."),
+  ("", "Visitors buy it at once, for a fifth more. A peddler pays a third."),
 ]
 
 pub fn draw(edit frame: Frame) {
   for row, (page, line) in advice {
-    frame.put(3, row + 1, page, strong)
-    frame.put(11, row + 1, line, plain)
+    frame.put(3, row, page, strong)
+    frame.put(11, row, line, plain)
   }
 }
