@@ -2,7 +2,9 @@
 import extra/tui { Frame }
 import ../calendar { ticks_per_day }
 import ../customers { Customer }
-import ../workshop { Workshop }
+import ../layout { Layout }
+import ../orders { Garment }
+import ../workshop { Workshop, peg_count }
 import ./paint { Palette, Rgb, rgb }
 import ./pixels { Picture }
 
@@ -97,6 +99,16 @@ const customer_sprite = """
   s.s
   """
 
+// A garment on the rail. Each digit is one of its panels, so patchwork shows several fabrics.
+table garment_sprite(garment: Garment) -> Str {
+  :shirt   => "01\n01\n.."
+  :uniform => "01\n01\n23"
+  :bag     => "3.\n01\n22"
+  :purse   => "01\n..\n.."
+  :cushion => "01\n32\n.."
+  :quilt   => "01\n32\n45"
+}
+
 table color_of(letter: u8) -> Rgb? {
   'l'  => rgb(0x2f7d32)  // leaves
   'L'  => rgb(0x57a846)
@@ -144,6 +156,7 @@ pub fn draw(
   // In a wide window, the tree moves in from the edge.
   left = (columns - 28) / 4
   picture.block(left, horizon + 2, 22, 3, rgb(0xa9713f))
+  draw_rail(edit picture, left + 10, shop, palette)
   picture.stamp(left, 0, tree, letter => tree_color(palette, letter))
   if shop.festival() is not none { draw_bunting(edit picture, left + 5, shop.now) }
 
@@ -176,13 +189,31 @@ fn draw_sky(edit picture: Picture, time_of_day: Int) {
   picture.block(0, horizon - 1, picture.width, 1, rgb(0x8aa653))
 }
 
+// It's strung well above the rail, so that a flag isn't taken for a garment.
 fn draw_bunting(edit picture: Picture, left: Int, now: Int) {
   for x in left..picture.width by 3 {
     flag = (x - left) / 3
     sag = if flag % 6 is 0 | 5 { 0 } else { 1 }
     flutter = (flag + now / 5) % 2
-    picture.block(x, 6 + sag, 2, 1, bright_colors[flag % bright_colors.size])
-    picture.dot(x + flutter, 7 + sag, bright_colors[flag % bright_colors.size])
+    picture.block(x, 4 + sag, 2, 1, bright_colors[flag % bright_colors.size])
+    picture.dot(x + flutter, 5 + sag, bright_colors[flag % bright_colors.size])
+  }
+}
+
+// It's a pole that's lashed to the lowest branch, above his head.
+fn draw_rail(edit picture: Picture, left: Int, shop: Workshop, palette: Palette) {
+  top = 8
+  picture.stamp(left, top, "w".repeat(3 * peg_count), color_of)
+  for peg, hanging in shop.hanging {
+    x = left + 1 + 3 * peg
+    garment = hanging else {
+      picture.stamp(x, top + 1, "w", color_of)
+      continue
+    }
+
+    picture.stamp(x, top + 1, garment_sprite(garment.order.garment), letter => {
+      palette.look_of(garment.marks[try letter.to_digit(10)].spot.piece.fabric).ground
+    })
   }
 }
 

@@ -1,4 +1,7 @@
-import ./cells { among_256, cells_of, is_brown, is_green }
+import extra/tui { Color }
+import ../cloth { Fabric }
+import ../orders { Material, Order }
+import ./cells { Cell, among_256, cells_of, is_brown, is_green }
 
 test "with 256 colors, the leaves are green and the wood is brown all day" {
   set_time_limit(120s)
@@ -18,4 +21,47 @@ test "with 256 colors, the leaves are green and the wood is brown all day" {
     expect is_brown(among_256(grid[8][18].style.background))
     for _ in 0..5 { shop.tick() }
   }
+}
+
+fn pixel(grid: [List<Cell>], x: Int, y: Int) -> Color {
+  style = grid[y / 2][x].style
+  if y % 2 == 0 { style.color } else { style.background }
+}
+
+test "in the narrowest yard, each garment hangs in its own colors, even in a festival" {
+  var shop = Workshop(1)
+  for fabric in Fabric.all { shop.toggle_standing_order(fabric) }
+  materials: List<Material> = [
+    :cloth(:wax),
+    :cloth(:indigo),
+    :cloth(:mango),
+    :scraps,
+    :scraps,
+    :scraps,
+  ]
+  for peg, garment in Garment.all { shop.set_label(peg, Order(garment, :small, materials[peg])) }
+
+  for peg in 0..peg_count {
+    while shop.hanging[peg] is none or shop.festival() is none {
+      expect shop.now < 200_000
+      shop.tick()
+    }
+
+    garment = shop.hanging[peg] else panic("it hangs there")
+    var sold = copy shop
+    expect sold.sell_to_peddler(peg)
+    for palette in Palette.all {
+      own = garment.marks.map(mark => palette.look_of(mark.spot.piece.fabric).ground.color())
+      shown = colors_on_peg(shop, peg, palette).filter(color => own.has(color))
+      expect shown.size >= 2 and (Set.of(shown).size > 1) == garment.order.garment.is_patchwork
+      expect not colors_on_peg(sold, peg, palette).any(color => own.has(color))
+    }
+
+    expect is_brown(among_256(pixel(cells_of(draw(shop, 28, 12, :coarse)), 12 + 3 * peg, 8)))
+  }
+}
+
+fn colors_on_peg(shop: Workshop, peg: Int, palette: Palette) -> List<Color> {
+  grid = cells_of(draw(shop, 28, 12, palette, is_racing: true))
+  List.filled_by(6, at => pixel(grid, 11 + 3 * peg + at % 2, 9 + at / 2))
 }
