@@ -1,5 +1,6 @@
 import ./demand { Summary }
 import ./helpers { piece, pinned_piece }
+import ./slow_cutter { panels_placed }
 
 const calico_bag = Order(:bag, :small, :cloth(:calico))
 const medium_purse = Order(:purse, :medium, :scraps)
@@ -243,4 +244,63 @@ test "week 2's sales and losses are counted until week 3 ends" {
   expected = Summary { sold: 1, lost: 4, most_lost: (Order(:quilt, :large, :scraps), 2) }
   expect shop.demand.summary(shop.now) == expected and shop.demand.summary(3 * week - 1) == expected
   expect shop.demand.summary(3 * week) == Summary { sold: 0, lost: 0, most_lost: none }
+}
+
+// This is written from the ticket, and mustn't call the program's own code for choosing a job.
+fn expected_peg(shop: Workshop, pieces: [Piece]) -> Int? {
+  if shop.coins < 100 or shop.bench.any(each => fits_slowly(each.order, pieces)) { return none }
+  for peg in 0..6 {
+    order = shop.labels[peg]?.order else continue
+    if shop.hanging[peg] is none
+        and shop.bench.all(each => each.order.material != order.material)
+        and fits_slowly(order, pieces.filter(each => not each.is_pinned)) {
+      return peg
+    }
+  }
+
+  none
+}
+
+fn fits_slowly(order: Order, pieces: [Piece]) -> Bool {
+  panels_placed(order, pieces) == order.panels.size
+}
+
+test "through a festival, he picks the right peg, and every garment is accounted for" (seed: u64) {
+  set_time_limit(120s)
+  var rng = random.new(seed), shop = left_alone(seed, weeks: 0), begun = 0, peddled = 0
+  shop.earn(rng.below(1000))
+  while shop.now < 14 * ticks_per_day - 1 {
+    (peg, scraps) = (rng.below(6), shop.stock.basket().size)
+    match rng.below(300) {
+      0..=5 => shop.set_label(peg, Visitor.random(edit rng, none).order)
+      6 => shop.set_label(peg, none)
+      7 => if shop.sell_to_peddler(peg) { peddled += 1 }
+      8..=11 => if scraps > 0 { shop.toggle_pin(rng.below(scraps)) }
+      12 => if (shop.hanging[peg]?.order else shop.job?.layout.order) is some(order) {
+        shop.greet(Visitor { name: "Ama", order, budget: 100 })
+      }
+      else => {}
+    }
+
+    was_idle = shop.job is none
+    shop.tick()
+    if was_idle and shop.job is some(job) and job.recipient is :peg(chosen) {
+      begun += 1
+      expect not job.layout.taken.any(each => each.is_pinned)
+      expect shop.labels[chosen]?.order == job.layout.order
+    }
+
+    if shop.job is none and (not was_idle or shop.now % 50 == 0) { check_next_job(shop) }
+
+    making = if shop.job?.recipient is some(:peg(_)) { 1 } else { 0 }
+    sold = shop.demand.summary(shop.now).sold + peddled
+    expect begun == making + shop.hanging.count(each => each is not none) + sold
+  }
+}
+
+fn check_next_job(shop: Workshop) {
+  var next = copy shop
+  next.start_job()
+  chosen: Int? = if next.job?.recipient is some(:peg(peg)) { peg } else { none }
+  expect chosen == expected_peg(shop, shop.stock.pieces)
 }

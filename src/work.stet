@@ -80,13 +80,7 @@ pub fn Workshop.tick(edit self) {
     @greet(Visitor.random(edit rng, @festival(), @names_present()))
   }
 
-  if @job is none {
-    @take_next_order()
-    if @job is none { @sew_ahead() }
-  } else {
-    @carry_on()
-  }
-
+  if @job is none { @start_job() } else { @carry_on() }
   if @is_mending() and @now % ticks_per_mend == 0 { @earn(1) }
 }
 
@@ -232,6 +226,13 @@ fn Workshop.greet(edit self, visitor: Visitor) {
     @bench.push(Customer { name, order, price, leaves_at: @now + patience })
     @review_orders()
   }
+}
+
+fn Workshop.start_job(edit self) {
+  require @job is none
+
+  @take_next_order()
+  if @job is none { @sew_ahead() }
 }
 
 // He takes the first order on the bench that he can find a place for.

@@ -317,6 +317,9 @@ type Action =
   | move_to_front(u8)
   | turn_away(u8)
   | improve(Tool)
+  | label(Peg, Garment, GarmentSize, Fabric)
+  | clear_label(Peg)
+  | peddle(Peg)
 
 fn Workshop.act(edit self, action: Action) {
   (scraps, seats) = (@stock.basket().size, @bench.size)
@@ -332,6 +335,12 @@ fn Workshop.act(edit self, action: Action) {
     :move_to_front(at) => if seats > 0 { @move_to_front(at % seats) }
     :turn_away(at) => if seats > 0 { @turn_away(at % seats) }
     :improve(tool) => _ = @improve(tool)
+    :label(peg, garment, size, fabric) => @set_label(
+      peg,
+      Order(garment, size, if garment.is_patchwork { :scraps } else { :cloth(fabric) }),
+    )
+    :clear_label(peg) => @set_label(peg, none)
+    :peddle(peg) => _ = @sell_to_peddler(peg)
   }
 }
 
@@ -365,6 +374,7 @@ test "whatever the player does, the bench tells the truth and the basket never o
     var reviewed = copy shop
     reviewed.review_orders()
     expect shop.bench == reviewed.bench and shop.bench.size <= 5
+    expect shop.labels == reviewed.labels
     expect shop.stock.basket().size <= 10 + 5 * shop.level(:basket)
     check_bench_against_slow_cutter(shop)
   }
