@@ -8,8 +8,14 @@ const narrowest_heir = 2
 
 pub spec fn pinned(pieces: [Piece]) -> [Piece] { pieces.filter(piece => piece.is_pinned) }
 
+pub spec fn not_pinned(pieces: [Piece]) -> [Piece] { pieces.filter(piece => not piece.is_pinned) }
+
 // Returns what he may cut for the rail, since a pin saves a scrap for customers.
-pub fn unpinned(pieces: [Piece]) -> List<Piece> { pieces.filter(piece => not piece.is_pinned) }
+pub fn unpinned(pieces: [Piece]) -> List<Piece> {
+  claim result == not_pinned(pieces)
+
+  pieces.filter(piece => not piece.is_pinned)
+}
 
 spec fn can_inherit(offcut: Spot, source: Int) -> Bool {
   offcut.source == source and offcut.piece.length >= 2 and offcut.piece.width >= 2

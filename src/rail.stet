@@ -6,6 +6,9 @@ pub const peg_count = 6
 // Pegs are counted from 0.
 pub type Peg = Int where 0 <= it < peg_count
 
+// The garment that hangs on each peg, as it was cut.
+pub type Rail = [Layout?; peg_count]
+
 // What the player wants on a peg. `missing` is a panel that he has no place for.
 pub data Label { order: Order, missing: Part? = none }
 
@@ -21,6 +24,11 @@ pub type PegStatus =
 
 // With none, this clears the label.
 pub fn Workshop.set_label(edit self, peg: Peg, order: Order?) {
+  claim @labels[peg]?.order == order
+  claim every other: Peg {
+    other == peg or @labels[other]?.order == (old @labels)[other]?.order
+  }
+
   @labels[peg] = order.map(wanted => Label { order: wanted })
   @review_orders()
 }
@@ -39,8 +47,27 @@ pub fn Workshop.status_of(self, peg: Peg) -> PegStatus {
   if @coins < mends_below_coins { :too_few_coins } else { :ready }
 }
 
+// Says that the peg is empty and labeled, every panel has a place, and nobody wants its cloth.
+spec fn Workshop.could_fill(self, peg: Peg) -> Bool {
+  @hanging[peg] is none
+    and @labels[peg] is some(label)
+    and label.missing is none
+    and every customer in @bench { customer.order.material != label.order.material }
+}
+
+// Says that `chosen` is the first peg that he could fill, or none if he shouldn't sew ahead.
+spec fn Workshop.is_next(self, chosen: Peg?) -> Bool {
+  if chosen is some(peg) {
+    @coins >= 100 and @could_fill(peg) and every earlier in 0..peg { not @could_fill(earlier) }
+  } else {
+    @coins < 100 or every peg: Peg { not @could_fill(peg) }
+  }
+}
+
 // Returns the peg that he'd work for, if he had nothing else to do.
 pub fn Workshop.next_peg(self) -> Peg? {
+  claim if @job is none { @is_next(result) }
+
   for peg in 0..peg_count {
     if @status_of(peg) is :ready { return peg }
   }
@@ -49,7 +76,29 @@ pub fn Workshop.next_peg(self) -> Peg? {
 }
 
 fn Workshop.sew_ahead(edit self) {
-  require @job is none
+  proved require @job is none and every customer in @bench { customer.missing is not none }
+
+  claim if (old self).is_reviewed() { Stock.lay_out never failed }
+  claim deals(@bench) == deals(old @bench)
+  claim pinned(@stock.pieces) == pinned(old @stock.pieces)
+  claim if @job is some(job) {
+    job.recipient is :peg(peg)
+      and (old self).is_next(peg)
+      and (old @labels)[peg]?.order == job.layout.order
+      and job.stage is :cutting
+  } else {
+    identical(self, old self) and @is_next(none)
+  }
+
+  claim if @job is some(job) {
+    uses_smallest_pieces(
+      job.layout.order,
+      not_pinned(@stock.pieces + job.layout.taken),
+      job.layout.marks,
+    )
+      and pinned(job.layout.taken).size == 0
+      and job.layout.uses_all_taken()
+  }
 
   peg = @next_peg() else return
   label = @labels[peg] else panic("the peg has no label")
@@ -62,8 +111,35 @@ fn Workshop.sew_ahead(edit self) {
   @review_orders()
 }
 
+// Says that this peg now holds `garment`, and the others are as they were.
+spec fn is_changed_to(before: Rail, after: Rail, peg: Peg, garment: Layout?) -> Bool {
+  after[peg] == garment and every other: Peg { other == peg or after[other] == before[other] }
+}
+
+// Says that the books have gained one sale at this price, and this many orders finished.
+spec fn is_booked(before: Takings, after: Takings, order: Order, price: Int, orders: Int) -> Bool {
+  after.earned == before.earned + price
+    and after.from_patchwork
+      == before.from_patchwork + if order.material is :scraps { price } else { 0 }
+    and after.orders == before.orders + orders
+    and after.spent == before.spent
+}
+
 // Someone who's waiting for just this garment takes it before it's hung.
-fn Workshop.finish_for_rail(edit self, peg: Peg, take garment: Layout) {
+fn Workshop.finish_for_rail(edit self, peg: Peg, garment: Layout) {
+  proved require @job is none and @hanging[peg] is none
+
+  // It's either sold or hung, and not both.
+  claim if (old @bench).find_where(customer => customer.order == garment.order) is some(seat) {
+    @bench == (old @bench).without(seat)
+      and @hanging == old @hanging
+      and is_booked(old @takings, @takings, garment.order, (old @bench)[seat].price, orders: 1)
+  } else {
+    @bench == old @bench
+      and @takings == old @takings
+      and is_changed_to(old @hanging, @hanging, peg, garment)
+  }
+
   if @bench.find_where(customer => customer.order == garment.order) is some(seat) {
     customer = @bench.remove(seat)
     @hand_over(customer)
@@ -75,11 +151,20 @@ fn Workshop.finish_for_rail(edit self, peg: Peg, take garment: Layout) {
 
 // Returns the first peg where this very garment, size and fabric hangs.
 fn Workshop.peg_with(self, order: Order) -> Peg? {
+  claim if result is some(peg) { @hanging[peg]?.order == order }
+  claim every peg: Peg {
+    if @hanging[peg]?.order == order { result is some(first) and first <= peg }
+  }
+
   for peg, garment in @hanging {
     if garment?.order == order { return peg }
   }
 
   none
+}
+
+spec fn Workshop.rail_price(self, order: Order) -> Int {
+  6 * quote(order, @price(order.garment)) / 5
 }
 
 fn Workshop.sell_to_visitor(edit self, peg: Peg, name: Str) {
@@ -94,6 +179,14 @@ fn Workshop.sell_to_visitor(edit self, peg: Peg, name: Str) {
 
 // Returns false if nothing hangs there.
 pub fn Workshop.sell_to_peddler(edit self, peg: Peg) -> Bool {
+  claim result == ((old @hanging)[peg] is not none)
+  claim is_changed_to(old @hanging, @hanging, peg, none)
+  claim if (old @hanging)[peg]?.order is some(order) {
+    is_booked(old @takings, @takings, order, quote(order, order.garment.usual_price) / 3, orders: 0)
+  } else {
+    @takings == old @takings
+  }
+
   garment = @hanging[peg].take() else return false
   price = peddlers_offer(garment.order)
   @book_sale(garment.order, price)

@@ -145,8 +145,16 @@ fn usable(pieces: [Piece], spares_pins: Bool) -> List<Piece> {
 
 // The rest stay in order of age, and of two that are alike it's the older that goes.
 fn without_taken(pieces: [Piece], taken: [Piece]) -> List<Piece> {
+  claim is_permutation(result + taken, pieces)
+  claim total_area(result) + total_area(taken) == total_area(pieces)
+  claim if pinned(taken).size == 0 { pinned(result) == pinned(pieces) }
+
   var left = copy pieces
-  for piece in taken {
+  for at, piece in taken {
+    invariant is_permutation(left + taken[..at], pieces)
+    invariant total_area(left) + total_area(taken[..at]) == total_area(pieces)
+    invariant if pinned(taken).size == 0 { pinned(left) == pinned(pieces) }
+
     left.remove(left.find(piece) else panic("it wasn't in stock"))
   }
 

@@ -13,12 +13,29 @@ pub fn Workshop.tick(edit self) {
   // Only the player does what x and p do.
   claim Stock.throw_out never called and Stock.toggle_pin never called
 
-  // So he never reaches the panic in take_next_order.
+  // So he never reaches the panic in take_next_order or sew_ahead.
   claim if (old self).is_reviewed() { Stock.lay_out never failed }
 
   // When he takes an order, the smallest piece is the smallest in the whole workshop.
-  claim if old @job is none and @job is some(job) {
+  claim if old @job is none and @job is some(job) and job.recipient is :customer(_) {
     uses_smallest_pieces(job.layout.order, @stock.pieces + job.layout.taken, job.layout.marks)
+  }
+
+  // For the rail he takes no pinned scrap, and the smallest piece among the rest.
+  claim if old @job is none and @job is some(job) and job.recipient is :peg(_) {
+    pinned(job.layout.taken).size == 0
+      and uses_smallest_pieces(
+        job.layout.order,
+        not_pinned(@stock.pieces + job.layout.taken),
+        job.layout.marks,
+      )
+  }
+
+  // Nothing is hung but what he has just sewn for that peg, and nothing is hung over another.
+  claim every peg: Peg {
+    if @hanging[peg] is some(garment) and (old @hanging)[peg] != garment {
+      (old @hanging)[peg] is none and sewn_for(peg, old @job, @job) == garment
+    }
   }
 
   // A pinned scrap leaves the basket only to be cut, and the offcut that takes its pin comes back.
@@ -41,24 +58,32 @@ pub fn Workshop.tick(edit self) {
       <= (old self).unpaid(deal) + if @is_on_offer(deal) { 1 } else { 0 }
   }
 
-  // Nobody leaves unserved before their time is up.
+  // Nobody leaves before their time is up, except with their order or a rail garment just like it.
   claim every deal: Customer {
     if deal.leaves_at > @now {
-      @unpaid(deal) + times_settled(deal, old @job, @job) >= (old self).unpaid(deal)
+      @unpaid(deal) + times_settled(deal, old @job, @job)
+        >= (old self).unpaid(deal) - if @taken_unhung(old @job) == deal.order { 1 } else { 0 }
     }
   }
 
-  // He finishes what he starts, and is paid then. All else that he earns is a coin for mending.
+  // He finishes what he starts, and a customer pays then. So does one who takes a rail garment
+  // before it's hung. All else that he earns is for what leaves the rail, or a coin for mending.
   claim if old @job is some(was) and @job is some(job) { job.recipient == was.recipient }
-  claim 0
-    <= @takings.earned - old @takings.earned - fee(old @job, @job)
-    <= if @job is none and @now % 15 == 0 { 1 } else { 0 }
+  claim if @taken_unhung(old @job) is some(order) {
+    any deal: Customer {
+      deal.order == order
+        and @waiting(deal) < (old self).waiting(deal) + if @is_on_offer(deal) { 1 } else { 0 }
+        and @has_earned(old @takings.earned + deal.price + @paid_by_visitors(old @hanging))
+    }
+  } else {
+    @has_earned(old @takings.earned + fee(old @job, @job) + @paid_by_visitors(old @hanging))
+  }
 
   // Nobody is stuck for good. A job always moves on, and without one he mends his way to 100 coins.
   claim @now == old @now + 1
   claim if old @job is some(was) and @job is some(job) { is_further_on(job, was) }
   claim if old @job is none and @job is none and @now % 15 == 0 and @coins < 100 {
-    @takings.earned == old @takings.earned + 1
+    @takings.earned == old @takings.earned + @paid_by_visitors(old @hanging) + 1
   }
 
   // The porter takes coins only at dawn, for a standing order, and leaves cloth for them.
@@ -80,8 +105,15 @@ pub fn Workshop.tick(edit self) {
     @greet(Visitor.random(edit rng, @festival(), @names_present()))
   }
 
+  spec greeted = self
+  prove @takings.earned == old @takings.earned + @paid_by_visitors(old @hanging)
   if @job is none { @start_job() } else { @carry_on() }
   if @is_mending() and @now % ticks_per_mend == 0 { @earn(1) }
+  proof same_sales(greeted, self, old @hanging)
+  prove if @taken_unhung(old @job) is some(order) {
+    greeted.bench.find_where(customer => customer.order == order) is some(seat)
+      and @waiting(greeted.bench[seat].deal()) < greeted.waiting(greeted.bench[seat].deal())
+  }
 }
 
 // Says that a visitor who sat down now would get these terms.
@@ -107,6 +139,49 @@ spec fn times_settled(deal: Customer, before: Job?, after: Job?) -> Int {
   } else {
     0
   }
+}
+
+// Says that he has earned this much in all, and at most a coin more, if one for mending is due.
+spec fn Workshop.has_earned(self, total: Int) -> Bool {
+  0 <= @takings.earned - total <= if @job is none and @now % 15 == 0 { 1 } else { 0 }
+}
+
+// The garment whose sewing for this peg ends when his job goes from `before` to `after`.
+spec fn sewn_for(peg: Peg, before: Job?, after: Job?) -> Layout? {
+  if before is some(job) and after is none and job.recipient == :peg(peg) and job.stage is :sewing {
+    job.layout
+  } else {
+    none
+  }
+}
+
+// What he was making for a peg in the job `before`, if that's over and the peg is still empty.
+spec fn Workshop.taken_unhung(self, before: Job?) -> Order? {
+  if before is some(job) and @job is none and job.recipient is :peg(peg) and @hanging[peg] is none {
+    job.layout.order
+  } else {
+    none
+  }
+}
+
+// The price of all that hung on the rail `before`, and has gone.
+spec fn Workshop.paid_by_visitors(self, before: Rail) -> Int {
+  range_list(0, peg_count).sum(peg => {
+    if before[peg] is some(garment) and @hanging[peg] is none {
+      @rail_price(garment.order)
+    } else {
+      0
+    }
+  })
+}
+
+proof fn same_sales(one: Workshop, other: Workshop, before: Rail) {
+  require identical(one.prices, other.prices)
+  require every peg: Peg {
+    before[peg] is none or one.hanging[peg] == other.hanging[peg]
+  }
+
+  claim one.paid_by_visitors(before) == other.paid_by_visitors(before)
 }
 
 // The pinned offcuts that come back when the table goes from `before` to `after`.
@@ -212,6 +287,18 @@ fn Workshop.greet(edit self, visitor: Visitor) {
     @waiting(deal) <= (old self).waiting(deal) + if @is_on_offer(deal) { 1 } else { 0 }
   }
 
+  // One who agrees buys from the first peg that has just their order, and doesn't sit down too.
+  claim if visitor.agrees_to(@price(visitor.order.garment))
+      and (old self).peg_with(visitor.order) is some(peg) {
+    is_changed_to(old @hanging, @hanging, peg, none)
+      and is_booked(old @takings, @takings, visitor.order, @rail_price(visitor.order), orders: 1)
+      and @bench == old @bench
+  } else {
+    @hanging == old @hanging and @takings == old @takings
+  }
+
+  claim @takings.earned == old @takings.earned + @paid_by_visitors(old @hanging)
+
   (name, order) = (visitor.name, visitor.order)
   asked = @price(order.garment)
   price = quote(order, asked)
@@ -231,6 +318,11 @@ fn Workshop.greet(edit self, visitor: Visitor) {
 fn Workshop.start_job(edit self) {
   require @job is none
 
+  // He never starts for the rail while a waiting customer's order fits the cloth that he has.
+  claim if (old self).is_reviewed() and @job is some(job) and job.recipient is :peg(_) {
+    every customer in old @bench { missing_part(customer.order, old @stock.pieces) is not none }
+  }
+
   @take_next_order()
   if @job is none { @sew_ahead() }
 }
@@ -243,7 +335,8 @@ fn Workshop.take_next_order(edit self) {
   claim every deal: Customer { @unpaid(deal) == (old self).unpaid(deal) }
 
   claim if @job is some(job) {
-    uses_smallest_pieces(job.layout.order, @stock.pieces + job.layout.taken, job.layout.marks)
+    job.recipient is :customer(_)
+      and uses_smallest_pieces(job.layout.order, @stock.pieces + job.layout.taken, job.layout.marks)
       and is_permutation(pinned(@stock.pieces + job.layout.taken), pinned(old @stock.pieces))
       and job.layout.uses_all_taken()
   } else {
@@ -264,8 +357,26 @@ fn Workshop.carry_on(edit self) {
   require @job is not none
 
   // The agreed price is paid when the job ends, and at no other time.
-  claim @coins == old @coins + fee(old @job, @job)
-  claim @takings.earned == old @takings.earned + fee(old @job, @job)
+  claim @coins - old @coins == @takings.earned - old @takings.earned
+  claim if @taken_unhung(old @job) is some(order) {
+    (old @bench).find_where(customer => customer.order == order) is some(seat)
+      and @bench == (old @bench).without(seat)
+      and @takings.earned == old @takings.earned + (old @bench)[seat].price
+  } else {
+    @bench == old @bench and @takings.earned == old @takings.earned + fee(old @job, @job)
+  }
+
+  // A job ends only with its sewing. If it's for a peg and nobody takes it, it's hung there.
+  claim if @job is none { old @job is some(was) and was.stage is :sewing }
+  claim every peg: Peg {
+    @hanging[peg]
+      == if @taken_unhung(old @job) is none {
+        sewn_for(peg, old @job, @job) else (old @hanging)[peg]
+      } else {
+        (old @hanging)[peg]
+      }
+  }
+
   claim if @job is some(job) {
     old @job is some(was) and job.recipient == was.recipient and is_further_on(job, was)
   }

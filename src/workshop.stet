@@ -10,7 +10,7 @@ import ./demand { Demand }
 import ./layout { Layout }
 import ./market
 import ./orders { Garment, Material, Order, Part }
-import ./pins { leftovers, pinned, unpinned }
+import ./pins { leftovers, not_pinned, pinned, unpinned }
 import ./planner { missing_part, uses_smallest_pieces }
 import ./stock {
   KeepRule, Stock, is_thinned, lengths, on_shelf, put_away, scraps, with_pin_toggled,
@@ -76,9 +76,8 @@ pub type Workshop {
   pub readonly takings: Takings = Takings {},
   // What has happened lately, oldest first.
   pub readonly journal: List<Entry> = [],
-  // Each peg's label, and the garment that hangs there, as it was cut.
   pub readonly labels: [Label?; peg_count] = [none; peg_count],
-  pub readonly hanging: [Layout?; peg_count] = [none; peg_count],
+  pub readonly hanging: Rail = [none; peg_count],
   pub readonly demand: Demand = Demand {},
 }
   // Every coin is in the books, and the player is never in debt.
@@ -102,7 +101,7 @@ pub type Workshop {
     @stock.table is none
   }
 
-  // Nothing leaves the bench's marks stale. This isn't a claim on the value, since a save from a
+  // Nothing leaves the bench or a label stale. This isn't a claim on the value, since a save from a
   // version that searched in another way has to load.
   claim every method {
     if (old self).is_reviewed() { @is_reviewed() }
@@ -113,11 +112,19 @@ pub type Workshop {
     if (old self).has_room() { @has_room() }
   }
 
-  // Nothing that the player does alters a deal, repeats one, or gets one paid.
+  // Nothing that the player does alters a job or a deal, or repeats one.
   claim every pub method except [tick] {
-    @job == old @job
-      and @takings.earned == old @takings.earned
-      and every deal: Customer { @waiting(deal) <= (old self).waiting(deal) }
+    @job == old @job and every deal: Customer { @waiting(deal) <= (old self).waiting(deal) }
+  }
+
+  // Only x on a peg brings in coins, or touches what hangs on the rail.
+  claim every pub method except [tick, sell_to_peddler] {
+    @takings.earned == old @takings.earned and @hanging == old @hanging
+  }
+
+  // Only the player changes a label.
+  claim every method except [set_label] {
+    every peg: Peg { @labels[peg]?.order == (old @labels)[peg]?.order }
   }
 
   // Only x on a customer sends anyone away.
@@ -135,12 +142,21 @@ pub type Workshop {
 
 pub Workshop is Bytes { is_saved = true }
 
-// Says that "every panel fits" is shown for just those orders that he could lay out next.
+// Says that "every panel fits" is shown for just those orders that he could lay out next, and
+// "no place" for just those labels that he couldn't.
 pub spec fn Workshop.is_reviewed(self) -> Bool {
   every customer in @bench {
     customer.missing
       == missing_part(customer.order, @stock.pieces_after_cutting(@keep_rule, @basket_room()))
   }
+    and every peg: Peg {
+      if @labels[peg] is some(label) {
+        label.missing == missing_part(
+          label.order,
+          unpinned(@stock.pieces_after_cutting(@keep_rule, @basket_room())),
+        )
+      }
+    }
 }
 
 spec fn Workshop.has_room(self) -> Bool { @stock.fits_in(10 + 5 * @level(:basket)) }
