@@ -424,7 +424,8 @@ test "x sells the chosen peg's garment, and only once it hangs there" {
 
   player.skip_until(shop => shop.hanging[1] is not none)
   expect player.screen().contains("A peddler offers 8.")
-  expect player.press("xx").contains("118 coins")
+  expect not player.press("x").contains("nothing was sold")
+  expect player.press("x").contains("118 coins")
   expect player.peg_line(1) == "1 small calico bag hanging: small calico bag"
   expect player.press("1").contains("A peddler paid 8 for a small calico bag.")
 }

@@ -9,6 +9,7 @@ import ./keys { choose_row, downward_step, is_typed, sideways_step }
 import ./paint { bad, faint, good, plain, row_title, strong }
 
 pub const draft_keys = "←→ choose  ↑↓ change  enter confirm  esc cancel"
+const empty_notice = "Nothing hangs on that peg, so nothing was sold."
 
 pub fn handle_keys(edit app: App) {
   if app.draft is some(draft) { return write_label(edit app, draft) }
@@ -16,8 +17,9 @@ pub fn handle_keys(edit app: App) {
   choose_row(edit app, peg_count)
   if ui.is_pressed(:enter) { app.draft = Draft(app.shop.labels[app.row]?.order) }
   if is_typed('c') { app.shop.set_label(app.row, none) }
-  if is_typed('x') and not app.shop.sell_to_peddler(app.row) {
-    app.notice = "Nothing hangs on that peg, so nothing was sold."
+  if is_typed('x') {
+    if app.notice == empty_notice { app.notice.clear() }
+    if not app.shop.sell_to_peddler(app.row) { app.notice = empty_notice }
   }
 }
 
