@@ -57,6 +57,9 @@ None.
 - With no job, no order that fits and at least 100 coins, he works for the first empty, labeled peg
   whose every panel has a place. He skips a peg whose fabric a waiting customer wants, and patchwork
   while anyone waits for patchwork. He finishes even if a customer comes.
+- Patchwork has no fabric, so it may take scraps of one that a waiting customer wants. A peg that
+  lacks cloth doesn't bring the porter, as a customer who's held up does.
+- Leaving the Rail page drops a label that isn't confirmed. Clearing a label counts at once.
 - A visitor who agrees to the price, and finds that very order hanging, buys it at once from the
   first such peg, even if the bench is full. They pay today's quote and a fifth, rounded down.
 - A rail garment that someone is waiting for when it's finished goes to the first such customer on

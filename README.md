@@ -22,9 +22,28 @@ It needs a terminal of at least 80×24. It looks best in full color, and also su
 | 4 | Basket | pin a scrap (p), throw out one that isn't pinned (x), or say how small a scrap he should keep (← →) |
 | 5 | Books | see where every square of cloth has gone |
 | 6 | Tools | buy (b) a deeper basket, faster tools or a better sign |
-| 7 | Help | read a few lines of advice |
+| 7 | Rail | label a peg (Enter), clear its label (c), or sell its garment to a peddler (x) |
+| 8 | Help | read a few lines of advice |
 
 The arrows or h j k l choose, Tab turns the page, Space pauses, f changes the speed and q quits.
+
+## The rail
+Label any of the six pegs, and he sews ahead for it. Enter starts a label, ← → choose the garment,
+size or fabric, ↑ ↓ change it, and Enter confirms it. Esc leaves the old label as it was.
+
+When he has no job, no order on the bench fits and you have at least 100 coins, he works for the
+first empty peg whose panels all have a place. He skips one whose fabric a waiting customer wants,
+and patchwork while anyone waits for that. A pin saves a scrap for customers, so he doesn't cut it
+for the rail.
+
+| Who buys | When | For |
+|-|-|-|
+| A visitor who agrees to your price | at once, if just what they want is hanging | today's quote and a fifth more |
+| A customer on the bench | as he finishes just what they're waiting for | the price that they agreed |
+| The peddler | when you press x | a third of the quote at the usual price |
+
+To help you choose labels, the page shows how many rail garments customers bought this week and
+last, how many customers were lost, and the order that was lost most often.
 
 ## What's proved
 The proofs are about calls that finish. They don't show that the game never panics.
@@ -38,7 +57,8 @@ The proofs are about calls that finish. They don't show that the game never pani
   fabric, with its stripes the required way, on a piece that was in stock, and overlaps no other.
 - Each panel is freed by cuts that go from edge to edge of a loose piece.
 - In every order that he takes, each panel comes from the smallest piece that suits it when its turn
-  comes, among all the workshop's stock and the earlier panels' offcuts.
+  comes, among all the workshop's stock and the earlier panels' offcuts. For the rail, it's the
+  smallest that isn't pinned.
 - When he lays out an order, every piece either stays or goes to the table, just as it was. Offcuts
   come back with the same fabric, shape and direction of stripes.
 - When he puts offcuts away, he throws out only new unpinned scraps that your rule rejects, and then
@@ -47,7 +67,8 @@ The proofs are about calls that finish. They don't show that the game never pani
   this as it's loaded.
 
 **Pins**
-- A pinned scrap leaves the basket only to be cut. Throwing it out is refused until you unpin it.
+- A pinned scrap leaves the basket only to be cut, and never for the rail. Throwing it out is
+  refused until you unpin it.
 - Once the order is cut, each pinned scrap's pin is on its largest offcut that's at least 2 both
   ways, or on the longer of two with the same area. That offcut comes back to the basket, whatever
   your rule says. No other offcut is pinned, so cutting never adds to the number of pins.
@@ -58,13 +79,25 @@ The proofs are about calls that finish. They don't show that the game never pani
   order that he picks, and he doesn't stay idle while one fits. How good the search is, is only
   tested.
 - An agreed price doesn't change on the bench, as he takes the order or while he works, whatever you
-  do. It's paid once, when he finishes. All else that he earns is from mending.
+  do. It's paid once, when he finishes. All else that he earns is from the rail or from mending.
 - Nobody leaves the bench unserved before their time is up, unless you turn them away.
 - Your coins are what you started with, plus earnings, less spending, and never negative.
 - A job moves on at every tick. Without one, he mends while you have under 100 coins, and calico
   never costs more than that. Coins go by themselves only at dawn, if there's a standing order, and
   only if cloth arrives. The porter charges 5 over the market's price for a bolt. That all this gets
   you out of poverty is only tested.
+
+**The rail**
+- He never starts for the rail while a waiting customer's order fits. Otherwise, with no job and at
+  least 100 coins, he starts on the first empty, labeled peg that fits and whose cloth nobody on the
+  bench wants. Whether a label fits is never stale, just as on the bench.
+- A job for a peg goes on until its sewing ends, whatever you do. Then the garment is hung on that
+  peg, which is empty, or else the first customer who's waiting for it pays what they agreed.
+- Nothing else is ever hung. A garment leaves its peg only by being sold, once, at the visitor's or
+  the peddler's price above, and an empty peg brings in nothing.
+- A visitor buys from the first peg that has just their order. Each sale from the rail counts in
+  coins earned and, for patchwork, in "by patchwork". Only one to a customer is an order finished.
+- Only setting or clearing a label changes it.
 
 **Saving**
 - Nothing is saved in a folder until that same folder has been locked, and its save has been read or
@@ -74,7 +107,8 @@ The proofs are about calls that finish. They don't show that the game never pani
 ## What's checked as it runs
 - A cut leaves cloth on both sides.
 - A save has to match its checksum, and the rules above on what the cloth and the coins add up to
-  and on the panels' places. Whether a saved layout used the smallest pieces isn't checked again.
+  and on the panels' places. The peg that he's working for has to be empty. Whether a saved layout
+  used the smallest pieces isn't checked again.
 
 ## What's only tested
 - That he finds a layout. On random stock and on tight pieces, he refuses just the orders that a
@@ -82,14 +116,17 @@ The proofs are about calls that finish. They don't show that the game never pani
   fitting a shirt, uniform or bag on a new bolt. A cleverer one could fit some that both refuse.
 - Which of two pieces with the same area he takes, and that the stock stays in order of age when he
   takes some.
-- That a pin has no effect on which piece he picks, or how he cuts it.
+- That a pin has no effect on which piece he picks for a customer, or how he cuts it.
+- The Rail page: its keys, that you can write just the labels that a customer could ask for, that
+  one counts only once it's confirmed, and the counts of what was sold and lost.
+- That a save from before the rail opens, and goes on as it would have while no peg has a label.
 - That x, p and n act on the scrap or customer that you chose, though the list has moved. The step
   that finds it again is proved, and so is what x and p do to the basket, but not the keys.
 - That a player with nothing soon has a bolt that earns, and that a ruined shop recovers, with any
   standing orders.
 - The patterns, which fabrics have stripes, quotes, market prices, festivals, tools, and when the
   porter comes.
-- That a job goes through all of its cutting and sewing before it's paid.
+- That a job goes through all of its cutting and sewing before it's paid or hung.
 - That the screen shows what's really happening, with every cut unbroken, and its look in 256
   colors.
 - That only q and Ctrl-C work in a small window, and how far each key moves a price.
