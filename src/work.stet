@@ -105,10 +105,16 @@ pub fn Workshop.tick(edit self) {
     @greet(Visitor.random(edit rng, @festival(), @names_present()))
   }
 
+  // The proof takes stock here, since only visitors have acted so far, and only he acts below.
   spec greeted = self
+  prove every deal: Customer {
+    @unpaid(deal) <= (old self).unpaid(deal) + if @is_on_offer(deal) { 1 } else { 0 }
+  }
+
   prove @takings.earned == old @takings.earned + @paid_by_visitors(old @hanging)
   if @job is none { @start_job() } else { @carry_on() }
   if @is_mending() and @now % ticks_per_mend == 0 { @earn(1) }
+  prove every deal: Customer { @is_on_offer(deal) == greeted.is_on_offer(deal) }
   proof same_sales(greeted, self, old @hanging)
   prove if @taken_unhung(old @job) is some(order) {
     greeted.bench.find_where(customer => customer.order == order) is some(seat)
@@ -318,6 +324,8 @@ fn Workshop.greet(edit self, visitor: Visitor) {
 fn Workshop.start_job(edit self) {
   require @job is none
 
+  claim every deal: Customer { @unpaid(deal) == (old self).unpaid(deal) }
+
   // He never starts for the rail while a waiting customer's order fits the cloth that he has.
   claim if (old self).is_reviewed() and @job is some(job) and job.recipient is :peg(_) {
     every customer in old @bench { missing_part(customer.order, old @stock.pieces) is not none }
@@ -364,6 +372,10 @@ fn Workshop.carry_on(edit self) {
       and @takings.earned == old @takings.earned + (old @bench)[seat].price
   } else {
     @bench == old @bench and @takings.earned == old @takings.earned + fee(old @job, @job)
+  }
+
+  claim every deal: Customer {
+    @unpaid(deal) + times_settled(deal, old @job, @job) <= (old self).unpaid(deal)
   }
 
   // A job ends only with its sewing. If it's for a peg and nobody takes it, it's hung there.
