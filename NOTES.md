@@ -1,7 +1,10 @@
 # Notes
 
 ## Open questions about the spec
-None.
+- What should u do when the basket has too many pins to take a garment's panels? They arrive pinned,
+  so it would have to overflow (rule 6) or lose a pinned scrap (rule 5). For now u is refused: the
+  garment stays on its peg, and the page says to unpin some scraps. So with the first basket, which
+  holds ten, a second shirt can't be unpicked while the first one's six panels are still pinned.
 
 ## Rules that must always hold
 1. No cloth appears or vanishes. Panels, kept cloth and waste add up exactly to what I bought.
@@ -11,14 +14,17 @@ None.
 3. Every cut goes straight from one edge of a piece to the opposite edge.
 4. Each panel comes from the smallest piece that suits it. A piece suits a panel if that panel fits
    it, so he never takes a larger one to save an order. For the rail, pinned scraps don't count.
-5. He never throws out a scrap that I've pinned, or the offcut that takes over its pin.
+5. He never throws out a scrap that I've pinned, or the offcut that takes over its pin. An unpicked
+   panel counts as one that I've pinned.
 6. Cutting never adds to the number of pins, and the basket never overflows.
 7. A customer pays the price that was agreed, once. I'm never in debt, and never stuck for good.
 8. My saved workshop is never damaged or replaced by a new one.
-9. Every garment begun for the rail is being made, is hanging, or has been sold exactly once.
-   Nothing is sold that he didn't cut and sew.
+9. Every garment begun for the rail is being made, is hanging, or has been either sold or unpicked,
+   exactly once. Nothing is sold that he didn't cut and sew.
 10. He never cuts a pinned scrap for the rail, and never starts for the rail while a waiting
     customer's order fits.
+11. Unpicking gives back only the panels that the garment was made of, with their stripes running as
+    they did.
 
 ## Other rules that a player would notice
 - A square is 10 cm, and a bolt is 24 long and 10 wide. Stripes run along its length.
@@ -53,7 +59,7 @@ None.
 - The rail has six pegs, which start blank and empty, also in an older save. Each holds one garment.
   A label is anything that a customer could ask for, so there's no khaki shirt, and a uniform is
   khaki or indigo. It counts only once it's confirmed. Changing or clearing it leaves alone what
-  hangs there or is being made for it, and no sale changes it.
+  hangs there or is being made for it, and no sale or unpicking changes it.
 - With no job, no order that fits and at least 100 coins, he works for the first empty, labeled peg
   whose every panel has a place. He skips a peg whose fabric a waiting customer wants, and patchwork
   while anyone waits for patchwork. He finishes even if a customer comes.
@@ -66,6 +72,14 @@ None.
   the bench, at the price that they agreed. It counts as a rail garment sold.
 - The peddler pays a third of the quote at the usual price, rounded down. That counts in coins
   earned and in "by patchwork", but isn't an order finished. The journal tells of every sale.
+- u unpicks the chosen peg's garment at once and for nothing, even while he's busy or the game is
+  paused. It's ignored while a label is being written, and says so if nothing hangs there.
+- Each unpicked panel becomes one pinned scrap, with the fabric, length and width that it was cut
+  with, whatever the rule for keeping scraps says. They're the newest, in the order that he cut
+  them, and the oldest unpinned scraps make way. Books no longer counts them as panels. It isn't a
+  sale, so no coins or counts change, but the journal tells of it.
+- While he's cutting a pinned scrap, unpicking keeps a place in the basket for the offcut that will
+  take its pin. So an old scrap may make way for that offcut a little early.
 - The Rail page counts, for this week and last, the rail garments sold to customers and the
   customers who gave up or found the bench full. It names the order lost most often, and of several,
   the one lost latest.
@@ -75,6 +89,7 @@ None.
 - With 256 colors, the leaves are green and the trunk and the table are brown, at any time of day,
   and the five fabrics are easy to tell apart. Only the sky shows the dusk there, and a panel that
   isn't yet sewn shows only its weave.
+- No garment on the rail touches the sewing machine, even at a corner.
 - Every cut, chalked or made, is drawn unbroken except under the scissors. A name that lies along a
   cut is underlined by it, and takes its color.
 - When the week and the coins leave no room for the game's name, the header shortens it to "Tailor".
