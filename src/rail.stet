@@ -1,4 +1,4 @@
-// Ready-made garments: what he sews ahead, and how it's sold.
+// Ready-made garments: what he sews ahead, and how it's sold or unpicked.
 part of workshop
 
 pub const peg_count = 6
@@ -192,4 +192,16 @@ pub fn Workshop.sell_to_peddler(edit self, peg: Peg) -> Bool {
   @book_sale(garment.order, price)
   @note(:plain, "A peddler paid {price} for a {garment.order.title()}.")
   true
+}
+
+pub type Unpicking = done | nothing_hangs | too_many_pins
+
+// The panels arrive pinned, so this is refused if the basket can't hold that many more pins.
+pub fn Workshop.unpick(edit self, peg: Peg) -> Unpicking {
+  garment = @hanging[peg] else return :nothing_hangs
+  if not @stock.take_back(garment, @basket_room()) { return :too_many_pins }
+  @note(:plain, "A {garment.order.title()} was unpicked into {garment.marks.size} pinned scraps.")
+  @hanging[peg] = none
+  @review_orders()
+  :done
 }

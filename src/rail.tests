@@ -1,19 +1,31 @@
+import ./cloth { Side }
+import ./customers { fabrics_asked_for }
 import ./demand { Summary }
-import ./helpers { piece, pinned_piece }
+import ./helpers { order_of, piece, pinned_piece }
+import ./orders { GarmentSize }
 import ./slow_cutter { panels_placed }
 
 const calico_bag = Order(:bag, :small, :cloth(:calico))
 const medium_purse = Order(:purse, :medium, :scraps)
+const indigo_shirt = Order(:shirt, :medium, :cloth(:indigo))
 
 // Only its own module can build a Stock, so a test's is read as a saved one would be.
-data SavedStock { pieces: List<Piece>, bought: Size }
+data SavedStock { pieces: List<Piece>, bought: Size, panels: Size }
 
 SavedStock is Bytes
 
+fn stock_with(pieces: [Piece], panels: Size = 0) -> Stock {
+  saved = SavedStock {
+    pieces: copy pieces,
+    bought: panels + pieces.sum(each => each.area()),
+    panels,
+  }
+
+  bytes.try_decode<Stock>(bytes.encode(saved)) else panic("it isn't a stock")
+}
+
 fn shop_with(pieces: [Piece], coins: Size = 100) -> Workshop {
-  saved = SavedStock { pieces: copy pieces, bought: pieces.sum(each => each.area()) }
-  stock = bytes.try_decode<Stock>(bytes.encode(saved)) else panic("it isn't a stock")
-  var shop = Workshop { ..Workshop(quiet_seed), stock }
+  var shop = Workshop { ..Workshop(quiet_seed), stock: stock_with(pieces) }
   _ = shop.spend(shop.coins - coins)
   shop
 }
@@ -246,6 +258,162 @@ test "week 2's sales and losses are counted until week 3 ends" {
   expect shop.demand.summary(3 * week) == Summary { sold: 0, lost: 0, most_lost: none }
 }
 
+// These garments hang on their pegs, and all the cloth that's left is `pieces`.
+fn shop_with_rail(garments: [(Peg, Order)], pieces: [Piece] = []) -> Workshop {
+  var shop = Workshop(quiet_seed), panels = 0
+  for (peg, order) in garments {
+    cloth: List<Piece> = match order.material {
+      :cloth(fabric) => [Piece.bolt(fabric)]
+      :scraps => [piece(:calico, 12, 9), piece(:indigo, 12, 9)]
+    }
+
+    shop.hanging[peg] = planner.find_plan(order, cloth).layout
+    shop.labels[peg] = Label { order }
+    panels += order.area()
+  }
+
+  shop.stock = stock_with(pieces, panels)
+  shop.review_orders()
+  shop
+}
+
+const shirt_panels: List<Piece> = [
+  pinned_piece(:indigo, 7, 5),
+  pinned_piece(:indigo, 7, 5),
+  pinned_piece(:indigo, 4, 3),
+  pinned_piece(:indigo, 4, 3),
+  pinned_piece(:indigo, 5, 1),
+  pinned_piece(:indigo, 2, 2),
+]
+
+fn Workshop.panels_on(self, peg: Peg) -> List<Piece> {
+  garment = @hanging[peg] else panic("nothing hangs there")
+  garment.marks
+    .map(mark => mark.spot.piece)
+    .map(cut => pinned_piece(cut.fabric, cut.length, cut.width))
+}
+
+test "an unpicked shirt's panels come back pinned whatever the rule says, and just once" {
+  var shop = shop_with_rail([(0, indigo_shirt)])
+  shop.set_keep_rule(KeepRule { narrowest: 3, smallest_area: 12 })
+  before = copy shop
+  expect shop.unpick(0) == :done and shop.stock.basket() == shirt_panels
+  expect before.stock.panels == 103 and shop.stock.panels == 0
+  expect shop.stock.waste == 0 and shop.stock.bought == before.stock.bought
+  expect shop.coins == before.coins and shop.takings == before.takings
+  expect shop.demand == before.demand
+  expect shop.journal.last()?.text
+    == "A medium indigo stripe shirt was unpicked into 6 pinned scraps."
+
+  after = copy shop
+  expect shop.unpick(0) == :nothing_hangs and not shop.sell_to_peddler(0) and shop == after
+}
+
+test "he makes an unpicked shirt again, without a cut, only once its panels are unpinned" {
+  var shop = shop_with_rail([(0, indigo_shirt)])
+  expect shop.unpick(0) == :done
+  shop.wait(100)
+  expect shop.labels[0]?.order == indigo_shirt and shop.status_of(0) == :no_place(:front)
+  for scrap in 0..6 { shop.toggle_pin(scrap) }
+  shop.finish_job()
+  expect shop.status_of(0) == :hanging(indigo_shirt)
+  expect shop.hanging[0]?.marks.all(mark => mark.cuts.is_empty()) == true
+  expect shop.stock.pieces.is_empty() and shop.stock.panels == 103
+}
+
+test "a medium shirt's panels make a small one for a waiting customer, but not a large one" {
+  var shop = shop_with_rail([(0, indigo_shirt)])
+  shop.seat("Ama", :shirt, :cloth(:indigo), :large)
+  shop.seat("Ben", :shirt, :cloth(:indigo), :small)
+  expect shop.bench.map(customer => customer.missing is none) == [false, false]
+  expect shop.unpick(0) == :done
+  expect shop.bench.map(customer => customer.missing is none) == [false, true]
+  shop.finish_job()
+  expect shop.journal.last()?.text == "Ben paid 51 for a small indigo stripe shirt."
+  expect shop.coins == 150 + 51
+}
+
+test "the oldest scrap that isn't pinned makes way for the panels" {
+  others = List.filled_by(6, at => piece(:khaki, 1 + at, 1))
+  var shop = shop_with_rail([(0, calico_bag)], [piece(:wax, 3, 3)] + others)
+  panels = shop.panels_on(0)
+  (oldest_goes, waste) = each((true, 9), (false, 1))
+  if not oldest_goes { shop.toggle_pin(0) }
+  expect shop.stock.panels == 39 and shop.unpick(0) == :done
+
+  kept = if oldest_goes { others } else { [pinned_piece(:wax, 3, 3)] + others[1..] }
+  expect shop.stock.basket() == kept + panels and panels.size == 4
+  expect shop.stock.panels == 0 and shop.stock.waste == waste
+}
+
+test "unpicking takes one garment, and leaves alone the job that he's cutting" {
+  var shop = shop_with_rail([(2, calico_bag), (4, calico_bag)], [Piece.bolt(:indigo)])
+  shop.set_label(1, indigo_shirt)
+  shop.wait(20)
+  before = copy shop
+  expect shop.unpick(1) == :nothing_hangs and shop == before
+  expect shop.unpick(2) == :done and shop.stock.basket() == before.panels_on(2)
+  expect shop.job == before.job and shop.stock.table == before.stock.table
+
+  shop.seat("Ama", :bag, :cloth(:calico), :small)
+  expect shop.hanging == [none; 6] and shop.coins == 150 + 30
+  shop.finish_job()
+  expect shop.status_of(1) == :hanging(indigo_shirt)
+}
+
+test "every garment that can be labeled is unpicked into scraps that add up to it" {
+  (garment, size) = (each(Garment.all), each(GarmentSize.all))
+  fabric = each(fabrics_asked_for(garment))
+  order = Order(garment, size, if garment.is_patchwork { :scraps } else { :cloth(fabric) })
+  var shop = shop_with_rail([(0, order)])
+  expect shop.unpick(0) == :done and shop.stock.basket().size == order.panels.size
+  expect shop.stock.basket().sum(scrap => scrap.area()) == order.area()
+}
+
+test "a garment stays on its peg while the basket has too many pins to take its panels" {
+  pins = List.filled(5, pinned_piece(:wax, 1, 1))
+  var shop = shop_with_rail([(0, indigo_shirt)], pins)
+  before = copy shop
+  expect shop.unpick(0) == :too_many_pins and shop == before
+
+  if each(true, false) {
+    shop.toggle_pin(0)
+    expect shop.unpick(0) == :done and shop.stock.basket() == pins[1..] + shirt_panels
+  } else {
+    expect shop.improve(:basket)
+    expect shop.unpick(0) == :done and shop.stock.basket() == pins + shirt_panels
+  }
+}
+
+// A shirt hangs on the first peg, and he's cutting a 2×2 panel from `source`.
+fn cutting_from(source: Piece, others: [Piece]) -> Workshop {
+  var shop = shop_with_rail([(0, indigo_shirt)], [source] + others)
+  order = order_of(:cloth(source.fabric), [(2, 2, :down)])
+  shop.greet(Visitor { name: "Ama", order, budget: 100 })
+  shop.tick()
+  expect shop.stock.table?.taken == [source]
+  shop
+}
+
+test "a pin that's on the table counts against the panels, unless it's going to end" {
+  pins = List.filled(4, pinned_piece(:wax, 1, 1))
+  (length, outcome, basket): (Side, Unpicking, List<Piece>) =
+    each((4, :too_many_pins, pins + [pinned_piece(:mango, 2, 2)]), (3, :done, pins + shirt_panels))
+  var shop = cutting_from(pinned_piece(:mango, length, 2), pins)
+  expect shop.unpick(0) == outcome
+  shop.finish_job()
+  expect shop.stock.basket() == basket
+}
+
+test "a place is kept for a pinned offcut, even if all that's in the basket is then pinned" {
+  var shop = cutting_from(pinned_piece(:mango, 4, 2), List.filled(4, piece(:wax, 1, 1)))
+  expect shop.unpick(0) == :done
+  for scrap in 0..3 { shop.toggle_pin(scrap) }
+  shop.finish_job()
+  expect shop.stock.basket()
+    == List.filled(3, pinned_piece(:wax, 1, 1)) + shirt_panels + [pinned_piece(:mango, 2, 2)]
+}
+
 // This is written from the ticket, and mustn't call the program's own code for choosing a job.
 fn expected_peg(shop: Workshop, pieces: [Piece]) -> Int? {
   if shop.coins < 100 or shop.bench.any(each => fits_slowly(each.order, pieces)) { return none }
@@ -268,6 +436,7 @@ fn fits_slowly(order: Order, pieces: [Piece]) -> Bool {
 test "through a festival, he picks the right peg, and every garment is accounted for" (seed: u64) {
   set_time_limit(120s)
   var rng = random.new(seed), shop = left_alone(seed, weeks: 0), begun = 0, peddled = 0
+  var unpicked = 0
   shop.earn(rng.below(1000))
   while shop.now < 14 * ticks_per_day - 1 {
     (peg, scraps) = (rng.below(6), shop.stock.basket().size)
@@ -279,6 +448,7 @@ test "through a festival, he picks the right peg, and every garment is accounted
       12 => if (shop.hanging[peg]?.order else shop.job?.layout.order) is some(order) {
         shop.greet(Visitor { name: "Ama", order, budget: 100 })
       }
+      13 | 14 => if shop.unpick(peg) is :done { unpicked += 1 }
       else => {}
     }
 
@@ -294,7 +464,8 @@ test "through a festival, he picks the right peg, and every garment is accounted
 
     making = if shop.job?.recipient is some(:peg(_)) { 1 } else { 0 }
     sold = shop.demand.summary(shop.now).sold + peddled
-    expect begun == making + shop.hanging.count(each => each is not none) + sold
+    expect begun == making + shop.hanging.count(each => each is not none) + sold + unpicked
+    expect shop.stock.basket().size <= 10
   }
 }
 

@@ -1,6 +1,7 @@
 import sim
 import system { FakeDisk }
 import ./demand { Summary }
+import ./helpers { pinned_piece }
 import ./workshop { Takings }
 
 with Fs, Disk, FileInfo, FileControl = FakeDisk.new()
@@ -68,4 +69,19 @@ test "a save from before the rail has the same customers, cuts and coins for six
 
   expect shop.takings == Takings { orders: 101, earned: 5651, from_patchwork: 685, spent: 3429 }
   expect history == 1_125_891_138
+}
+
+// The last version that couldn't unpick wrote this. A purse hangs on peg 4, and one has been sold.
+const before_unpicking: [u8] = embed "before_unpicking.save"
+
+test "a purse from an older save is unpicked into its own patches, and stays unpicked" {
+  var shop = decode(before_unpicking) else panic("it didn't open")
+  expect shop.takings.from_patchwork == 6 and shop.unpick(3) == :done
+  (folder, _) = open("game")
+  folder.save(shop)
+
+  resumed = load(io.Folder.open_to_read("game")) else panic("nothing was saved")
+  expect resumed.stock.basket()
+    == [pinned_piece(:calico, 2, 2), pinned_piece(:khaki, 2, 2), pinned_piece(:calico, 2, 2)]
+  expect resumed.hanging[3] is none and resumed.takings.from_patchwork == 6
 }

@@ -213,6 +213,28 @@ pub fn Stock.clear_table(edit self, rule: KeepRule, room: Size) -> Layout {
   layout
 }
 
+// Puts a garment's panels in the basket, pinned, where the oldest spare scraps make way for them.
+// Returns false, and changes nothing, if there would be more pins than `room`.
+pub fn Stock.take_back(edit self, garment: Layout, room: Size) -> Bool {
+  require every mark in garment.marks { mark.spot.piece.is_scrap() }
+
+  // The player may pin all that's in the basket, so a pinned offcut's place has to be free already.
+  places = room - @pins_to_come()
+  panels = garment.marks.map(mark => Piece { ..mark.spot.piece, is_pinned: true })
+  if @pieces.count(piece => piece.is_pinned) + panels.size > places { return false }
+
+  @pieces.extend(panels)
+  @panels -= panels.sum(piece => piece.area())
+  @waste += make_room(edit @pieces, places)
+  true
+}
+
+// Returns how many pinned offcuts will come back from the table.
+fn Stock.pins_to_come(self) -> Size {
+  layout = @table else return 0
+  leftovers(layout).count(piece => piece.is_pinned)
+}
+
 // Returns the pieces that he'll have once the table is clear.
 pub fn Stock.pieces_after_cutting(self, rule: KeepRule, room: Size) -> List<Piece> {
   var after = copy self

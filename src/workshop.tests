@@ -320,6 +320,7 @@ type Action =
   | label(Peg, Garment, GarmentSize, Fabric)
   | clear_label(Peg)
   | peddle(Peg)
+  | unpick(Peg)
 
 fn Workshop.act(edit self, action: Action) {
   (scraps, seats) = (@stock.basket().size, @bench.size)
@@ -341,6 +342,7 @@ fn Workshop.act(edit self, action: Action) {
     )
     :clear_label(peg) => @set_label(peg, none)
     :peddle(peg) => _ = @sell_to_peddler(peg)
+    :unpick(peg) => _ = @unpick(peg)
   }
 }
 
