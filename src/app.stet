@@ -2,7 +2,7 @@
 import ./draft { Draft }
 import ./screen/paint { Palette }
 import ./selection { Selection }
-import ./workshop { Workshop }
+import ./workshop { Peg, Unpicking, Workshop }
 
 pub table Page | title: Str | keys: Str {
   orders       | "Orders"   | "↑↓ choose  n serve next  x turn away"
@@ -11,7 +11,7 @@ pub table Page | title: Str | keys: Str {
   basket       | "Basket"   | "↑↓←→ choose  p pin  x throw out"
   books        | "Books"    | ""
   tools        | "Tools"    | "↑↓ choose  b buy"
-  rail         | "Rail"     | "↑↓ choose  enter label  c clear  x to peddler"
+  rail         | "Rail"     | "↑↓ peg  enter label  c clear  x peddle  u unpick"
   help         | "Help"     | "1-8 or tab for a page"
 }
 
@@ -52,6 +52,15 @@ fn App.tick(edit self) {
   @shop.tick()
   @seat.follow(waiting, @who_is_waiting())
   @scrap.follow(basket, @shop.stock.basket())
+}
+
+// Old scraps may make way for the panels, and the basket's selection keeps to what was chosen.
+pub fn App.unpick(edit self, peg: Peg) -> Unpicking {
+  basket = @shop.stock.basket()
+  @scrap.at = @selected_scrap() else 0
+  outcome = @shop.unpick(peg)
+  @scrap.follow(basket, @shop.stock.basket())
+  outcome
 }
 
 // A name comes round again, but not with the same time to leave.

@@ -383,7 +383,8 @@ test "7 is the rail and 8 is the help, and every tab and key fits" {
   expect not screen.contains("Lost most often")
   expect screen.contains("{Page.rail.keys}  ")
   expect player.press("\r").contains("{rail_page.draft_keys}  ")
-  expect player.press("8").contains("for a fifth more. A peddler pays a third.")
+  expect player.press("8")
+    .contains("fifth more, and a peddler a third. u unpicks it into pinned scraps.")
 }
 
 test "a label counts only once it's confirmed" {
@@ -428,6 +429,72 @@ test "x sells the chosen peg's garment, and only once it hangs there" {
   expect player.press("x").contains("118 coins")
   expect player.peg_line(1) == "1 small calico bag hanging: small calico bag"
   expect player.press("1").contains("A peddler paid 8 for a small calico bag.")
+}
+
+// The game is paused on the Rail page, with small calico bags hanging on these pegs, counted
+// from 0.
+fn with_bags_on(pegs: [Int]) -> Player {
+  var player = Player()
+  _ = player.press("b 7")
+  for peg in pegs {
+    player.app.shop.set_label(peg, Order(:bag, :small, :cloth(:calico)))
+  }
+
+  player.skip_until(shop => pegs.all(peg => shop.hanging[peg] is not none))
+  player
+}
+
+test "u unpicks the chosen peg's garment while paused, and says so if there's none" {
+  var player = with_bags_on([1, 2])
+  before = copy player.app.shop
+  screen = player.press("u")
+  expect screen.contains("u unpick") and screen.contains("so nothing was unpicked.")
+  expect player.app.shop == before
+
+  expect not player.press("ju").contains("nothing was unpicked")
+  expect player.app.shop.hanging[1] is none and player.app.shop.labels[1] is not none
+  expect player.peg_line(3) == "3 small calico bag hanging: small calico bag"
+  expect player.press("1").contains("A small calico bag was unpicked into 4 pinned scraps.")
+  expect player.press("4").count("*") == 4
+
+  books =
+    player.press("5").lines()[15..17].map(line => line.words().filter_map(word => word.to_int())[0])
+  expect books == [39, before.stock.basket().sum(scrap => scrap.area()) + 39]
+}
+
+test "u is ignored while a label is being written" {
+  var player = with_bags_on([0])
+  _ = player.press("\r")
+  before = copy player.app
+  _ = player.press("u")
+  expect player.app == before
+
+  player.session.send_event(:key(:escape, :plain))
+  _ = player.screen()
+  expect player.app == App { ..before, draft: none }
+  _ = player.press("u")
+  expect player.app.shop.hanging[0] is none
+}
+
+test "u says when the basket has too many pins" {
+  var player = with_bags_on([0, 1, 2])
+  _ = player.press("uju")
+  before = copy player.app.shop
+  expect player.press("ju").contains("too many pinned scraps to take its panels. Unpin some first.")
+  expect player.app.shop == before
+
+  expect not player.press("4hhhphp7jju").contains("too many pinned scraps")
+  expect player.app.shop.hanging == [none; 6]
+}
+
+test "the chosen scrap is still chosen after older ones have made way for panels" {
+  var player = with_bags_on([0, 1, 2])
+  chosen = copy (player.app.shop.stock.basket().last() else panic("the bags left scraps"))
+  _ = player.press("4h")
+  expect player.app.scrap.at > 1
+  _ = player.press("7uju4")
+  at = player.app.selected_scrap() else panic("the basket isn't empty")
+  expect at == 1 and player.app.shop.stock.basket()[at] == chosen
 }
 
 test "a peg says when there are too few coins, or a customer wants its cloth" {

@@ -9,7 +9,9 @@ import ./keys { choose_row, downward_step, is_typed, sideways_step }
 import ./paint { bad, faint, good, plain, row_title, strong }
 
 pub const draft_keys = "←→ choose  ↑↓ change  enter confirm  esc cancel"
-const empty_notice = "Nothing hangs on that peg, so nothing was sold."
+const not_sold = "Nothing hangs on that peg, so nothing was sold."
+const not_unpicked = "Nothing hangs on that peg, so nothing was unpicked."
+const no_room = "The basket has too many pinned scraps to take its panels. Unpin some first."
 
 pub fn handle_keys(edit app: App) {
   if app.draft is some(draft) { return write_label(edit app, draft) }
@@ -18,9 +20,21 @@ pub fn handle_keys(edit app: App) {
   if ui.is_pressed(:enter) { app.draft = Draft(app.shop.labels[app.row]?.order) }
   if is_typed('c') { app.shop.set_label(app.row, none) }
   if is_typed('x') {
-    if app.notice == empty_notice { app.notice.clear() }
-    if not app.shop.sell_to_peddler(app.row) { app.notice = empty_notice }
+    if app.shop.sell_to_peddler(app.row) { clear_refusal(edit app) } else { app.notice = not_sold }
   }
+
+  if is_typed('u') {
+    match app.unpick(app.row) {
+      :done => clear_refusal(edit app)
+      :nothing_hangs => app.notice = not_unpicked
+      :too_many_pins => app.notice = no_room
+    }
+  }
+}
+
+// Any other warning stays up.
+fn clear_refusal(edit app: App) {
+  if [not_sold, not_unpicked, no_room].has(app.notice) { app.notice.clear() }
 }
 
 fn write_label(edit app: App, take draft: Draft) {
