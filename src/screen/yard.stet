@@ -155,7 +155,7 @@ pub fn draw(
 
   // In a wide window, the tree moves in from the edge.
   left = (columns - 28) / 4
-  picture.block(left, horizon + 2, 22, 3, rgb(0xa9713f))
+  picture.block(left, horizon + 2, 22, 4, rgb(0xa9713f))
   draw_rail(edit picture, left + 10, shop, palette)
   picture.stamp(left, 0, tree, letter => tree_color(palette, letter))
   if shop.festival() is not none { draw_bunting(edit picture, left + 5, shop.now) }
@@ -217,8 +217,9 @@ fn draw_rail(edit picture: Picture, left: Int, shop: Workshop, palette: Palette)
   }
 }
 
+// He sits low enough to leave a gap between his machine and the longest garment on the rail.
 fn draw_tailor(edit picture: Picture, left: Int, shop: Workshop, palette: Palette) {
-  top = 10
+  top = 11
   is_pedaling = shop.is_mending() or shop.job?.stage == :sewing
   picture.stamp(left, top, tailor, color_of)
   picture.stamp(

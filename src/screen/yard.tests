@@ -18,7 +18,7 @@ test "with 256 colors, the leaves are green and the wood is brown all day" {
     }
 
     // This is the top of the sewing machine's table.
-    expect is_brown(among_256(grid[8][18].style.background))
+    expect is_brown(among_256(pixel(grid, 18, 18)))
     for _ in 0..5 { shop.tick() }
   }
 }
@@ -64,4 +64,36 @@ test "in the narrowest yard, each garment hangs in its own colors, even in a fes
 fn colors_on_peg(shop: Workshop, peg: Int, palette: Palette) -> List<Color> {
   grid = cells_of(draw(shop, 28, 12, palette, is_racing: true))
   List.filled_by(6, at => pixel(grid, 11 + 3 * peg + at % 2, 9 + at / 2))
+}
+
+test "no garment touches the sewing machine, even at a corner" {
+  set_time_limit(120s)
+  (garment, peg) = (each(Garment.all), each(1, 2, 3))
+  var shop = Workshop(1)
+  for fabric in Fabric.all { shop.toggle_standing_order(fabric) }
+  shop.set_label(
+    peg,
+    Order(garment, :small, if garment.is_patchwork { :scraps } else { :cloth(:indigo) }),
+  )
+  while shop.hanging[peg] is none {
+    expect shop.now < 200_000
+    shop.tick()
+  }
+
+  var sold = copy shop
+  expect sold.sell_to_peddler(peg)
+  machine_colors = "kgn".bytes.filter_map(color_of).map(each => each.color())
+  for palette in Palette.all {
+    for columns in [28, 60] {
+      grid = cells_of(draw(shop, columns, 12, palette, is_racing: true))
+      bare = cells_of(draw(sold, columns, 12, palette, is_racing: true))
+      points = List.filled_by(columns * 24, at => (at % columns, at / columns))
+      cloth = points.filter(((x, y)) => pixel(grid, x, y) != pixel(bare, x, y))
+      machine = points.filter(((x, y)) => machine_colors.has(pixel(bare, x, y)))
+      expect cloth.size >= 2 and machine.size >= 20
+      for (x, y) in cloth {
+        expect machine.all(part => max((part.0 - x).abs(), (part.1 - y).abs()) >= 2)
+      }
+    }
+  }
 }
