@@ -198,6 +198,29 @@ pub type Unpicking = done | nothing_hangs | too_many_pins
 
 // The panels arrive pinned, so this is refused if the basket can't hold that many more pins.
 pub fn Workshop.unpick(edit self, peg: Peg) -> Unpicking {
+  claim if (old @hanging)[peg] is some(garment) {
+    result == if (old @stock).can_take(garment, @basket_room()) { :done } else { :too_many_pins }
+  } else {
+    result is :nothing_hangs
+  }
+
+  // The garment leaves its peg just when its panels come back, so it can't be sold or unpicked
+  // again.
+  claim if result is :done and (old @hanging)[peg] is some(garment) {
+    is_changed_to(old @hanging, @hanging, peg, none)
+      and is_taken_back(old @stock, @stock, garment, @basket_room())
+  } else {
+    identical(self, old self)
+  }
+
+  // No pinned scrap is lost to make room, and nor is any of the panels.
+  claim if result is :done and (old @hanging)[peg] is some(garment) {
+    pinned(@stock.pieces) == pinned(old @stock.pieces) + unpicked(garment)
+  }
+
+  // It isn't a sale.
+  claim @coins == old @coins and @takings == old @takings and @demand == old @demand
+
   garment = @hanging[peg] else return :nothing_hangs
   if not @stock.take_back(garment, @basket_room()) { return :too_many_pins }
   @note(:plain, "A {garment.order.title()} was unpicked into {garment.marks.size} pinned scraps.")

@@ -67,10 +67,10 @@ pub spec fn is_thinned(before: [Piece], after: [Piece], room: Int) -> Bool {
     and scraps(after).size == scraps(before).size - excess
 }
 
-// Says that the basket holds no more than `room`, even with a place kept for each pin that's on the
-// table. That could be undone by a pin on anything but a scrap, so there's none.
+// Says that the basket holds no more than `room`, even with a place kept for each pin that will
+// come back from the table. That could be undone by a pin on anything but a scrap, so there's none.
 pub spec fn Stock.fits_in(self, room: Int) -> Bool {
-  scraps(@pieces).size + pinned(taken_for(@table)).size <= room
+  scraps(@pieces).size + @pins_to_come() <= room
     and pins_only_scraps(@pieces)
     and pins_only_scraps(taken_for(@table))
 }
@@ -213,10 +213,36 @@ pub fn Stock.clear_table(edit self, rule: KeepRule, room: Size) -> Layout {
   layout
 }
 
+// A garment's panels in the order that he cut them, each pinned and lying as it did on the cloth.
+pub spec fn unpicked(garment: Layout) -> [Piece] {
+  garment.marks.map(mark => {
+    cut = mark.spot.piece
+    Piece { fabric: cut.fabric, length: cut.length, width: cut.width, is_pinned: true }
+  })
+}
+
+// Says that the basket could hold these panels, and every pin that's in it or will come back to it.
+pub spec fn Stock.can_take(self, garment: Layout, room: Int) -> Bool {
+  pinned(@pieces).size + @pins_to_come() + garment.marks.size <= room
+}
+
+// Says that `after` has gained just this garment's panels, and lost only its oldest spare scraps.
+pub spec fn is_taken_back(before: Stock, after: Stock, garment: Layout, room: Int) -> Bool {
+  is_thinned(before.pieces + unpicked(garment), after.pieces, room - before.pins_to_come())
+    and after.panels == before.panels - panel_area(garment.marks)
+    and after.bought == before.bought
+    and after.table == before.table
+}
+
 // Puts a garment's panels in the basket, pinned, where the oldest spare scraps make way for them.
 // Returns false, and changes nothing, if there would be more pins than `room`.
 pub fn Stock.take_back(edit self, garment: Layout, room: Size) -> Bool {
   require every mark in garment.marks { mark.spot.piece.is_scrap() }
+
+  claim result == (old self).can_take(garment, room)
+  claim if result { is_taken_back(old self, self, garment, room) } else { self == old self }
+  claim if result { pinned(@pieces) == pinned(old @pieces) + unpicked(garment) }
+  claim if (old self).fits_in(room) { @fits_in(room) }
 
   // The player may pin all that's in the basket, so a pinned offcut's place has to be free already.
   places = room - @pins_to_come()
@@ -225,12 +251,18 @@ pub fn Stock.take_back(edit self, garment: Layout, room: Size) -> Bool {
 
   @pieces.extend(panels)
   @panels -= panels.sum(piece => piece.area())
+  proof pins_are_among_scraps(@pieces)
+  proof scraps_are_pinned_or_spare(@pieces)
+  proof only_pinned_ones_matter(@pieces)
   @waste += make_room(edit @pieces, places)
+  proof only_pinned_ones_matter(@pieces)
   true
 }
 
 // Returns how many pinned offcuts will come back from the table.
 fn Stock.pins_to_come(self) -> Size {
+  claim result == if @table is some(layout) { pinned(leftovers(layout)).size } else { 0 }
+
   layout = @table else return 0
   leftovers(layout).count(piece => piece.is_pinned)
 }

@@ -10,8 +10,9 @@ pub const mends_below_coins = 100
 const ticks_per_mend = 15
 
 pub fn Workshop.tick(edit self) {
-  // Only the player does what x and p do.
+  // Only the player does what x, p and u do.
   claim Stock.throw_out never called and Stock.toggle_pin never called
+  claim Stock.take_back never called
 
   // So he never reaches the panic in take_next_order or sew_ahead.
   claim if (old self).is_reviewed() { Stock.lay_out never failed }

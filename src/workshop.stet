@@ -13,7 +13,8 @@ import ./orders { Garment, Material, Order, Part }
 import ./pins { leftovers, not_pinned, pinned, unpinned }
 import ./planner { missing_part, uses_smallest_pieces }
 import ./stock {
-  KeepRule, Stock, is_thinned, lengths, on_shelf, put_away, scraps, with_pin_toggled,
+  KeepRule, Stock, is_taken_back, is_thinned, lengths, on_shelf, put_away, scraps, unpicked,
+  with_pin_toggled,
 }
 import ./tools { Level, Tool }
 
@@ -117,10 +118,11 @@ pub type Workshop {
     @job == old @job and every deal: Customer { @waiting(deal) <= (old self).waiting(deal) }
   }
 
-  // Only x on a peg brings in coins, or touches what hangs on the rail.
-  claim every pub method except [tick, sell_to_peddler] {
-    @takings.earned == old @takings.earned and @hanging == old @hanging
-  }
+  // Only x on a peg brings in coins.
+  claim every pub method except [tick, sell_to_peddler] { @takings.earned == old @takings.earned }
+
+  // Only x and u on a peg touch what hangs on the rail.
+  claim every pub method except [tick, sell_to_peddler, unpick] { @hanging == old @hanging }
 
   // Only the player changes a label.
   claim every method except [set_label] {
@@ -132,11 +134,13 @@ pub type Workshop {
     every deal: Customer { @waiting(deal) == (old self).waiting(deal) }
   }
 
-  // Only buying a bolt, and p and x on a scrap, touch the cloth.
-  claim every pub method except [tick, buy_bolt, toggle_pin, throw_out] { @stock == old @stock }
+  // Only buying a bolt, unpicking, and p and x on a scrap, touch the cloth.
+  claim every pub method except [tick, buy_bolt, unpick, toggle_pin, throw_out] {
+    @stock == old @stock
+  }
 
-  // Of those, only p adds or removes a pinned scrap.
-  claim every pub method except [tick, toggle_pin] {
+  // Of those, only p and unpicking change which scraps are pinned.
+  claim every pub method except [tick, unpick, toggle_pin] {
     pinned(@stock.pieces) == pinned(old @stock.pieces)
   }
 
