@@ -22,7 +22,7 @@ It needs a terminal of at least 80×24. It looks best in full color, and also su
 | 4 | Basket | pin a scrap (p), throw out one that isn't pinned (x), or say how small a scrap he should keep (← →) |
 | 5 | Books | see where every square of cloth has gone |
 | 6 | Tools | buy (b) a deeper basket, faster tools or a better sign |
-| 7 | Rail | label a peg (Enter), clear its label (c), or sell its garment to a peddler (x) |
+| 7 | Rail | label a peg (Enter), clear its label (c), sell its garment to a peddler (x) or unpick it (u) |
 | 8 | Help | read a few lines of advice |
 
 The arrows or h j k l choose, Tab turns the page, Space pauses, f changes the speed and q quits.
@@ -42,6 +42,12 @@ for the rail.
 | A customer on the bench | as he finishes just what they're waiting for | the price that they agreed |
 | The peddler | when you press x | a third of the quote at the usual price |
 
+To get the cloth back instead, press u, which unpicks the garment at once and for nothing. The peg
+keeps its label. Each panel goes into the basket as one scrap, just as he cut it, whatever your rule
+for keeping scraps says, and the oldest unpinned scraps make way. The panels arrive pinned, so he'll
+cut them for a customer, but not for the rail until you unpin them. If the basket can't hold that
+many more pins, the garment stays on its peg until you unpin some scraps or buy a deeper basket.
+
 To help you choose labels, the page shows how many rail garments customers bought this week and
 last, how many customers were lost, and the order that was lost most often.
 
@@ -52,7 +58,7 @@ The proofs are about calls that finish. They don't show that the game never pani
 - Panels, kept cloth (in the basket, on the shelf and on the table) and waste always add up exactly
   to the cloth bought.
 - A bolt that you buy, or the porter brings, is a whole one in the fabric that was asked for. Of all
-  your actions, only buying, pinning and throwing out touch the cloth.
+  your actions, only buying, pinning, throwing out and unpicking touch the cloth.
 - He works only on an order whose every panel has a place. Each is the right size, in the right
   fabric, with its stripes the required way, on a piece that was in stock, and overlaps no other.
 - Each panel is freed by cuts that go from edge to edge of a loose piece.
@@ -93,11 +99,17 @@ The proofs are about calls that finish. They don't show that the game never pani
   bench wants. Whether a label fits is never stale, just as on the bench.
 - A job for a peg goes on until its sewing ends, whatever you do. Then the garment is hung on that
   peg, which is empty, or else the first customer who's waiting for it pays what they agreed.
-- Nothing else is ever hung. A garment leaves its peg only by being sold, once, at the visitor's or
-  the peddler's price above, and an empty peg brings in nothing.
+- Nothing else is ever hung. A garment leaves its peg just once, either sold at the visitor's or the
+  peddler's price above, or unpicked by you. An empty peg brings in neither coins nor cloth.
 - A visitor buys from the first peg that has just their order. Each sale from the rail counts in
   coins earned and, for patchwork, in "by patchwork". Only one to a customer is an order finished.
 - Only setting or clearing a label changes it.
+- Unpicking gives back just the garment's panels, pinned and in the order that he cut them, each
+  with the fabric, length, width and direction of stripes that it was cut with. They no longer count
+  as panels. Only the oldest unpinned scraps make way, and just enough of them to leave room for the
+  panels and for any pinned offcuts that will come back from the table.
+- Unpicking is refused, and changes nothing, just when the peg is empty or all those pins wouldn't
+  fit in the basket. It never changes your coins, the takings, the Rail page's counts or his job.
 
 **Saving**
 - Nothing is saved in a folder until that same folder has been locked, and its save has been read or
@@ -106,6 +118,7 @@ The proofs are about calls that finish. They don't show that the game never pani
 
 ## What's checked as it runs
 - A cut leaves cloth on both sides.
+- An unpicked panel is small enough to be a scrap, and Books has that much cloth as panels.
 - A save has to match its checksum, and the rules above on what the cloth and the coins add up to
   and on the panels' places. The peg that he's working for has to be empty. Whether a saved layout
   used the smallest pieces isn't checked again.
@@ -119,6 +132,7 @@ The proofs are about calls that finish. They don't show that the game never pani
 - That a pin has no effect on which piece he picks for a customer, or how he cuts it.
 - The Rail page: its keys, that you can write just the labels that a customer could ask for, that
   one counts only once it's confirmed, and the counts of what was sold and lost.
+- That the journal tells of an unpicking, and that a garment in an older save can be unpicked.
 - That a save from before the rail opens, and goes on as it would have while no peg has a label.
 - That x, p and n act on the scrap or customer that you chose, though the list has moved. The step
   that finds it again is proved, and so is what x and p do to the basket, but not the keys.
@@ -127,8 +141,8 @@ The proofs are about calls that finish. They don't show that the game never pani
 - The patterns, which fabrics have stripes, quotes, market prices, festivals, tools, and when the
   porter comes.
 - That a job goes through all of its cutting and sewing before it's paid or hung.
-- That the screen shows what's really happening, with every cut unbroken, and its look in 256
-  colors.
+- That the screen shows what's really happening, with every cut unbroken and no garment touching the
+  sewing machine, and its look in 256 colors.
 - That only q and Ctrl-C work in a small window, and how far each key moves a price.
 - That it's the workshop you're playing that gets saved, that a save survives a crash, that a
   damaged one is noticed, and that a second copy is refused.
