@@ -222,6 +222,8 @@ pub fn Workshop.unpick(edit self, peg: Peg) -> Unpicking {
   claim @coins == old @coins and @takings == old @takings and @demand == old @demand
 
   garment = @hanging[peg] else return :nothing_hangs
+
+  // allow(slow-guard): an order has only a few panels
   if not @stock.take_back(garment, @basket_room()) { return :too_many_pins }
   @note(:plain, "A {garment.order.title()} was unpicked into {garment.marks.size} pinned scraps.")
   @hanging[peg] = none
