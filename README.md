@@ -52,13 +52,14 @@ To help you choose labels, the page shows how many rail garments customers bough
 last, how many customers were lost, and the order that was lost most often.
 
 ## What's proved
-The proofs are about calls that finish. They don't show that the game never panics.
+These rules are proved of the workshop itself. That each key does the right thing, and that the
+screen shows what's happening, is only tested. It isn't proved that the game never crashes or hangs.
 
 **Cloth**
 - Panels, kept cloth (in the basket, on the shelf and on the table) and waste always add up exactly
   to the cloth bought.
 - A bolt that you buy, or the porter brings, is a whole one in the fabric that was asked for. Of all
-  your actions, only buying, pinning, throwing out and unpicking touch the cloth.
+  your actions, only buying a bolt, pinning, throwing out and unpicking touch the cloth.
 - He works only on an order whose every panel has a place. Each is the right size, in the right
   fabric, with its stripes the required way, on a piece that was in stock, and overlaps no other.
 - Each panel is freed by cuts that go from edge to edge of a loose piece.
@@ -80,41 +81,45 @@ The proofs are about calls that finish. They don't show that the game never pani
   your rule says. No other offcut is pinned, so cutting never adds to the number of pins.
 
 **Orders and coins**
-- The bench's "every panel fits" is never stale: in a new or loaded game, and after each tick or
-  action, it's what his search says of the cloth that will be left. So he can always lay out the
-  order that he picks, and he doesn't stay idle while one fits. How good the search is, is only
-  tested.
+- "Every panel fits" is always up to date. It's shown just when he can find a layout in the cloth
+  that will be left once the table is clear. So he can always lay out the order that he picks, and
+  he doesn't stay idle while one fits. How good he is at finding layouts is only tested.
 - An agreed price doesn't change on the bench, as he takes the order or while he works, whatever you
   do. It's paid once, when he finishes. All else that he earns is from the rail or from mending.
 - Nobody leaves the bench unserved before their time is up, unless you turn them away.
 - Your coins are what you started with, plus earnings, less spending, and never negative.
-- A job moves on at every tick. Without one, he mends while you have under 100 coins, and calico
-  never costs more than that. Coins go by themselves only at dawn, if there's a standing order, and
-  only if cloth arrives. The porter charges 5 over the market's price for a bolt. That all this gets
-  you out of poverty is only tested.
+- Unless you spend them, coins go only at dawn, if there's a standing order and cloth arrives. The
+  porter charges 5 over the market's price for a bolt.
+- A job never stalls. Without one, he mends while you have under 100 coins, and a bolt of calico
+  never costs more than that. That this gets you out of poverty is only tested.
 
 **The rail**
-- He never starts for the rail while a waiting customer's order fits. Otherwise, with no job and at
-  least 100 coins, he starts on the first empty, labeled peg that fits and whose cloth nobody on the
-  bench wants. Whether a label fits is never stale, just as on the bench.
+- He never starts for the rail while a waiting customer's order fits, or you have under 100 coins.
+- When he does start, it's on the first empty, labeled peg that fits and whose cloth nobody on the
+  bench wants. That he starts whenever he could is only tested.
+- Whether a label fits is always up to date, just as on the bench.
 - A job for a peg goes on until its sewing ends, whatever you do. Then the garment is hung on that
   peg, which is empty, or else the first customer who's waiting for it pays what they agreed.
 - Nothing else is ever hung. A garment leaves its peg just once, either sold at the visitor's or the
   peddler's price above, or unpicked by you. An empty peg brings in neither coins nor cloth.
-- A visitor buys from the first peg that has just their order. Each sale from the rail counts in
-  coins earned and, for patchwork, in "by patchwork". Only one to a customer is an order finished.
+- A visitor who agrees to your price buys from the first peg that has just their order.
+- Each sale from the rail counts in coins earned and, for patchwork, in "by patchwork". It also
+  counts as an order finished, unless the peddler was the buyer.
 - Only setting or clearing a label changes it.
 - Unpicking gives back just the garment's panels, pinned and in the order that he cut them, each
   with the fabric, length, width and direction of stripes that it was cut with. They no longer count
-  as panels. Only the oldest unpinned scraps make way, and just enough of them to leave room for the
-  panels and for any pinned offcuts that will come back from the table.
-- Unpicking is refused, and changes nothing, just when the peg is empty or all those pins wouldn't
-  fit in the basket. It never changes your coins, the takings, the Rail page's counts or his job.
+  as panels.
+- Only the oldest unpinned scraps make way, and just enough of them to leave room for those panels
+  and for any pinned offcuts that will come back from the table.
+- Unpicking is refused, and changes nothing, just when the peg is empty or the basket couldn't hold
+  the panels, those offcuts and the scraps that are already pinned.
+- Unpicking never changes your coins, the takings, the Rail page's counts or his job.
 
 **Saving**
 - Nothing is saved in a folder until that same folder has been locked, and its save has been read or
   found to be missing. One that can't be read is never taken for a missing one.
-- The bytes of a save read back as the same workshop.
+- The bytes of a save read back as the same workshop. That the game saves the workshop you're
+  playing, and carries on with it the next time, is only tested.
 
 ## What's checked as it runs
 - A cut leaves cloth on both sides.
@@ -127,8 +132,8 @@ The proofs are about calls that finish. They don't show that the game never pani
 - That he finds a layout. On random stock and on tight pieces, he refuses just the orders that a
   slow cutter does, which tries every turn and order of cuts. No scraps can keep that cutter from
   fitting a shirt, uniform or bag on a new bolt. A cleverer one could fit some that both refuse.
-- Which of two pieces with the same area he takes, and that the stock stays in order of age when he
-  takes some.
+- Which of two pieces with the same area he takes.
+- That the scraps stay in order of age. "The oldest" above means the first in the basket.
 - That a pin has no effect on which piece he picks for a customer, or how he cuts it.
 - The Rail page: its keys, that you can write just the labels that a customer could ask for, that
   one counts only once it's confirmed, and the counts of what was sold and lost.
@@ -144,5 +149,4 @@ The proofs are about calls that finish. They don't show that the game never pani
 - That the screen shows what's really happening, with every cut unbroken and no garment touching the
   sewing machine, and its look in 256 colors.
 - That only q and Ctrl-C work in a small window, and how far each key moves a price.
-- That it's the workshop you're playing that gets saved, that a save survives a crash, that a
-  damaged one is noticed, and that a second copy is refused.
+- That a save survives a crash, that a damaged one is noticed, and that a second copy is refused.
