@@ -1,10 +1,7 @@
 # Notes
 
 ## Open questions about the spec
-- What should u do when the basket has too many pins to take a garment's panels? They arrive pinned,
-  so it would have to overflow (rule 6) or lose a pinned scrap (rule 5). For now u is refused: the
-  garment stays on its peg, and the page says to unpin some scraps. So with the first basket, which
-  holds ten, a second shirt can't be unpicked while the first one's six panels are still pinned.
+None.
 
 ## Rules that must always hold
 1. No cloth appears or vanishes. Panels, kept cloth and waste add up exactly to what I bought.
@@ -25,6 +22,8 @@
     customer's order fits.
 11. Unpicking gives back only the panels that the garment was made of, with their stripes running as
     they did.
+12. u is refused, and the garment stays on its peg, when the basket couldn't hold its panels as well
+    as the scraps that are pinned. A place is kept for each pin that will come back from the table.
 
 ## Other rules that a player would notice
 - A square is 10 cm, and a bolt is 24 long and 10 wide. Stripes run along its length.
@@ -78,8 +77,8 @@
   with, whatever the rule for keeping scraps says. They're the newest, in the order that he cut
   them, and the oldest unpinned scraps make way. Books no longer counts them as panels. It isn't a
   sale, so no coins or counts change, but the journal tells of it.
-- While he's cutting a pinned scrap, unpicking keeps a place in the basket for the offcut that will
-  take its pin. So an old scrap may make way for that offcut a little early.
+- When u is refused for too many pins, the page says to unpin some. Since a place is kept for a pin
+  on the table, an old scrap may make way for that offcut a little early.
 - The Rail page counts, for this week and last, the rail garments sold to customers and the
   customers who gave up or found the bench full. It names the order lost most often, and of several,
   the one lost latest.
