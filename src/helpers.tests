@@ -1,6 +1,8 @@
-// Short ways to write pieces and orders in tests.
+// Short ways to write pieces, orders and stock in tests.
+import bytes { Bytes }
 import ./cloth { Fabric, Piece, Side }
 import ./orders { Material, Order, Panel, Stripes }
+import ./stock { Stock }
 
 pub fn piece(fabric: Fabric, length: Side, width: Side) -> Piece { Piece { fabric, length, width } }
 
@@ -20,4 +22,19 @@ pub fn order_of(material: Material, shapes: [(Side, Side, Stripes)]) -> Order {
   })
 
   Order { garment: :bag, size: :small, material, panels }
+}
+
+// Only its own module can build a Stock, so a test's is read as a saved one would be.
+data SavedStock { pieces: List<Piece>, bought: Size, panels: Size }
+
+SavedStock is Bytes
+
+pub fn stock_with(pieces: [Piece], panels: Size = 0) -> Stock {
+  saved = SavedStock {
+    pieces: copy pieces,
+    bought: panels + pieces.sum(each => each.area()),
+    panels,
+  }
+
+  bytes.try_decode<Stock>(bytes.encode(saved)) else panic("it isn't a stock")
 }

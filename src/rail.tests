@@ -1,41 +1,13 @@
 import ./cloth { Side }
 import ./customers { fabrics_asked_for }
 import ./demand { Summary }
-import ./helpers { order_of, piece, pinned_piece }
+import ./helpers { order_of, piece, pinned_piece, stock_with }
 import ./orders { GarmentSize }
 import ./slow_cutter { panels_placed }
 
 const calico_bag = Order(:bag, :small, :cloth(:calico))
 const medium_purse = Order(:purse, :medium, :scraps)
 const indigo_shirt = Order(:shirt, :medium, :cloth(:indigo))
-
-// Only its own module can build a Stock, so a test's is read as a saved one would be.
-data SavedStock { pieces: List<Piece>, bought: Size, panels: Size }
-
-SavedStock is Bytes
-
-fn stock_with(pieces: [Piece], panels: Size = 0) -> Stock {
-  saved = SavedStock {
-    pieces: copy pieces,
-    bought: panels + pieces.sum(each => each.area()),
-    panels,
-  }
-
-  bytes.try_decode<Stock>(bytes.encode(saved)) else panic("it isn't a stock")
-}
-
-fn shop_with(pieces: [Piece], coins: Size = 100) -> Workshop {
-  var shop = Workshop { ..Workshop(quiet_seed), stock: stock_with(pieces) }
-  _ = shop.spend(shop.coins - coins)
-  shop
-}
-
-// Lets him start a job, if he hasn't, and finish it.
-fn Workshop.finish_job(edit self) {
-  @tick()
-  expect @job is not none
-  while @job is not none { @tick() }
-}
 
 test "he works for the first peg whose panels have a place, and then stops" {
   var shop = shop_with([Piece.bolt(:calico)])
@@ -344,6 +316,17 @@ test "the oldest scrap that isn't pinned makes way for the panels" {
   kept = if oldest_goes { others } else { [pinned_piece(:wax, 3, 3)] + others[1..] }
   expect shop.stock.basket() == kept + panels and panels.size == 4
   expect shop.stock.panels == 0 and shop.stock.waste == waste
+}
+
+test "the journal tells of each large scrap that makes way for the panels, oldest first" {
+  wax = "The basket was full, and 20×9 of wax print went to waste."
+  khaki = "The basket was full, and 6×5 of khaki went to waste."
+  (second, waste, told): (Piece, Size, List<Text>) =
+    each((piece(:khaki, 6, 5), 210, [wax, khaki]), (piece(:khaki, 7, 4), 208, [wax]))
+  basket = [piece(:wax, 20, 9), second] + List.filled(6, piece(:calico, 1, 1))
+  var shop = shop_with_rail([(0, calico_bag)], basket)
+  _ = shop.unpick(0)
+  expect shop.stock.waste == waste and shop.losses_told() == told
 }
 
 test "unpicking takes one garment, and leaves alone the job that he's cutting" {

@@ -1,10 +1,13 @@
 // A Session runs the view with no terminal.
+import bytes { Bytes }
 import ./calendar { ticks_per_day }
 import ./cloth { Piece }
-import ./helpers { piece }
+import ./helpers { piece, stock_with }
 import ./orders { Order }
+import ./planner { find_plan }
+import ./stock { Stock }
 import ./tools { Tool }
-import ./workshop { Stage, Workshop }
+import ./workshop { Rail, Stage, Workshop }
 
 const down = "\x1b[B"
 
@@ -485,6 +488,28 @@ test "u says when the basket has too many pins" {
 
   expect not player.press("4hhhphp7jju").contains("too many pinned scraps")
   expect player.app.shop.hanging == [none; 6]
+}
+
+// A test reads a workshop as a saved one, to choose its cloth and what hangs on its rail.
+data SavedWorkshop { seed: u64 = 1, coins: Size = 150, stock: Stock, hanging: Rail = [none; 6] }
+
+SavedWorkshop is Bytes
+
+fn SavedWorkshop.open(self) -> Workshop {
+  bytes.try_decode<Workshop>(bytes.encode(self)) else panic("it isn't a workshop")
+}
+
+test "after u, the Rail page shows the last large scrap that went to waste" {
+  (second, lost) =
+    each((piece(:khaki, 6, 5), "6×5 of khaki"), (piece(:khaki, 7, 4), "20×9 of wax print"))
+  basket = [piece(:wax, 20, 9), second] + List.filled(6, piece(:calico, 1, 1))
+  bag = Order(:bag, :small, :cloth(:calico))
+  var saved = SavedWorkshop { stock: stock_with(basket, panels: bag.area()) }, player = Player()
+  saved.hanging[0] = find_plan(bag, [Piece.bolt(:calico)]).layout
+  player.app.shop = saved.open()
+  screen = player.press("7u")
+  expect screen.contains("The basket was full, and {lost} went to waste.")
+  expect screen.count("went to waste") == 1
 }
 
 test "the chosen scrap is still chosen after older ones have made way for panels" {

@@ -1,5 +1,5 @@
 import ./cloth { Side }
-import ./helpers { order_of, pinned_piece }
+import ./helpers { order_of, pinned_piece, stock_with }
 import ./orders { GarmentSize, Material }
 import ./slow_cutter { panels_placed }
 
@@ -21,6 +21,24 @@ fn Workshop.wait(edit self, ticks: Int) {
 }
 
 fn Workshop.names(self) -> List<Text> { @bench.map(customer => customer.name) }
+
+fn shop_with(pieces: [Piece], coins: Size = 100) -> Workshop {
+  var shop = Workshop { ..Workshop(quiet_seed), stock: stock_with(pieces) }
+  _ = shop.spend(shop.coins - coins)
+  shop
+}
+
+// Lets him start a job, if he hasn't, and finish it.
+fn Workshop.finish_job(edit self) {
+  @tick()
+  expect @job is not none
+  while @job is not none { @tick() }
+}
+
+// The journal's lines about cloth that went to waste.
+fn Workshop.losses_told(self) -> List<Text> {
+  @journal.map(entry => entry.text).filter(text => text.contains("waste"))
+}
 
 test "a bolt is bought only if there are coins for it" {
   var shop = Workshop(quiet_seed)
