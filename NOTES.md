@@ -24,6 +24,7 @@ None.
     they did.
 12. u is refused, and the garment stays on its peg, when the basket couldn't hold its panels as well
     as the scraps that are pinned. A place is kept for each pin that will come back from the table.
+13. No scrap of 30 squares or more goes for lack of room without the journal saying so.
 
 ## Other rules that a player would notice
 - A square is 10 cm, and a bolt is 24 long and 10 wide. Stripes run along its length.
@@ -42,6 +43,9 @@ None.
   that's longer along the bolt. If no offcut is 2 both ways, the pin ends. The other offcuts come
   back like any others.
 - x leaves a pinned scrap alone, and says to unpin it first.
+- Each scrap of 30 squares or more that goes for lack of room gets its own line in the journal,
+  oldest first. Smaller ones, and those that x or the rule throws out, get none. After u, the lines
+  follow the one about the unpicking, and the last is also shown as a notice for a few seconds.
 - The rule for keeping scraps applies only to new offcuts. A new game keeps them all.
 - The bench has five seats. A customer waits for a day and a half, but never leaves once he starts.
 - The selection keeps to the customer or scrap that the player chose as the list changes. If that

@@ -194,19 +194,24 @@ pub fn Workshop.sell_to_peddler(edit self, peg: Peg) -> Bool {
   true
 }
 
-pub type Unpicking = done | nothing_hangs | too_many_pins
+// `warning` is the journal's line about the last large scrap that made way, if any did.
+pub type Unpicking = done(warning: Text?) | nothing_hangs | too_many_pins
 
 // The panels arrive pinned, so this is refused if the basket can't hold that many more pins.
 pub fn Workshop.unpick(edit self, peg: Peg) -> Unpicking {
   claim if (old @hanging)[peg] is some(garment) {
-    result == if (old @stock).can_take(garment, @basket_room()) { :done } else { :too_many_pins }
+    if (old @stock).can_take(garment, @basket_room()) {
+      result is :done(_)
+    } else {
+      result is :too_many_pins
+    }
   } else {
     result is :nothing_hangs
   }
 
   // The garment leaves its peg just when its panels come back, so it can't be sold or unpicked
   // again.
-  claim if result is :done and (old @hanging)[peg] is some(garment) {
+  claim if result is :done(_) and (old @hanging)[peg] is some(garment) {
     is_changed_to(old @hanging, @hanging, peg, none)
       and is_taken_back(old @stock, @stock, garment, @basket_room())
   } else {
@@ -214,7 +219,7 @@ pub fn Workshop.unpick(edit self, peg: Peg) -> Unpicking {
   }
 
   // No pinned scrap is lost to make room, and nor is any of the panels.
-  claim if result is :done and (old @hanging)[peg] is some(garment) {
+  claim if result is :done(_) and (old @hanging)[peg] is some(garment) {
     pinned(@stock.pieces) == pinned(old @stock.pieces) + unpicked(garment)
   }
 
@@ -224,9 +229,9 @@ pub fn Workshop.unpick(edit self, peg: Peg) -> Unpicking {
   garment = @hanging[peg] else return :nothing_hangs
 
   // allow(slow-guard): an order has only a few panels
-  if not @stock.take_back(garment, @basket_room()) { return :too_many_pins }
+  lost = @stock.take_back(garment, @basket_room()) else return :too_many_pins
   @note(:plain, "A {garment.order.title()} was unpicked into {garment.marks.size} pinned scraps.")
   @hanging[peg] = none
   @review_orders()
-  :done
+  :done(@tell_of_waste(lost))
 }

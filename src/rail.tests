@@ -269,7 +269,7 @@ test "an unpicked shirt's panels come back pinned whatever the rule says, and ju
   var shop = shop_with_rail([(0, indigo_shirt)])
   shop.set_keep_rule(KeepRule { narrowest: 3, smallest_area: 12 })
   before = copy shop
-  expect shop.unpick(0) == :done and shop.stock.basket() == shirt_panels
+  expect shop.unpick(0) == :done(none) and shop.stock.basket() == shirt_panels
   expect before.stock.panels == 103 and shop.stock.panels == 0
   expect shop.stock.waste == 0 and shop.stock.bought == before.stock.bought
   expect shop.coins == before.coins and shop.takings == before.takings
@@ -283,7 +283,7 @@ test "an unpicked shirt's panels come back pinned whatever the rule says, and ju
 
 test "he makes an unpicked shirt again, without a cut, only once its panels are unpinned" {
   var shop = shop_with_rail([(0, indigo_shirt)])
-  expect shop.unpick(0) == :done
+  expect shop.unpick(0) == :done(none)
   shop.wait(100)
   expect shop.labels[0]?.order == indigo_shirt and shop.status_of(0) == :no_place(:front)
   for scrap in 0..6 { shop.toggle_pin(scrap) }
@@ -298,7 +298,7 @@ test "a medium shirt's panels make a small one for a waiting customer, but not a
   shop.seat("Ama", :shirt, :cloth(:indigo), :large)
   shop.seat("Ben", :shirt, :cloth(:indigo), :small)
   expect shop.bench.map(customer => customer.missing is none) == [false, false]
-  expect shop.unpick(0) == :done
+  expect shop.unpick(0) == :done(none)
   expect shop.bench.map(customer => customer.missing is none) == [false, true]
   shop.finish_job()
   expect shop.journal.last()?.text == "Ben paid 51 for a small indigo stripe shirt."
@@ -311,7 +311,7 @@ test "the oldest scrap that isn't pinned makes way for the panels" {
   panels = shop.panels_on(0)
   (oldest_goes, waste) = each((true, 9), (false, 1))
   if not oldest_goes { shop.toggle_pin(0) }
-  expect shop.stock.panels == 39 and shop.unpick(0) == :done
+  expect shop.stock.panels == 39 and shop.unpick(0) == :done(none)
 
   kept = if oldest_goes { others } else { [pinned_piece(:wax, 3, 3)] + others[1..] }
   expect shop.stock.basket() == kept + panels and panels.size == 4
@@ -325,7 +325,7 @@ test "the journal tells of each large scrap that makes way for the panels, oldes
     each((piece(:khaki, 6, 5), 210, [wax, khaki]), (piece(:khaki, 7, 4), 208, [wax]))
   basket = [piece(:wax, 20, 9), second] + List.filled(6, piece(:calico, 1, 1))
   var shop = shop_with_rail([(0, calico_bag)], basket)
-  _ = shop.unpick(0)
+  expect shop.unpick(0) == :done(told.last())
   expect shop.stock.waste == waste and shop.losses_told() == told
 }
 
@@ -335,7 +335,7 @@ test "unpicking takes one garment, and leaves alone the job that he's cutting" {
   shop.wait(20)
   before = copy shop
   expect shop.unpick(1) == :nothing_hangs and shop == before
-  expect shop.unpick(2) == :done and shop.stock.basket() == before.panels_on(2)
+  expect shop.unpick(2) == :done(none) and shop.stock.basket() == before.panels_on(2)
   expect shop.job == before.job and shop.stock.table == before.stock.table
 
   shop.seat("Ama", :bag, :cloth(:calico), :small)
@@ -349,7 +349,7 @@ test "every garment that can be labeled is unpicked into scraps that add up to i
   fabric = each(fabrics_asked_for(garment))
   order = Order(garment, size, if garment.is_patchwork { :scraps } else { :cloth(fabric) })
   var shop = shop_with_rail([(0, order)])
-  expect shop.unpick(0) == :done and shop.stock.basket().size == order.panels.size
+  expect shop.unpick(0) == :done(none) and shop.stock.basket().size == order.panels.size
   expect shop.stock.basket().sum(scrap => scrap.area()) == order.area()
 }
 
@@ -361,10 +361,10 @@ test "a garment stays on its peg while the basket has too many pins to take its 
 
   if each(true, false) {
     shop.toggle_pin(0)
-    expect shop.unpick(0) == :done and shop.stock.basket() == pins[1..] + shirt_panels
+    expect shop.unpick(0) == :done(none) and shop.stock.basket() == pins[1..] + shirt_panels
   } else {
     expect shop.improve(:basket)
-    expect shop.unpick(0) == :done and shop.stock.basket() == pins + shirt_panels
+    expect shop.unpick(0) == :done(none) and shop.stock.basket() == pins + shirt_panels
   }
 }
 
@@ -380,8 +380,10 @@ fn cutting_from(source: Piece, others: [Piece]) -> Workshop {
 
 test "a pin that's on the table counts against the panels, unless it's going to end" {
   pins = List.filled(4, pinned_piece(:wax, 1, 1))
-  (length, outcome, basket): (Side, Unpicking, List<Piece>) =
-    each((4, :too_many_pins, pins + [pinned_piece(:mango, 2, 2)]), (3, :done, pins + shirt_panels))
+  (length, outcome, basket): (Side, Unpicking, List<Piece>) = each(
+    (4, :too_many_pins, pins + [pinned_piece(:mango, 2, 2)]),
+    (3, :done(none), pins + shirt_panels),
+  )
   var shop = cutting_from(pinned_piece(:mango, length, 2), pins)
   expect shop.unpick(0) == outcome
   shop.finish_job()
@@ -390,7 +392,7 @@ test "a pin that's on the table counts against the panels, unless it's going to 
 
 test "a place is kept for a pinned offcut, even if all that's in the basket is then pinned" {
   var shop = cutting_from(pinned_piece(:mango, 4, 2), List.filled(4, piece(:wax, 1, 1)))
-  expect shop.unpick(0) == :done
+  expect shop.unpick(0) == :done(none)
   for scrap in 0..3 { shop.toggle_pin(scrap) }
   shop.finish_job()
   expect shop.stock.basket()
@@ -431,7 +433,7 @@ test "through a festival, he picks the right peg, and every garment is accounted
       12 => if (shop.hanging[peg]?.order else shop.job?.layout.order) is some(order) {
         shop.greet(Visitor { name: "Ama", order, budget: 100 })
       }
-      13 | 14 => if shop.unpick(peg) is :done { unpicked += 1 }
+      13 | 14 => if shop.unpick(peg) is :done(_) { unpicked += 1 }
       else => {}
     }
 

@@ -76,7 +76,7 @@ const before_unpicking: [u8] = embed "before_unpicking.save"
 
 test "a purse from an older save is unpicked into its own patches, and stays unpicked" {
   var shop = decode(before_unpicking) else panic("it didn't open")
-  expect shop.takings.from_patchwork == 6 and shop.unpick(3) == :done
+  expect shop.takings.from_patchwork == 6 and shop.unpick(3) == :done(none)
   (folder, _) = open("game")
   folder.save(shop)
 

@@ -174,17 +174,18 @@ proof fn only_pinned_ones_matter(pieces: [Piece]) {
 }
 
 // Lifts the panels and puts the offcuts away. If the basket then has more than `room` scraps, the
-// oldest that aren't pinned are thrown out.
-pub fn Stock.clear_table(edit self, rule: KeepRule, room: Size) -> Layout {
+// oldest that aren't pinned are thrown out. Returns those.
+pub fn Stock.clear_table(edit self, rule: KeepRule, room: Size) -> List<Piece> {
   require @table is not none
 
-  claim old @table == some(result) and @table is none
-  claim @bought == old @bought and @panels == old @panels + panel_area(result.marks)
-  claim is_thinned(old @pieces + put_away(leftovers(result), rule), @pieces, room)
+  claim @table is none and @bought == old @bought
+  claim old @table is some(cut)
+    and @panels == old @panels + panel_area(cut.marks)
+    and is_thinned(old @pieces + put_away(leftovers(cut), rule), @pieces, room)
   claim if (old self).fits_in(room) { @fits_in(room) }
 
   // No pinned scrap is thrown out, and nor is an offcut that has taken over a pin.
-  claim pinned(@pieces) == pinned(old @pieces) + pinned(leftovers(result))
+  claim old @table is some(cut) and pinned(@pieces) == pinned(old @pieces) + pinned(leftovers(cut))
 
   layout = @table.take() else panic("the table is empty")
   offcuts = leftovers(layout)
@@ -207,10 +208,11 @@ pub fn Stock.clear_table(edit self, rule: KeepRule, room: Size) -> Layout {
   proof pins_are_among_scraps(old @pieces)
   proof scraps_are_pinned_or_spare(@pieces)
   proof only_pinned_ones_matter(@pieces)
-  @waste += thrown_out + make_room(edit @pieces, room)
+  lost = make_room(edit @pieces, room)
+  @waste += thrown_out + lost.sum(scrap => scrap.area())
   proof only_pinned_ones_matter(@pieces)
   @panels += layout.marks.sum(mark => mark.panel.height * mark.panel.width)
-  layout
+  lost
 }
 
 // A garment's panels in the order that he cut them, each pinned and lying as it did on the cloth.
@@ -235,28 +237,35 @@ pub spec fn is_taken_back(before: Stock, after: Stock, garment: Layout, room: In
 }
 
 // Puts a garment's panels in the basket, pinned, where the oldest spare scraps make way for them.
-// Returns false, and changes nothing, if there would be more pins than `room`.
-pub fn Stock.take_back(edit self, garment: Layout, room: Size) -> Bool {
+// Returns those scraps. If there would be more pins than `room`, it changes nothing and returns
+// none.
+pub fn Stock.take_back(edit self, garment: Layout, room: Size) -> List<Piece>? {
   require every mark in garment.marks { mark.spot.piece.is_scrap() }
 
-  claim result == (old self).can_take(garment, room)
-  claim if result { is_taken_back(old self, self, garment, room) } else { self == old self }
-  claim if result { pinned(@pieces) == pinned(old @pieces) + unpicked(garment) }
+  claim (result is not none) == (old self).can_take(garment, room)
+  claim if result is not none {
+    is_taken_back(old self, self, garment, room)
+  } else {
+    self == old self
+  }
+
+  claim if result is not none { pinned(@pieces) == pinned(old @pieces) + unpicked(garment) }
   claim if (old self).fits_in(room) { @fits_in(room) }
 
   // The player may pin all that's in the basket, so a pinned offcut's place has to be free already.
   places = room - @pins_to_come()
   panels = garment.marks.map(mark => Piece { ..mark.spot.piece, is_pinned: true })
-  if @pieces.count(piece => piece.is_pinned) + panels.size > places { return false }
+  if @pieces.count(piece => piece.is_pinned) + panels.size > places { return none }
 
   @pieces.extend(panels)
   @panels -= panels.sum(piece => piece.area())
   proof pins_are_among_scraps(@pieces)
   proof scraps_are_pinned_or_spare(@pieces)
   proof only_pinned_ones_matter(@pieces)
-  @waste += make_room(edit @pieces, places)
+  lost = make_room(edit @pieces, places)
+  @waste += lost.sum(scrap => scrap.area())
   proof only_pinned_ones_matter(@pieces)
-  true
+  lost
 }
 
 // Returns how many pinned offcuts will come back from the table.
@@ -274,29 +283,27 @@ pub fn Stock.pieces_after_cutting(self, rule: KeepRule, room: Size) -> List<Piec
   after.pieces
 }
 
-// Returns the area that was thrown out.
-fn make_room(edit pieces: List<Piece>, room: Size) -> Int {
-  claim result >= 0 and total_area(pieces) + result == total_area(old pieces)
+// Returns the scraps that were thrown out, oldest first.
+fn make_room(edit pieces: List<Piece>, room: Size) -> List<Piece> {
+  claim total_area(pieces) + total_area(result) == total_area(old pieces)
   claim is_thinned(old pieces, pieces, room)
 
-  var thrown_out = 0
-  spec var gone = 0
+  var lost = List<Piece>()
   while pieces.count(piece => piece.is_scrap()) > room {
-    invariant thrown_out >= 0 and total_area(pieces) + thrown_out == total_area(old pieces)
+    invariant total_area(pieces) + total_area(lost) == total_area(old pieces)
     invariant pinned(pieces) == pinned(old pieces)
     invariant lengths(pieces) == lengths(old pieces)
-    invariant 0 <= gone <= spare(old pieces).size and spare(pieces) == spare(old pieces)[gone..]
-    invariant scraps(pieces).size == scraps(old pieces).size - gone
-    invariant gone == 0 or scraps(pieces).size >= room
+    invariant lost + spare(pieces) == spare(old pieces)
+    invariant scraps(pieces).size == scraps(old pieces).size - lost.size
+    invariant lost.size == 0 or scraps(pieces).size >= room
 
     oldest = pieces.find_where(piece => piece.is_scrap() and not piece.is_pinned) else break
     proof losing_a_scrap(pieces, oldest)
     proof losing_oldest_spare(pieces, oldest)
-    thrown_out += pieces.remove(oldest).area()
-    spec gone += 1
+    lost.push(pieces.remove(oldest))
   }
 
-  thrown_out
+  lost
 }
 
 proof fn losing_a_scrap(pieces: [Piece], at: Size) {

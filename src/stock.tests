@@ -133,8 +133,9 @@ test "from a full basket, he cuts as if there were no pins, and passes each one 
 
     untouched = stock.pieces.filter(scrap => scrap.is_pinned)
     rule = KeepRule { narrowest: rng.between(1, 5), smallest_area: rng.between(1, 20) }
-    layout = stock.clear_table(rule, 10)
-    expect chalk_marks(layout) == chalk_marks(pinless.clear_table(rule, 10))
+    layout = copy (stock.table else panic("it was laid out"))
+    expect chalk_marks(layout) == pinless.table.map(chalk_marks)
+    _ = stock.clear_table(rule, 10)
     expect stock.basket().size <= 10
     expect shapes(stock.basket().filter(scrap => scrap.is_pinned))
       == shapes(untouched + expected_heirs(layout))

@@ -413,8 +413,9 @@ fn Workshop.carry_on(edit self) {
   if job.progress < effort_per_panel * job.layout.marks.size {
     @job = job
   } else if job.stage is :cutting {
-    layout = @stock.clear_table(@keep_rule, @basket_room())
-    @job = Job { recipient: job.recipient, layout, stage: :sewing }
+    lost = @stock.clear_table(@keep_rule, @basket_room())
+    @job = Job { ..job, stage: :sewing, progress: 0 }
+    _ = @tell_of_waste(lost)
   } else {
     @job = none
     match job.recipient {

@@ -20,6 +20,7 @@ import ./tools { Level, Tool }
 
 const starting_coins = 150
 const journal_size = 40
+const large_scrap_area = 30
 pub const bench_seats = 5
 
 pub type Stage = cutting | sewing
@@ -341,6 +342,17 @@ fn Workshop.earn(edit self, pay: Size) {
 fn Workshop.book_sale(edit self, order: Order, price: Size) {
   @earn(price)
   if order.material is :scraps { @takings.from_patchwork += price }
+}
+
+// Gives each large one of these scraps a line in the journal, and returns the last such line.
+fn Workshop.tell_of_waste(edit self, lost: [Piece]) -> Text? {
+  lines = lost.filter(scrap => scrap.area() >= large_scrap_area).map(waste_line)
+  for line in lines { @note(:bad, line) }
+  lines.last()
+}
+
+fn waste_line(scrap: Piece) -> Text {
+  "The basket was full, and {scrap.length}×{scrap.width} of {scrap.fabric.title} went to waste."
 }
 
 fn Workshop.note(edit self, tone: Tone, take text: Text) {

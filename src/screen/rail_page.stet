@@ -25,7 +25,8 @@ pub fn handle_keys(edit app: App) {
 
   if is_typed('u') {
     match app.unpick(app.row) {
-      :done => clear_refusal(edit app)
+      :done(none) => clear_refusal(edit app)
+      :done(some(warning)) => app.notice = warning
       :nothing_hangs => app.notice = not_unpicked
       :too_many_pins => app.notice = no_room
     }
