@@ -64,3 +64,53 @@ test "whatever happens, the journal tells of just the large scraps that vanish" 
     })
   }
 }
+
+// The next tick is the first dawn, and these fabrics are on standing order.
+fn before_dawn(fabrics: [Fabric], coins: Size) -> Workshop {
+  var shop = Workshop { ..shop_with([], coins: 0), now: ticks_per_day - 1 }
+  shop.earn(coins)
+  for fabric in fabrics { shop.toggle_standing_order(fabric) }
+  shop
+}
+
+fn Workshop.porters_lines(self) -> List<Text> {
+  @journal.map(entry => entry.text).filter(text => text.contains("porter"))
+}
+
+fn brought(title: Str, cost: Int) -> Text { "The porter brought a bolt of {title} for {cost}." }
+
+fn skipped(title: Str) -> Text { "There weren't enough coins for the porter's {title}." }
+
+test "the porter first brings the fabric that a customer is held up for" {
+  (coins, lines): (Size, List<Text>) = each(
+    (100, [brought("wax print", 95), skipped("calico")]),
+    (140, [brought("wax print", 95), brought("calico", 45)]),
+    (90, [skipped("wax print"), brought("calico", 45)]),
+  )
+  var shop = before_dawn([:calico, :wax], coins)
+  shop.seat("Ama", :shirt, :cloth(:wax))
+  shop.tick()
+  expect shop.porters_lines() == lines
+}
+
+test "the porter goes by the order of the bench" {
+  (front, lines): (Size, List<Text>) = each(
+    (0, [brought("mango stripe", 75), skipped("khaki"), skipped("calico")]),
+    (1, [brought("khaki", 55), skipped("mango stripe"), brought("calico", 45)]),
+  )
+  var shop = before_dawn([:calico, :khaki, :mango], 100)
+  shop.seat("Ama", :shirt, :cloth(:mango))
+  shop.seat("Ben", :uniform, :cloth(:khaki))
+  shop.move_to_front(front)
+  shop.tick()
+  expect shop.porters_lines() == lines
+}
+
+test "the porter doesn't put first someone who gives up at that very dawn" {
+  var shop = before_dawn([:calico, :khaki, :wax], 100)
+  shop.seat("Ama", :uniform, :cloth(:khaki))
+  shop.seat("Ben", :shirt, :cloth(:wax))
+  shop.bench[0].leaves_at = ticks_per_day
+  shop.tick()
+  expect shop.porters_lines() == [brought("wax print", 95), skipped("calico"), skipped("khaki")]
+}
