@@ -25,6 +25,8 @@ None.
 12. u is refused, and the garment stays on its peg, when the basket couldn't hold its panels as well
     as the scraps that are pinned. A place is kept for each pin that will come back from the table.
 13. No scrap of 30 squares or more goes for lack of room without the journal saying so.
+14. A bolt that nobody is held up for never takes the coins that would have paid, that dawn, for a
+    standing order that someone is held up for.
 
 ## Other rules that a player would notice
 - A square is 10 cm, and a bolt is 24 long and 10 wide. Stripes run along its length.
@@ -57,7 +59,9 @@ None.
   times the visitors, who pay more. Half of them want the festival's own garment.
 - Cloth prices change each Monday. A festival's own fabric is dear during it.
 - A standing order brings one bolt at dawn, if the shelf will have less than half a bolt once the
-  table is cleared or a customer is held up, and if it can be paid for.
+  table is cleared or a customer is held up, and if it can be paid for. The porter first brings
+  those that customers are held up for, in the order of the bench, and then the others in the order
+  of the Cloth page. Someone who gives up at that very dawn isn't held up.
 - While he has no job and the player has under 100 coins, he mends clothes for 20 coins a day.
 - The rail has six pegs, which start blank and empty, also in an older save. Each holds one garment.
   A label is anything that a customer could ask for, so there's no khaki shirt, and a uniform is

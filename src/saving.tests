@@ -49,7 +49,8 @@ test "a save that's cut short, or has any byte damaged, is refused" {
   }
 }
 
-// The last version without a rail wrote this, in the middle of a cut, and gave the figures below.
+// The last version without a rail wrote this, in the middle of a cut, and gave the figures below
+// once its porter was made to go by the bench.
 const before_the_rail: [u8] = embed "before_the_rail.save"
 
 test "a save from before the rail has the same customers, cuts and coins for six more weeks" {
@@ -67,8 +68,8 @@ test "a save from before the rail has the same customers, cuts and coins for six
     history = crc.crc32(history, bytes.encode(shop.stock))
   }
 
-  expect shop.takings == Takings { orders: 101, earned: 5651, from_patchwork: 685, spent: 3429 }
-  expect history == 1_125_891_138
+  expect shop.takings == Takings { orders: 102, earned: 5860, from_patchwork: 737, spent: 3650 }
+  expect history == 3_199_282_160
 }
 
 // The last version that couldn't unpick wrote this. A purse hangs on peg 4, and one has been sold.

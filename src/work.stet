@@ -98,8 +98,10 @@ pub fn Workshop.tick(edit self) {
   claim if @takings.spent == old @takings.spent { @stock.bought == old @stock.bought }
 
   @now += 1
-  if @now % ticks_per_day == 0 { @start_day() }
+
+  // Anyone whose time is up goes first, so that the porter brings nothing for them.
   @lose_impatient_customers()
+  if @now % ticks_per_day == 0 { @start_day() }
 
   var rng = random.stream(@seed, @now)
   if rng.chance(@visitors_per_day() / F64(ticks_per_day)) {
@@ -231,9 +233,17 @@ fn Workshop.start_day(edit self) {
     @note(:good, "{festival.title} begins, and the road is full of people.")
   }
 
-  for fabric in Fabric.all {
+  for fabric in @porters_round() {
     if @standing_orders.has(fabric) and @is_running_out(fabric) { @deliver(fabric) }
   }
+}
+
+// Returns each fabric once. Those that customers are held up for come first, in the bench's order.
+fn Workshop.porters_round(self) -> List<Fabric> {
+  var round = List<Fabric>()
+  for fabric in @awaited_fabrics() { round.push_unique(fabric) }
+  for fabric in Fabric.all { round.push_unique(fabric) }
+  round
 }
 
 // The porter goes by the shelf as it will be once the table is clear. Short lengths can add up and
@@ -245,9 +255,19 @@ fn Workshop.is_running_out(self, fabric: Fabric) -> Bool {
 
 // Returns how many customers are waiting for more of this fabric.
 pub fn Workshop.held_up_by(self, fabric: Fabric) -> Int {
-  @bench.count(
-    customer => customer.order.material == :cloth(fabric) and customer.missing is not none
-  )
+  @awaited_fabrics().count(awaited => awaited == fabric)
+}
+
+// Returns the fabric of each customer who's held up for one, in the bench's order.
+fn Workshop.awaited_fabrics(self) -> List<Fabric> {
+  var fabrics = List<Fabric>()
+  for customer in @bench {
+    if customer.missing is not none and customer.order.material is :cloth(fabric) {
+      fabrics.push(fabric)
+    }
+  }
+
+  fabrics
 }
 
 fn Workshop.deliver(edit self, fabric: Fabric) {

@@ -233,18 +233,20 @@ test "at every dawn, the porter brings just what would be short if the cutting w
     shop.wait(ticks_per_day - 1 - shop.now % ticks_per_day)
     var later = copy shop
     while later.stock.table is not none { later.carry_on() }
-    short = Fabric.all.filter(fabric => {
-      is_held_up = shop.bench.any(customer => {
-        customer.order.material == :cloth(fabric)
-          and panels_placed(customer.order, later.stock.pieces) < customer.order.panels.size
-      })
+    first_held_up = Fabric.all.map(fabric => shop.bench.find_where(customer => {
+      customer.order.material == :cloth(fabric)
+        and panels_placed(customer.order, later.stock.pieces) < customer.order.panels.size
+    }))
 
-      is_held_up or later.stock.shelf(fabric).sum(piece => piece.length) < 12
+    short = Fabric.all.filter(fabric => {
+      first_held_up[Int(fabric)] is not none
+        or later.stock.shelf(fabric).sum(piece => piece.length) < 12
     })
 
+    in_turn = short.sorted_by(fabric => first_held_up[Int(fabric)] else bench_seats)
     var at_dawn = copy shop
     at_dawn.start_day()
-    expect at_dawn.stock.pieces == shop.stock.pieces + short.map(Piece.bolt)
+    expect at_dawn.stock.pieces == shop.stock.pieces + in_turn.map(Piece.bolt)
     shop.tick()
   }
 }
