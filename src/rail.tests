@@ -460,3 +460,40 @@ fn check_next_job(shop: Workshop) {
   chosen: Int? = if next.job?.recipient is some(:peg(peg)) { peg } else { none }
   expect chosen == expected_peg(shop, shop.stock.pieces)
 }
+
+const large_shirt = Order(:shirt, :large, :cloth(:indigo))
+
+// He's sewing a large indigo shirt for the first peg, and the next tick is a dawn. The shelf has
+// too much indigo to be low, but none that would make another. These people have sat down for one.
+fn sewing_for(names: [Str]) -> Workshop {
+  var shop = shop_with([Piece.bolt(:indigo)])
+  shop.set_label(0, large_shirt)
+  while shop.job?.stage != :sewing { shop.tick() }
+  shop.stock = stock_with(List.filled(2, piece(:indigo, 7, 10)), panels: large_shirt.area())
+  shop.now = ticks_per_day - 1
+  shop.earn(100)
+  shop.toggle_standing_order(:indigo)
+  for name in names { shop.seat(name, :shirt, :cloth(:indigo), :large) }
+  shop
+}
+
+test "someone who's waiting for the rail garment that's being made isn't held up" {
+  var shop = sewing_for(["Ama"])
+  shop.set_price(:shirt, 999)
+  expect shop.bench[0].missing is not none and shop.held_up_by(:indigo) == 0
+  shop.finish_job()
+  expect shop.journal.last()?.text == "Ama paid 69 for a large indigo stripe shirt."
+  expect shop.coins == 200 + 69
+}
+
+test "of two who are waiting for the rail garment that's being made, the second is held up" {
+  var shop = sewing_for(["Ama", "Ben"])
+  (front, served, left) = each((0, "Ama", "Ben"), (1, "Ben", "Ama"))
+  shop.move_to_front(front)
+  expect shop.held_up_by(:indigo) == 1
+  shop.tick()
+  expect shop.coins == 200 - 65 and shop.stock.shelf(:indigo).size == 3
+  shop.finish_job()
+  expect shop.journal.last()?.text == "{served} paid 69 for a large indigo stripe shirt."
+  expect shop.names() == [left]
+}

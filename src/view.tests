@@ -2,12 +2,13 @@
 import bytes { Bytes }
 import ./calendar { ticks_per_day }
 import ./cloth { Piece }
+import ./customers { Customer }
 import ./helpers { piece, stock_with }
 import ./orders { Order }
 import ./planner { find_plan }
 import ./stock { Stock }
 import ./tools { Tool }
-import ./workshop { Rail, Stage, Workshop }
+import ./workshop { Job, Rail, Stage, Workshop }
 
 const down = "\x1b[B"
 
@@ -490,10 +491,17 @@ test "u says when the basket has too many pins" {
   expect player.app.shop.hanging == [none; 6]
 }
 
-// A test reads a workshop as a saved one, to choose its cloth and what hangs on its rail.
-data SavedWorkshop { seed: u64 = 1, coins: Size = 150, stock: Stock, hanging: Rail = [none; 6] }
+// A test reads a workshop as a saved one, to put it in just the state that it needs.
+data SavedWorkshop {
+  seed: u64 = 1,
+  coins: Size = 150,
+  stock: Stock,
+  bench: List<Customer> = [],
+  job: Job? = none,
+  hanging: Rail = [none; 6],
+}
 
-SavedWorkshop is Bytes
+SavedWorkshop is Bytes { is_saved = true }
 
 fn SavedWorkshop.open(self) -> Workshop {
   bytes.try_decode<Workshop>(bytes.encode(self)) else panic("it isn't a workshop")
@@ -510,6 +518,40 @@ test "after u, the Rail page shows the last large scrap that went to waste" {
   screen = player.press("7u")
   expect screen.contains("The basket was full, and {lost} went to waste.")
   expect screen.count("went to waste") == 1
+}
+
+// He's sewing a large indigo shirt for the first peg, and these people are waiting for one.
+fn sewing_for(names: [Str], shelf: [Piece]) -> Player {
+  order = Order(:shirt, :large, :cloth(:indigo))
+  layout = find_plan(order, [Piece.bolt(:indigo)]).layout
+  saved = SavedWorkshop {
+    stock: stock_with(shelf, panels: order.area()),
+    bench: names.map(name => Customer { name, order, price: 69, leaves_at: 450 }),
+    job: Job { recipient: :peg(0), layout, stage: :sewing },
+  }
+
+  var player = Player()
+  player.app.shop = saved.open()
+  player.app.shop.review_orders()
+  player
+}
+
+const short_lengths: List<Piece> = [piece(:indigo, 7, 10), piece(:indigo, 7, 10)]
+
+test "Orders says that a customer's garment is being made for the rail, whether or not it fits" {
+  shelf: List<Piece> = each(short_lengths, [Piece.bolt(:indigo)])
+  var player = sewing_for(["Ama"], shelf)
+  expect player.press("1").lines()[14].ends_with("  being made for the rail")
+  expect not player.press("2").contains("1 order")
+}
+
+test "only the first customer who wants it is told that it's being made for the rail" {
+  var player = sewing_for(["Ama", "Ben"], short_lengths)
+  expect player.press("2").contains("1 order")
+  (keys, first, second) = each(("1", "Ama", "Ben"), ("1jn", "Ben", "Ama"))
+  lines = player.press(keys).lines().map(line => "{line}")
+  expect lines[14].contains(first) and lines[14].contains("being made for the rail")
+  expect lines[15].contains(second) and lines[15].contains("no place")
 }
 
 test "the chosen scrap is still chosen after older ones have made way for panels" {
