@@ -76,7 +76,9 @@ None.
 - A visitor who agrees to the price, and finds that very order hanging, buys it at once from the
   first such peg, even if the bench is full. They pay today's quote and a fifth, rounded down.
 - A rail garment that someone is waiting for when it's finished goes to the first such customer on
-  the bench, at the price that they agreed. It counts as a rail garment sold.
+  the bench, at the price that they agreed. It counts as a rail garment sold. While it's being made,
+  Orders shows "being made for the rail" for that customer, whether or not their panels fit, and
+  they aren't held up, either on the Cloth page or for the porter.
 - The peddler pays a third of the quote at the usual price, rounded down. That counts in coins
   earned and in "by patchwork", but isn't an order finished. The journal tells of every sale.
 - u unpicks the chosen peg's garment at once and for nothing, even while he's busy or the game is

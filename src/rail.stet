@@ -125,6 +125,19 @@ spec fn is_booked(before: Takings, after: Takings, order: Order, price: Int, ord
     and after.spent == before.spent
 }
 
+// Returns the seat of the customer who'll take the rail garment that he's making, as things stand.
+pub fn Workshop.seat_awaiting_rail(self) -> Size? {
+  if @job is some(job) and job.recipient is :peg(_) {
+    @first_wanting(job.layout.order)
+  } else {
+    none
+  }
+}
+
+fn Workshop.first_wanting(self, order: Order) -> Size? {
+  @bench.find_where(customer => customer.order == order)
+}
+
 // Someone who's waiting for just this garment takes it before it's hung.
 fn Workshop.finish_for_rail(edit self, peg: Peg, garment: Layout) {
   proved require @job is none and @hanging[peg] is none
@@ -140,7 +153,7 @@ fn Workshop.finish_for_rail(edit self, peg: Peg, garment: Layout) {
       and is_changed_to(old @hanging, @hanging, peg, garment)
   }
 
-  if @bench.find_where(customer => customer.order == garment.order) is some(seat) {
+  if @first_wanting(garment.order) is some(seat) {
     customer = @bench.remove(seat)
     @hand_over(customer)
     @demand.record(@now, :sold)

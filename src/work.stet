@@ -261,10 +261,9 @@ pub fn Workshop.held_up_by(self, fabric: Fabric) -> Int {
 // Returns the fabric of each customer who's held up for one, in the bench's order.
 fn Workshop.awaited_fabrics(self) -> List<Fabric> {
   var fabrics = List<Fabric>()
-  for customer in @bench {
-    if customer.missing is not none and customer.order.material is :cloth(fabric) {
-      fabrics.push(fabric)
-    }
+  for seat, customer in @bench {
+    if customer.missing is none or @seat_awaiting_rail() == seat { continue }
+    if customer.order.material is :cloth(fabric) { fabrics.push(fabric) }
   }
 
   fabrics
