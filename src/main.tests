@@ -123,6 +123,63 @@ test "a save that fails is reported, on the screen and at the end" {
   expect main() == 1 and Stdout.out.contains("saved:") and has_logged("can't save the workshop")
 }
 
+// Runs the view and its saves as `play` does, so that a test can change the disk between screens.
+type Sitting { folder: SaveFolder, app: App, session: ui.Session }
+
+fn Sitting.new(size: (Int, Int)) -> Sitting {
+  (folder, app) = load_or_start("game")
+  var sitting = Sitting { folder, app, session: ui.Session.new(size) }
+  _ = sitting.screen()
+  sitting
+}
+
+fn Sitting.screen(edit self) -> Text {
+  frame = @session.render((edit provider) => with ui.View = edit provider {
+    view.show(edit @app)
+    autosave(@folder, edit @app)
+  })
+
+  frame.text()
+}
+
+fn Sitting.press(edit self, keys: Str) -> Text {
+  @session.send_keys(keys)
+  @screen()
+}
+
+fn Sitting.wait(edit self, time: Duration) -> Text {
+  @session.advance(time)
+  @screen()
+}
+
+test "in a small window, Not saved is the first line until a save succeeds" {
+  run_as_written()
+  var sitting = Sitting((60, 24))
+  Fs.free_bytes = 0
+  for time in [10s, 9s] {
+    expect sitting.wait(time).starts_with("Not saved\nPlease enlarge the window\nto 80×24, or q")
+  }
+
+  Fs.free_bytes = 1_000_000
+  expect sitting.wait(1s).starts_with("Please enlarge the window\nto 80×24, or q")
+}
+
+test "Not saved stays on every page, in a pause and beside a notice, until a save succeeds" {
+  run_as_written()
+  var sitting = Sitting((80, 24))
+  Fs.free_bytes = 0
+  expect not sitting.press(" ").contains("Not saved")
+  expect sitting.wait(10s).contains("Not saved") and sitting.wait(5s).contains("Not saved")
+  for page in 1..=8 { expect sitting.press("{page}").contains("Not saved") }
+
+  screen = sitting.press("2kbb")
+  expect screen.contains("Not saved") and screen.contains("paused")
+  expect screen.contains("There aren't enough coins for a bolt of wax print.")
+
+  Fs.free_bytes = 1_000_000
+  expect not sitting.wait(5s).contains("Not saved")
+}
+
 test "it says so if there's no terminal" {
   Terminal.attached = false
   expect main() == 1 and has_logged("can't use the terminal")
