@@ -1,5 +1,6 @@
 // These tests run the real main on a fake terminal. Time is simulated, so waiting takes no time.
 import file_details
+import random
 import sockets { FakeSignals }
 import system { FakeDisk, FakeEnv, FakeLog, FakeStdin, FakeStdout }
 import unix { FakeTerminal }
@@ -178,6 +179,27 @@ test "Not saved stays on every page, in a pause and beside a notice, until a sav
 
   Fs.free_bytes = 1_000_000
   expect not sitting.wait(5s).contains("Not saved")
+}
+
+test "whatever the keys and the window, the screen says so just while the latest save has failed" (
+  seed: u64,
+) {
+  run_as_written()
+  var rng = random.new(seed), sitting = Sitting((80, 24)), has_failed = false
+  for second in 1..=45 {
+    Fs.free_bytes = if rng.chance(0.5) { 0 } else { 1_000_000 }
+    if second % 10 == 0 { has_failed = Fs.free_bytes == 0 }
+    expect sitting.wait(1s).contains("Not saved") == has_failed
+
+    if rng.chance(0.2) {
+      sitting.session.resize((rng.between(60, 130), rng.between(20, 40)))
+    }
+
+    keys = List.filled_by(3, _ => Char("12345678 bbpxunk\r"[rng.below(17)]))
+    for key in keys {
+      expect sitting.press("{key}").contains("Not saved") == has_failed
+    }
+  }
 }
 
 test "it says so if there's no terminal" {
