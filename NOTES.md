@@ -27,6 +27,7 @@ None.
 13. No scrap of 30 squares or more goes for lack of room without the journal saying so.
 14. A bolt that nobody is held up for never takes the coins that would have paid, that dawn, for a
     standing order that someone is held up for.
+15. While the latest save has failed, the screen says so.
 
 ## Other rules that a player would notice
 - A square is 10 cm, and a bolt is 24 long and 10 wide. Stripes run along its length.
@@ -105,5 +106,8 @@ None.
 - Time stands still while the game is closed.
 - The game is saved every 10 seconds and at the end. It won't start if the save is damaged or is
   a symbolic link, or if another copy has that folder open. The folder itself may be a link.
+- From a failed save until one succeeds, the header says "Not saved" beside the shortened name, and
+  the line for notices gives the reason whenever it has no other. In a window that's too small,
+  "Not saved" is the first line.
 - If its folder is moved while the game runs, the saves go with it. If the folder is deleted, the
   game says that it can't save, and never saves in another of the same name.

@@ -37,6 +37,8 @@ pub data App {
   palette: Palette = :full,
   // Why the last key did nothing, or some other warning.
   notice: Text = "",
+  // Why the latest save failed, if it did.
+  save_failure: Text? = none,
 }
 
 // Call this ten times a second.

@@ -65,7 +65,8 @@ fn load_or_start(path: Path) -> (SaveFolder, App) {
 // The game goes on after a failure, and the save is tried again.
 fn autosave(folder: SaveFolder, edit app: App) {
   if ui.every("save", save_interval) {
-    folder.save(app.shop) catch e { app.notice = "Not saved: {e}" }
+    app.save_failure = none
+    folder.save(app.shop) catch e { app.save_failure = "{e}" }
   }
 }
 

@@ -25,6 +25,8 @@ const most_columns = 112
 const yard_rows = cutting_table.rows
 
 const title = "Tailor Under the Mango Tree"
+const short_title = "Tailor"
+const not_saved = "Not saved"
 const purse_columns = 14
 const festival_columns = 14
 
@@ -39,7 +41,7 @@ pub fn show(edit app: App) {
     if columns < least_columns or rows < least_rows {
       // The player can't see what a key would do, so all but these two are dropped.
       ui.intercept_keys(event => event is not :key(:char('q'), :plain) | :key(:char('c'), :ctrl))
-      ui.canvas(draw_too_small)
+      ui.canvas((edit frame) => draw_too_small(edit frame, app))
     } else {
       handle_keys(edit app)
       ui.canvas((edit frame) => draw(edit frame, app))
@@ -68,10 +70,12 @@ fn handle_keys(edit app: App) {
   }
 }
 
-fn draw_too_small(edit screen: Frame) {
+fn draw_too_small(edit screen: Frame, app: App) {
   screen.put_frame(0, 0, blank(screen.columns, screen.rows))
-  screen.put(0, 0, "Please enlarge the window", plain)
-  screen.put(0, 1, "to {least_columns}×{least_rows}, or q to quit.", plain)
+  top = if app.save_failure is none { 0 } else { 1 }
+  if app.save_failure is not none { screen.put(0, 0, not_saved, bad) }
+  screen.put(0, top, "Please enlarge the window", plain)
+  screen.put(0, top + 1, "to {least_columns}×{least_rows}, or q to quit.", plain)
 }
 
 fn draw(edit screen: Frame, app: App) {
@@ -118,12 +122,14 @@ fn header(columns: Int, app: App) -> Frame {
   date_at = min(title.size + 3, festival_at - 1 - date.char_count())
   frame.put(date_at, 0, date, ink(cream, wood))
 
-  frame.put(
-    1,
-    0,
-    if date_at > 1 + title.size { title } else { "Tailor" },
-    ink(gold, wood, bold: true),
-  )
+  is_short = date_at <= 1 + title.size or app.save_failure is not none
+  frame.put(1, 0, if is_short { short_title } else { title }, ink(gold, wood, bold: true))
+
+  // It's up here so that it can't hide a notice, or be hidden by one.
+  if app.save_failure is not none {
+    frame.put(short_title.size + 2, 0, " {not_saved} ", Style { ..bad, bold: true, reverse: true })
+  }
+
   frame
 }
 
@@ -162,7 +168,12 @@ fn page_body(columns: Int, rows: Int, app: App) -> Frame {
 
 fn footer(columns: Int, app: App) -> Frame {
   var frame = blank(columns, 2)
-  frame.put(1, 0, app.notice, bad)
+  if app.notice.is_empty() and app.save_failure is some(reason) {
+    frame.put(1, 0, "{not_saved}: {reason}", bad)
+  } else {
+    frame.put(1, 0, app.notice, bad)
+  }
+
   frame.put(1, 1, if app.draft is none { app.page.keys } else { rail_page.draft_keys }, plain)
 
   everywhere = "space pause  f speed  q quit "
