@@ -168,3 +168,12 @@ test "with 256 colors, every panel shows against the table while he sews" {
     expect [waiting.ground, waiting.thread].any(color => among_256(color.color()) != board)
   }
 }
+
+test "with 256 colors, a collar, a sleeve and a base keep their weave, sewn or not" {
+  (garment, fabric, part): (Garment, Fabric, Part) =
+    each((:shirt, :mango, :collar), (:uniform, :khaki, :sleeve), (:bag, :khaki, :base))
+  job = job_for(Order(garment, :medium, :cloth(fabric)), [Piece.bolt(fabric)], :sewing, 0)
+  mark = job.layout.marks.first_where(each => each.panel.part == part) else panic("no such part")
+  look = sewn_look(mark, each(true, false), :coarse)
+  expect among_256(look.thread.color()) != among_256(look.ground.color())
+}
