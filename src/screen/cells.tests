@@ -24,6 +24,13 @@ pub fn among_256(color: Color) -> Rgb {
   Rgb { red: levels[at / 36], green: levels[at / 6 % 6], blue: levels[at % 6] }
 }
 
+// Says that 256 colors show these two steps apart or more, in red, green or blue.
+pub fn are_far_apart(first: Color, second: Color) -> Bool {
+  (one, other) = (among_256(first), among_256(second))
+  apart = [Int(one.red) - other.red, Int(one.green) - other.green, Int(one.blue) - other.blue]
+  apart.any(difference => difference.abs() >= 80)
+}
+
 pub fn is_green(color: Rgb) -> Bool { color.green > color.red and color.green > color.blue }
 
 pub fn is_brown(color: Rgb) -> Bool { 200 > color.red > color.green > color.blue }

@@ -4,19 +4,19 @@ import ../helpers { order_of, piece }
 import ../orders { Garment, GarmentSize, Material, Order }
 import ../planner { find_plan }
 import ../workshop { Stage }
-import ./cells { Cell, among_256, cells_of, is_brown }
+import ./cells { Cell, among_256, are_far_apart, cells_of, is_brown }
 
 fn job_for(order: Order, stock: [Piece], stage: Stage, progress: Size) -> Job {
   customer = Customer { name: "Ama", order, price: 1, leaves_at: 0 }
   Job { recipient: :customer(customer), layout: find_plan(order, stock).layout, stage, progress }
 }
 
-fn frame_of(job: Job) -> Frame {
-  var frame = blank(columns, rows, Palette.full.board)
+fn frame_of(job: Job, palette: Palette = :full) -> Frame {
+  var frame = blank(columns, rows, palette.board)
   if job.stage is :cutting {
-    draw_cutting(edit frame, job, :full)
+    draw_cutting(edit frame, job, palette)
   } else {
-    draw_sewing(edit frame, job, :full)
+    draw_sewing(edit frame, job, palette)
   }
 
   frame
@@ -176,4 +176,20 @@ test "with 256 colors, a collar, a sleeve and a base keep their weave, sewn or n
   mark = job.layout.marks.first_where(each => each.panel.part == part) else panic("no such part")
   look = sewn_look(mark, each(true, false), :coarse)
   expect among_256(look.thread.color()) != among_256(look.ground.color())
+}
+
+test "with 256 colors, all the weave on the table stands out, at every step of every garment" {
+  (fabric, garment, stage) = (each(Fabric.all), each(Garment.all), each(Stage.all))
+  other = Fabric.all[(Int(fabric) + 1) % Fabric.all.size]
+  order = Order(garment, :large, if garment.is_patchwork { :scraps } else { :cloth(fabric) })
+  job = job_for(order, [Piece.bolt(fabric), piece(fabric, 12, 9), piece(other, 12, 9)], stage, 0)
+  for at in 0..order.panels.size {
+    grid = cells_of(frame_of(Job { ..job, progress: at * effort_per_panel }, :coarse))
+    woven =
+      grid.flat_map(row => row.filter(cell => cell.char is '·' | '░' | '─' | '│' | '━' | '┃' | '◆'))
+    expect not woven.is_empty()
+    for cell in woven {
+      expect are_far_apart(cell.style.color, cell.style.background)
+    }
+  }
 }

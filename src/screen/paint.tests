@@ -1,14 +1,8 @@
-import ./cells { among_256 }
+import ./cells { are_far_apart }
 
 test "with 256 colors, the fabrics are far from each other and from the table" {
   grounds = Fabric.all.map(fabric => Palette.coarse.look_of(fabric).ground) + [Palette.coarse.board]
-  shown = grounds.map(ground => among_256(ground.color()))
-  for at, one in shown {
-    for other in shown[..at] {
-      apart = [Int(one.red) - other.red, Int(one.green) - other.green, Int(one.blue) - other.blue]
-
-      // That's two steps of the terminal's colors, in red, green or blue.
-      expect apart.any(difference => difference.abs() >= 80)
-    }
+  for at, one in grounds {
+    for other in grounds[..at] { expect are_far_apart(one.color(), other.color()) }
   }
 }
