@@ -98,7 +98,8 @@ None.
   even Ctrl-Z, are dropped and don't act later.
 - With 256 colors, the leaves are green and the trunk and the table are brown, at any time of day,
   and the five fabrics are easy to tell apart. Only the sky shows the dusk there, and a panel that
-  isn't yet sewn shows only its weave.
+  isn't yet sewn shows only its weave. Every panel on the table shows its weave or stripes in
+  another color than the cloth behind them, sewn or not, in every fabric.
 - No garment on the rail touches the sewing machine, even at a corner.
 - Every cut, chalked or made, is drawn unbroken except under the scissors. A name that lies along a
   cut is underlined by it, and takes its color.

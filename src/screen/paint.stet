@@ -50,9 +50,17 @@ pub data Look { ground: Rgb, thread: Rgb, weave: Str, turned_weave: Str = "" }
 
 pub fn Palette.look_of(self, fabric: Fabric) -> Look {
   look = full_look(fabric)
+  if self is :full { return look }
 
-  // The nearest of the 256 to indigo is a teal, which is too like the wax print.
-  if self is :coarse and fabric is :indigo { Look { ..look, ground: rgb(0x005faf) } } else { look }
+  // The table draws a panel's ground darker or paler, and with 256 colors those shades would run
+  // into the usual threads. The nearest of them to indigo is a teal, which is too like the wax
+  // print.
+  match fabric {
+    :calico | :khaki => Look { ..look, thread: rgb(0x303030) }
+    :indigo => Look { ..look, ground: rgb(0x005faf), thread: rgb(0xd7d7ff) }
+    :mango => Look { ..look, thread: rgb(0x870000) }
+    :wax => look
+  }
 }
 
 table full_look(fabric: Fabric) -> Look {
