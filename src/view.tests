@@ -387,8 +387,14 @@ test "7 is the rail and 8 is the help, and every tab and key fits" {
   expect not screen.contains("Lost most often")
   expect screen.contains("{Page.rail.keys}  ")
   expect player.press("\r").contains("{rail_page.draft_keys}  ")
-  expect player.press("8")
-    .contains("fifth more, and a peddler a third. u unpicks it into pinned scraps.")
+  expect player.press("8").contains("u unpicks")
+}
+
+test "Help says plainly what visitors and the peddler pay" {
+  var player = Player()
+  screen = player.press("8")
+  expect screen.contains("Visitors pay a fifth more.")
+  expect screen.contains("A peddler pays only a third of the usual quote. u unpicks to scraps.")
 }
 
 test "a label counts only once it's confirmed" {
