@@ -9,8 +9,8 @@ const advice: [(Str, Str); 8] = [
   ("Basket", "Keep varied scraps for patchwork. A pin* saves one for customers."),
   ("Books", "Every square that you buy ends up as a panel, a scrap or waste."),
   ("Tools", "Spend the profits, so that he can keep up with the next rush."),
-  ("Rail", "Label a peg: with 100 coins, he sews ahead when idle. Visitors pay a"),
-  ("", "fifth more, and a peddler a third. u unpicks it into pinned scraps."),
+  ("Rail", "With 100 coins, he sews for labeled pegs. Visitors pay a fifth more."),
+  ("", "A peddler pays only a third of the usual quote. u unpicks to scraps."),
 ]
 
 pub fn draw(edit frame: Frame) {
