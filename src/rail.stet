@@ -236,6 +236,11 @@ pub fn Workshop.unpick(edit self, peg: Peg) -> Unpicking {
     pinned(@stock.pieces) == pinned(old @stock.pieces) + unpicked(garment)
   }
 
+  // Nothing large makes way without a word.
+  claim if result is :done(_) and (old @hanging)[peg] is some(garment) {
+    @has_told_of((old @stock).displaced_by(garment, @basket_room()))
+  }
+
   // It isn't a sale.
   claim @coins == old @coins and @takings == old @takings and @demand == old @demand
 

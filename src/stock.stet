@@ -67,6 +67,11 @@ pub spec fn is_thinned(before: [Piece], after: [Piece], room: Int) -> Bool {
     and scraps(after).size == scraps(before).size - excess
 }
 
+// The oldest spare scraps, which have to go if these pieces are to fit in the basket.
+pub spec fn crowded_out(pieces: [Piece], room: Int) -> [Piece] {
+  spare(pieces)[..min(max(scraps(pieces).size - room, 0), spare(pieces).size)]
+}
+
 // Says that the basket holds no more than `room`, even with a place kept for each pin that will
 // come back from the table. That could be undone by a pin on anything but a scrap, so there's none.
 pub spec fn Stock.fits_in(self, room: Int) -> Bool {
@@ -182,6 +187,7 @@ pub fn Stock.clear_table(edit self, rule: KeepRule, room: Size) -> List<Piece> {
   claim old @table is some(cut)
     and @panels == old @panels + panel_area(cut.marks)
     and is_thinned(old @pieces + put_away(leftovers(cut), rule), @pieces, room)
+    and result == crowded_out(old @pieces + put_away(leftovers(cut), rule), room)
   claim if (old self).fits_in(room) { @fits_in(room) }
 
   // No pinned scrap is thrown out, and nor is an offcut that has taken over a pin.
@@ -236,6 +242,11 @@ pub spec fn is_taken_back(before: Stock, after: Stock, garment: Layout, room: In
     and after.table == before.table
 }
 
+// The scraps that have to make way for this garment's panels.
+pub spec fn Stock.displaced_by(self, garment: Layout, room: Int) -> [Piece] {
+  crowded_out(@pieces + unpicked(garment), room - @pins_to_come())
+}
+
 // Puts a garment's panels in the basket, pinned, where the oldest spare scraps make way for them.
 // Returns those scraps. If there would be more pins than `room`, it changes nothing and returns
 // none.
@@ -243,6 +254,7 @@ pub fn Stock.take_back(edit self, garment: Layout, room: Size) -> List<Piece>? {
   require every mark in garment.marks { mark.spot.piece.is_scrap() }
 
   claim (result is not none) == (old self).can_take(garment, room)
+  claim if result is some(lost) { lost == (old self).displaced_by(garment, room) }
   claim if result is not none {
     is_taken_back(old self, self, garment, room)
   } else {
@@ -286,7 +298,7 @@ pub fn Stock.pieces_after_cutting(self, rule: KeepRule, room: Size) -> List<Piec
 // Returns the scraps that were thrown out, oldest first.
 fn make_room(edit pieces: List<Piece>, room: Size) -> List<Piece> {
   claim total_area(pieces) + total_area(result) == total_area(old pieces)
-  claim is_thinned(old pieces, pieces, room)
+  claim is_thinned(old pieces, pieces, room) and result == crowded_out(old pieces, room)
 
   var lost = List<Piece>()
   while pieces.count(piece => piece.is_scrap()) > room {

@@ -94,6 +94,9 @@ pub fn Workshop.tick(edit self) {
       and @stock.bought > old @stock.bought
   }
 
+  // Cloth goes to waste only as he clears the table, and `carry_on` tells of that.
+  claim if old @stock.table is none or @stock.table is not none { @stock.waste == old @stock.waste }
+
   // Cloth never comes free, and the books never forget any that was bought.
   claim if @takings.spent == old @takings.spent { @stock.bought == old @stock.bought }
 
@@ -224,6 +227,7 @@ fn Workshop.visitors_per_day(self) -> F64 {
 fn Workshop.start_day(edit self) {
   claim deals(@bench) == deals(old @bench) and @takings.earned == old @takings.earned
   claim pinned(@stock.pieces) == pinned(old @stock.pieces)
+  claim @stock.waste == old @stock.waste
   claim if @takings.spent == old @takings.spent { @stock.bought == old @stock.bought }
   claim if @takings.spent != old @takings.spent {
     not @standing_orders.is_empty() and @stock.bought > old @stock.bought
@@ -421,7 +425,14 @@ fn Workshop.carry_on(edit self) {
       @basket_room(),
     )
   } else {
-    @stock.pieces == old @stock.pieces
+    @stock.pieces == old @stock.pieces and @stock.waste == old @stock.waste
+  }
+
+  // Nothing large is crowded out without a word.
+  claim if old @stock.table is some(layout) and @stock.table is none {
+    @has_told_of(
+      crowded_out(old @stock.pieces + put_away(leftovers(layout), @keep_rule), @basket_room())
+    )
   }
 
   claim pinned(@stock.pieces)

@@ -13,8 +13,8 @@ import ./orders { Garment, Material, Order, Part }
 import ./pins { leftovers, not_pinned, pinned, unpinned }
 import ./planner { missing_part, uses_smallest_pieces }
 import ./stock {
-  KeepRule, Stock, is_taken_back, is_thinned, lengths, on_shelf, put_away, scraps, unpicked,
-  with_pin_toggled,
+  KeepRule, Stock, crowded_out, is_taken_back, is_thinned, lengths, on_shelf, put_away, scraps,
+  unpicked, with_pin_toggled,
 }
 import ./tools { Level, Tool }
 
@@ -344,10 +344,27 @@ fn Workshop.book_sale(edit self, order: Order, price: Size) {
   if order.material is :scraps { @takings.from_patchwork += price }
 }
 
+// Says that the journal ends with a line for each of these scraps that has 30 squares or more, in
+// their order, as far as its 40 lines allow.
+spec fn Workshop.has_told_of(self, lost: [Piece]) -> Bool {
+  large = lost.filter(scrap => scrap.length * scrap.width >= 30)
+  @journal.size >= min(large.size, 40) and every back in 1..=min(large.size, 40) {
+    @journal[@journal.size - back].text == waste_line(large[large.size - back])
+  }
+}
+
 // Gives each large one of these scraps a line in the journal, and returns the last such line.
 fn Workshop.tell_of_waste(edit self, lost: [Piece]) -> Text? {
+  claim @has_told_of(lost)
+
   lines = lost.filter(scrap => scrap.area() >= large_scrap_area).map(waste_line)
-  for line in lines { @note(:bad, line) }
+  for at, line in lines {
+    invariant @journal.size >= min(at, 40)
+      and every back in 1..=min(at, 40) { @journal[@journal.size - back].text == lines[at - back] }
+
+    @note(:bad, line)
+  }
+
   lines.last()
 }
 
