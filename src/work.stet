@@ -233,28 +233,85 @@ fn Workshop.start_day(edit self) {
     not @standing_orders.is_empty() and @stock.bought > old @stock.bought
   }
 
+  // He spends nothing on a bolt that nobody is held up for until he has tried to bring every
+  // standing order that somebody is.
+  claim before Workshop.deliver(_, fabric) {
+    (old self).is_awaited(fabric) or every wanted: Fabric {
+      if (old self).is_awaited(wanted) and (old @standing_orders).has(wanted) {
+        Workshop.deliver(fabric: wanted) called
+      }
+    }
+  }
+
   if @now % (7 * ticks_per_day) == 0 and @festival() is some(festival) {
     @note(:good, "{festival.title} begins, and the road is full of people.")
   }
 
-  for fabric in @porters_round() {
-    if @standing_orders.has(fabric) and @is_running_out(fabric) { @deliver(fabric) }
+  round = @porters_round()
+  for at, fabric in round {
+    invariant every done in round[..at] { Workshop.deliver(fabric: done) called }
+
+    @deliver(fabric)
   }
 }
 
-// Returns each fabric once. Those that customers are held up for come first, in the bench's order.
+// Returns the standing orders that are due. Those that customers are held up for come first, in the
+// bench's order, whatever is on the shelf, since short lengths can add up and still be no use.
 fn Workshop.porters_round(self) -> List<Fabric> {
+  claim every fabric in result {
+    @standing_orders.has(fabric) and result.count_of(fabric) == 1
+  }
+
+  claim every fabric: Fabric {
+    if @standing_orders.has(fabric) and @is_awaited(fabric) { result.has(fabric) }
+  }
+
+  // So a bolt that nobody is held up for can't take the coins for one that somebody is.
+  claim every later in 0..result.size {
+    every earlier in 0..later {
+      @is_awaited(result[earlier]) or not @is_awaited(result[later])
+    }
+  }
+
   var round = List<Fabric>()
-  for fabric in @awaited_fabrics() { round.push_unique(fabric) }
-  for fabric in Fabric.all { round.push_unique(fabric) }
+  awaited = @awaited_fabrics()
+  for at, fabric in awaited {
+    invariant every each: Fabric {
+      round.has(each) == (awaited[..at].has(each) and @standing_orders.has(each))
+    }
+
+    if @standing_orders.has(fabric) { round.push_unique(fabric) }
+  }
+
+  spec first = round
+  for fabric in Fabric.all {
+    invariant round.size >= first.size and round[..first.size] == first
+    invariant every later in first.size..round.size { not awaited.has(round[later]) }
+
+    if @standing_orders.has(fabric) and @is_running_out(fabric) { round.push_unique(fabric) }
+  }
+
   round
 }
 
-// The porter goes by the shelf as it will be once the table is clear. Short lengths can add up and
-// still be no use, so a customer who's held up counts too.
+// Says that someone on the bench has no place in this fabric, and isn't the first to want the
+// garment that he's making for the rail.
+spec fn Workshop.is_awaited(self, fabric: Fabric) -> Bool {
+  any seat in 0..@bench.size {
+    order = @bench[seat].order
+    order.material == :cloth(fabric)
+      and @bench[seat].missing is not none
+      and not (@job is some(job)
+        and job.recipient is :peg(_)
+        and job.layout.order == order
+        and every earlier in 0..seat { @bench[earlier].order != order })
+  }
+}
+
+// The porter goes by the shelf as it will be once the table is clear.
 fn Workshop.is_running_out(self, fabric: Fabric) -> Bool {
   shelf = on_shelf(@stock.pieces_after_cutting(@keep_rule, @basket_room()), fabric)
-  shelf.sum(piece => piece.length) < low_shelf_length or @held_up_by(fabric) > 0
+  shelf.sum(piece => piece.length) < low_shelf_length
 }
 
 // Returns how many customers are waiting for more of this fabric.
@@ -264,6 +321,8 @@ pub fn Workshop.held_up_by(self, fabric: Fabric) -> Int {
 
 // Returns the fabric of each customer who's held up for one, in the bench's order.
 fn Workshop.awaited_fabrics(self) -> List<Fabric> {
+  claim every fabric: Fabric { result.has(fabric) == @is_awaited(fabric) }
+
   var fabrics = List<Fabric>()
   for seat, customer in @bench {
     if customer.missing is none or @seat_awaiting_rail() == seat { continue }
