@@ -8,11 +8,16 @@ basket, since patchwork costs nothing but scraps.
 He cuts each panel from the smallest piece that it fits, and of pieces with the same area he tries
 just one. So he may refuse an order that could be cut.
 
+When the basket is full, the oldest unpinned scraps go to waste, and the journal on the Orders page
+tells of each that has 30 squares or more. At dawn the porter first brings the standing orders that
+customers are held up for, in the order of the bench, and then the others.
+
     stet build
     tmp/main              # saves in ~/.local/state/mango-tailor, or under $XDG_STATE_HOME
     tmp/main second-game  # saves in that folder instead
 
-It needs a terminal of at least 80×24. It looks best in full color, and also suits 256 colors.
+It needs a terminal of at least 80×24. It looks best in full color, and also suits 256 colors. If a
+save fails, "Not saved" stays at the top of the screen until one succeeds.
 
 | Key | Page | There you can |
 |-|-|-|
@@ -42,11 +47,15 @@ for the rail.
 | A customer on the bench | as he finishes just what they're waiting for | the price that they agreed |
 | The peddler | when you press x | a third of the quote at the usual price |
 
-To get the cloth back instead, press u, which unpicks the garment at once and for nothing. The peg
-keeps its label. Each panel goes into the basket as one scrap, just as he cut it, whatever your rule
-for keeping scraps says, and the oldest unpinned scraps make way. The panels arrive pinned, so he'll
-cut them for a customer, but not for the rail until you unpin them. If the basket can't hold that
-many more pins, the garment stays on its peg until you unpin some scraps or buy a deeper basket.
+The first customer who wants just what he's making for a peg shows "being made for the rail" on
+Orders. They need no cloth, so the porter brings none for them.
+
+To get a hanging garment's cloth back, press u, which unpicks the garment at once and for nothing.
+The peg keeps its label. Each panel goes into the basket as one scrap, just as he cut it, whatever
+your rule for keeping scraps says, and the oldest unpinned scraps make way. The panels arrive
+pinned, so he'll cut them for a customer, but not for the rail until you unpin them. If the basket
+can't hold that many more pins, the garment stays on its peg until you unpin some scraps or buy a
+deeper basket.
 
 To help you choose labels, the page shows how many rail garments customers bought this week and
 last, how many customers were lost, and the order that was lost most often.
@@ -70,6 +79,9 @@ screen shows what's happening, is only tested. It isn't proved that the game nev
   come back with the same fabric, shape and direction of stripes.
 - When he puts offcuts away, he throws out only new unpinned scraps that your rule rejects, and then
   just enough of the oldest unpinned ones to fit the basket.
+- Apart from x, cloth goes to waste only as he clears the table or you unpick. Each scrap of 30
+  squares or more that then goes for lack of room gets a line in the journal, oldest first. The
+  line's words, and that no other scrap gets one, are only tested.
 - From a new game on, the basket never overflows, whatever you or he does. A save isn't checked for
   this as it's loaded.
 
@@ -82,14 +94,18 @@ screen shows what's happening, is only tested. It isn't proved that the game nev
 
 **Orders and coins**
 - "Every panel fits" is always up to date. It's shown just when he can find a layout in the cloth
-  that will be left once the table is clear. So he can always lay out the order that he picks, and
-  he doesn't stay idle while one fits. How good he is at finding layouts is only tested.
+  that will be left once the table is clear, unless "being made for the rail" takes its place. So he
+  can always lay out the order that he picks, and he doesn't stay idle while one fits. How good he
+  is at finding layouts is only tested.
 - An agreed price doesn't change on the bench, as he takes the order or while he works, whatever you
   do. It's paid once, when he finishes. All else that he earns is from the rail or from mending.
 - Nobody leaves the bench unserved before their time is up, unless you turn them away.
 - Your coins are what you started with, plus earnings, less spending, and never negative.
 - Unless you spend them, coins go only at dawn, if there's a standing order and cloth arrives. The
   porter charges 5 over the market's price for a bolt.
+- The porter spends nothing on a bolt that nobody is held up for until he has tried every standing
+  order that somebody is, and he brings each that you can then pay for. The first customer who wants
+  the rail garment that's being made isn't held up.
 - A job never stalls. Without one, he mends while you have under 100 coins, and a bolt of calico
   never costs more than that. That this gets you out of poverty is only tested.
 
@@ -138,15 +154,18 @@ screen shows what's happening, is only tested. It isn't proved that the game nev
 - The Rail page: its keys, that you can write just the labels that a customer could ask for, that
   one counts only once it's confirmed, and the counts of what was sold and lost.
 - That the journal tells of an unpicking, and that a garment in an older save can be unpicked.
-- That a save from before the rail opens, and goes on as it would have while no peg has a label.
+- That a save from before the rail opens, and goes on as it would have while no peg has a label,
+  apart from the porter's order.
 - That x, p and n act on the scrap or customer that you chose, though the list has moved. The step
   that finds it again is proved, and so is what x and p do to the basket, but not the keys.
 - That a player with nothing soon has a bolt that earns, and that a ruined shop recovers, with any
   standing orders.
 - The patterns, which fabrics have stripes, quotes, market prices, festivals, tools, and when the
-  porter comes.
+  porter comes. Also that he follows the bench's order, and passes over someone who gives up at
+  dawn.
 - That a job goes through all of its cutting and sewing before it's paid or hung.
 - That the screen shows what's really happening, with every cut unbroken and no garment touching the
-  sewing machine, and its look in 256 colors.
+  sewing machine, and its look in 256 colors, where every panel shows its weave.
+- That "Not saved" is on the screen just while the latest save has failed.
 - That only q and Ctrl-C work in a small window, and how far each key moves a price.
 - That a save survives a crash, that a damaged one is noticed, and that a second copy is refused.
