@@ -269,7 +269,9 @@ pub fn Stock.take_back(edit self, garment: Layout, room: Size) -> List<Piece>? {
   panels = garment.marks.map(mark => Piece { ..mark.spot.piece, is_pinned: true })
   if @pieces.count(piece => piece.is_pinned) + panels.size > places { return none }
 
+  prove panels == unpicked(garment) and pinned(panels) == panels
   @pieces.extend(panels)
+  prove pinned(@pieces) == pinned(old @pieces) + panels
   @panels -= panels.sum(piece => piece.area())
   proof pins_are_among_scraps(@pieces)
   proof scraps_are_pinned_or_spare(@pieces)

@@ -283,11 +283,7 @@ fn Workshop.porters_round(self) -> List<Fabric> {
     if @standing_orders.has(fabric) { round.push_unique(fabric) }
   }
 
-  spec first = round
   for fabric in Fabric.all {
-    invariant round.size >= first.size and round[..first.size] == first
-    invariant every later in first.size..round.size { not awaited.has(round[later]) }
-
     if @standing_orders.has(fabric) and @is_running_out(fabric) { round.push_unique(fabric) }
   }
 

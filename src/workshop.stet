@@ -140,7 +140,10 @@ pub type Workshop {
     @stock == old @stock
   }
 
-  // Of those, only p and unpicking change which scraps are pinned.
+  // Of those, only x and unpicking waste any.
+  claim every pub method except [tick, unpick, throw_out] { @stock.waste == old @stock.waste }
+
+  // And only p and unpicking change which scraps are pinned.
   claim every pub method except [tick, unpick, toggle_pin] {
     pinned(@stock.pieces) == pinned(old @stock.pieces)
   }
