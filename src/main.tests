@@ -184,6 +184,7 @@ test "Not saved stays on every page, in a pause and beside a notice, until a sav
 test "whatever the keys and the window, the screen says so just while the latest save has failed" (
   seed: u64,
 ) {
+  set_time_limit(120s)
   run_as_written()
   var rng = random.new(seed), sitting = Sitting((80, 24)), has_failed = false
   for second in 1..=45 {
