@@ -21,9 +21,7 @@ pub fn Draft.new(label: Order?) -> Draft {
   draft
 }
 
-pub fn Draft.order(self) -> Order {
-  Order(@garment, @size, if @garment.is_patchwork { :scraps } else { :cloth(@fabric()) })
-}
+pub fn Draft.order(self) -> Order { Order.in_fabric(@garment, @size, @fabric()) }
 
 pub fn Draft.fabric(self) -> Fabric {
   fabrics = fabrics_asked_for(@garment)

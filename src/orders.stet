@@ -41,6 +41,11 @@ pub fn Order.new(garment: Garment, size: GarmentSize, material: Material) -> Ord
   Order { garment, size, material, panels }
 }
 
+// Patchwork is cut from scraps, so the fabric counts only for the other garments.
+pub fn Order.in_fabric(garment: Garment, size: GarmentSize, fabric: Fabric) -> Order {
+  Order(garment, size, if garment.is_patchwork { :scraps } else { :cloth(fabric) })
+}
+
 pub fn Order.area(self) -> Int { @panels.sum(each => each.height * each.width) }
 
 pub fn Order.title(self) -> Text {

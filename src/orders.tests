@@ -21,3 +21,8 @@ test "every garment can be laid out for sewing in the space of a bolt" {
   order = Order(each(Garment.all), each(GarmentSize.all), :scraps)
   expect order.panels.all(laid => laid.left + laid.width <= 24 and laid.top + laid.height <= 10)
 }
+
+test "an order is in the fabric that's given, unless it's patchwork" {
+  expect Order.in_fabric(:bag, :small, :wax) == Order(:bag, :small, :cloth(:wax))
+  expect Order.in_fabric(:quilt, :large, :wax) == Order(:quilt, :large, :scraps)
+}

@@ -2,7 +2,7 @@ import random
 import ./cloth { Fabric, Side }
 import ./cuts { Spot }
 import ./helpers { order_of, piece }
-import ./orders { Garment, GarmentSize, Material, Stripes }
+import ./orders { Garment, GarmentSize, Stripes }
 import ./slow_cutter { fits_among_any_scraps, panels_placed, squares, would_do }
 
 test "every garment in every size and fabric can be cut from one new bolt" {
@@ -81,11 +81,8 @@ test "plans from random baskets can be followed with real scissors" {
     stock =
       List.filled_by(12, _ => piece(fabrics[rng.below(2)], rng.between(1, 12), rng.between(1, 10)))
     garment = Garment.all[rng.below(Garment.all.size)]
-    material: Material = if garment.is_patchwork { :scraps } else { :cloth(fabrics[rng.below(2)]) }
-    plan = find_plan(Order(garment, GarmentSize.all[rng.below(3)], material), stock) catch _ {
-      continue
-    }
-
+    order = Order.in_fabric(garment, GarmentSize.all[rng.below(3)], fabrics[rng.below(2)])
+    plan = find_plan(order, stock) catch _ { continue }
     check_with_scissors(plan, stock)
     found += 1
   }
@@ -98,8 +95,8 @@ test "he refuses an order only if every way that he tries would fail" (seed: u64
   for _ in 0..10 {
     stock = random_stock(edit rng)
     garment = Garment.all[rng.below(Garment.all.size)]
-    material: Material = if garment.is_patchwork { :scraps } else { :cloth(stock[0].fabric) }
-    check_against_slow_cutter(Order(garment, GarmentSize.all[rng.below(3)], material), stock)
+    order = Order.in_fabric(garment, GarmentSize.all[rng.below(3)], stock[0].fabric)
+    check_against_slow_cutter(order, stock)
   }
 }
 

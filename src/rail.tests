@@ -347,7 +347,7 @@ test "unpicking takes one garment, and leaves alone the job that he's cutting" {
 test "every garment that can be labeled is unpicked into scraps that add up to it" {
   (garment, size) = (each(Garment.all), each(GarmentSize.all))
   fabric = each(fabrics_asked_for(garment))
-  order = Order(garment, size, if garment.is_patchwork { :scraps } else { :cloth(fabric) })
+  order = Order.in_fabric(garment, size, fabric)
   var shop = shop_with_rail([(0, order)])
   expect shop.unpick(0) == :done(none) and shop.stock.basket().size == order.panels.size
   expect shop.stock.basket().sum(scrap => scrap.area()) == order.area()

@@ -1,12 +1,8 @@
 import random
 import ./cuts { Way }
-import ./helpers { order_of, piece, pinned_piece }
-import ./orders { Garment, GarmentSize, Material }
+import ./helpers { order_of, piece, pinned_piece, stock_with }
+import ./orders { Garment, GarmentSize }
 import ./planner { NoPlace }
-
-fn stock_of(pieces: [Piece]) -> Stock {
-  Stock { pieces: copy pieces, bought: pieces.sum(each => each.area()) }
-}
 
 // Cuts a panel that's this long and wide from indigo.
 fn Stock.cut(edit self, length: Side, width: Side, rule: KeepRule = KeepRule {}, room: Size = 9) {
@@ -15,7 +11,7 @@ fn Stock.cut(edit self, length: Side, width: Side, rule: KeepRule = KeepRule {},
 }
 
 test "the rest of a bolt goes back on the shelf, and a scrap goes in the basket" {
-  var stock = stock_of([Piece.bolt(:indigo)])
+  var stock = stock_with([Piece.bolt(:indigo)])
   stock.cut(6, 7)
   expect stock.shelf(:indigo) == [piece(:indigo, 18, 10)]
     and stock.basket() == [piece(:indigo, 6, 3)]
@@ -24,21 +20,21 @@ test "the rest of a bolt goes back on the shelf, and a scrap goes in the basket"
 
 test "a scrap is kept only if it's both wide enough and large enough" {
   (narrowest, smallest_area, waste) = each((3, 18, 0), (4, 18, 18), (3, 19, 18), (24, 999, 18))
-  var stock = stock_of([Piece.bolt(:indigo)])
+  var stock = stock_with([Piece.bolt(:indigo)])
   stock.cut(6, 7, KeepRule { narrowest, smallest_area })
   expect stock.waste == waste and stock.shelf(:indigo).size == 1
 }
 
 test "a full basket loses its oldest scrap that isn't pinned" {
   var stock =
-    stock_of([Piece.bolt(:indigo), piece(:wax, 1, 1), piece(:wax, 2, 2), piece(:wax, 3, 3)])
+    stock_with([Piece.bolt(:indigo), piece(:wax, 1, 1), piece(:wax, 2, 2), piece(:wax, 3, 3)])
   stock.toggle_pin(1)
   stock.cut(6, 7, room: 3)
   expect stock.basket().map(scrap => scrap.area()) == [1, 9, 18] and stock.waste == 4
 }
 
 test "a basket that's full of pins has no room for a new scrap" {
-  var stock = stock_of([piece(:wax, 1, 1), Piece.bolt(:indigo)])
+  var stock = stock_with([piece(:wax, 1, 1), Piece.bolt(:indigo)])
   stock.toggle_pin(0)
   stock.cut(6, 7, room: 1)
   expect stock.basket().map(scrap => scrap.area()) == [1] and stock.waste == 18
@@ -46,13 +42,13 @@ test "a basket that's full of pins has no room for a new scrap" {
 
 test "in a basket that's full of pins, the largest offcut of a pinned scrap keeps its place" {
   nine = List.filled(9, pinned_piece(:wax, 1, 1))
-  var stock = stock_of(nine + [pinned_piece(:indigo, 13, 4)])
+  var stock = stock_with(nine + [pinned_piece(:indigo, 13, 4)])
   stock.cut(2, 2, room: 10)
   expect stock.basket() == nine + [pinned_piece(:indigo, 11, 4)] and stock.waste == 4
 }
 
 test "the offcut that takes the pin is kept whatever the rule says, and the others aren't" {
-  var stock = stock_of([pinned_piece(:indigo, 13, 4)])
+  var stock = stock_with([pinned_piece(:indigo, 13, 4)])
   stock.cut(2, 2, KeepRule { narrowest: 5 }, room: 10)
   expect stock.basket() == [pinned_piece(:indigo, 11, 4)] and stock.waste == 4
 }
@@ -116,16 +112,15 @@ test "from a full basket, he cuts as if there were no pins, and passes each one 
     bare =
       List.filled_by(10, _ => piece(fabrics[rng.below(2)], rng.between(1, 13), rng.between(1, 9)))
     chance = [0.3, 0.9, 1.0][rng.below(3)]
-    var stock = stock_of(bare.map(scrap => Piece { ..scrap, is_pinned: rng.chance(chance) }))
-    var pinless = stock_of(bare)
+    var stock = stock_with(bare.map(scrap => Piece { ..scrap, is_pinned: rng.chance(chance) }))
+    var pinless = stock_with(bare)
     for fabric in fabrics {
       stock.add_bolt(fabric)
       pinless.add_bolt(fabric)
     }
 
     garment = Garment.all[rng.below(Garment.all.size)]
-    material: Material = if garment.is_patchwork { :scraps } else { :cloth(fabrics[rng.below(2)]) }
-    order = Order(garment, GarmentSize.all[rng.below(3)], material)
+    order = Order.in_fabric(garment, GarmentSize.all[rng.below(3)], fabrics[rng.below(2)])
     expect missing_part(order, stock.pieces) == missing_part(order, pinless.pieces)
     stock.lay_out(order) catch _ { continue }
     pinless.lay_out(order)
@@ -154,12 +149,11 @@ test "sparing the pins, he cuts as if those scraps weren't there, and they keep 
       is_pinned: rng.chance(0.3),
     })
 
-    var stock = stock_of(pieces), rest = stock_of(pieces.filter(each => not each.is_pinned))
-    material: Material = if garment.is_patchwork { :scraps } else { :cloth(fabrics[rng.below(2)]) }
-    order = Order(garment, GarmentSize.all[rng.below(3)], material)
+    var stock = stock_with(pieces), rest = stock_with(pieces.filter(each => not each.is_pinned))
+    order = Order.in_fabric(garment, GarmentSize.all[rng.below(3)], fabrics[rng.below(2)])
     rest.lay_out(order) catch _ {
       expect stock.lay_out(order, spares_pins: true) fails NoPlace { .. }
-      expect stock == stock_of(pieces)
+      expect stock == stock_with(pieces)
       continue
     }
 
@@ -197,13 +191,13 @@ fn expected_heirs(layout: Layout) -> List<Piece> {
 }
 
 test "a scrap that's thrown out by hand counts as waste" {
-  var stock = stock_of([piece(:wax, 5, 4), piece(:wax, 2, 2)])
+  var stock = stock_with([piece(:wax, 5, 4), piece(:wax, 2, 2)])
   stock.throw_out(0)
   expect stock.waste == 20 and stock.pieces == [piece(:wax, 2, 2)]
 }
 
 test "an order that doesn't fit takes nothing" {
-  var stock = stock_of([piece(:indigo, 5, 4)])
+  var stock = stock_with([piece(:indigo, 5, 4)])
   expect stock.cut(4, 5) fails NoPlace { .. }
-  expect stock == stock_of([piece(:indigo, 5, 4)])
+  expect stock == stock_with([piece(:indigo, 5, 4)])
 }

@@ -349,17 +349,14 @@ fn Workshop.act(edit self, action: Action) {
     :buy(fabric) => _ = @buy_bolt(fabric)
     :toggle_standing_order(fabric) => @toggle_standing_order(fabric)
     :invite(garment, size, fabric) =>
-      @seat("Ama", garment, if garment.is_patchwork { :scraps } else { :cloth(fabric) }, size)
+      @seat("Ama", garment, Order.in_fabric(garment, size, fabric).material, size)
     :set_rule(narrowest, area) => @set_keep_rule(KeepRule { narrowest, smallest_area: area })
     :pin(at) => if scraps > 0 { @toggle_pin(at % scraps) }
     :throw_out(at) => if scraps > 0 { _ = @throw_out(at % scraps) }
     :move_to_front(at) => if seats > 0 { @move_to_front(at % seats) }
     :turn_away(at) => if seats > 0 { @turn_away(at % seats) }
     :improve(tool) => _ = @improve(tool)
-    :label(peg, garment, size, fabric) => @set_label(
-      peg,
-      Order(garment, size, if garment.is_patchwork { :scraps } else { :cloth(fabric) }),
-    )
+    :label(peg, garment, size, fabric) => @set_label(peg, Order.in_fabric(garment, size, fabric))
     :clear_label(peg) => @set_label(peg, none)
     :peddle(peg) => _ = @sell_to_peddler(peg)
     :unpick(peg) => _ = @unpick(peg)

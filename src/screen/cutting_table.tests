@@ -1,7 +1,7 @@
 import random
 import ../customers { Customer }
 import ../helpers { order_of, piece }
-import ../orders { Garment, GarmentSize, Material, Order }
+import ../orders { Garment, GarmentSize, Order }
 import ../planner { find_plan }
 import ../workshop { Stage }
 import ./cells { Cell, among_256, are_far_apart, cells_of, is_brown }
@@ -99,7 +99,6 @@ test "all through any order, every cut is drawn whole and every panel is named" 
   var rng = random.new(seed)
   for garment in Garment.all {
     fabric = Fabric.all[rng.below(Fabric.all.size)]
-    material: Material = if garment.is_patchwork { :scraps } else { :cloth(fabric) }
 
     // The bolt and the large scraps see that the order fits, and the rest vary its layout.
     var stock = Fabric.all.map(each => piece(each, 12, 9)) + [Piece.bolt(fabric)]
@@ -107,7 +106,7 @@ test "all through any order, every cut is drawn whole and every panel is named" 
       stock.push(piece(fabric, rng.between(1, 9), rng.between(1, 9)))
     }
 
-    order = Order(garment, GarmentSize.all[rng.below(3)], material)
+    order = Order.in_fabric(garment, GarmentSize.all[rng.below(3)], fabric)
     job = job_for(order, stock, :cutting, 0)
     for at in 0..order.panels.size {
       check_lines(Job { ..job, progress: at * effort_per_panel + rng.below(effort_per_panel) })
@@ -181,7 +180,7 @@ test "with 256 colors, a collar, a sleeve and a base keep their weave, sewn or n
 test "with 256 colors, all the weave on the table stands out, at every step of every garment" {
   (fabric, garment, stage) = (each(Fabric.all), each(Garment.all), each(Stage.all))
   other = Fabric.all[(Int(fabric) + 1) % Fabric.all.size]
-  order = Order(garment, :large, if garment.is_patchwork { :scraps } else { :cloth(fabric) })
+  order = Order.in_fabric(garment, :large, fabric)
   job = job_for(order, [Piece.bolt(fabric), piece(fabric, 12, 9), piece(other, 12, 9)], stage, 0)
   for at in 0..order.panels.size {
     grid = cells_of(frame_of(Job { ..job, progress: at * effort_per_panel }, :coarse))

@@ -71,10 +71,7 @@ test "no garment touches the sewing machine, even at a corner" {
   (garment, peg) = (each(Garment.all), each(1, 2, 3))
   var shop = Workshop(1)
   for fabric in Fabric.all { shop.toggle_standing_order(fabric) }
-  shop.set_label(
-    peg,
-    Order(garment, :small, if garment.is_patchwork { :scraps } else { :cloth(:indigo) }),
-  )
+  shop.set_label(peg, Order.in_fabric(garment, :small, :indigo))
   while shop.hanging[peg] is none {
     expect shop.now < 200_000
     shop.tick()
