@@ -1,13 +1,9 @@
 import ./cloth { Side }
 import ./customers { fabrics_asked_for }
 import ./demand { Summary }
-import ./helpers { order_of, piece, pinned_piece, stock_with }
+import ./helpers { order_of, piece, pinned_piece }
 import ./orders { GarmentSize }
-import ./slow_cutter { panels_placed }
-
-const calico_bag = Order(:bag, :small, :cloth(:calico))
-const medium_purse = Order(:purse, :medium, :scraps)
-const indigo_shirt = Order(:shirt, :medium, :cloth(:indigo))
+import ./slow_cutter { fits_slowly }
 
 test "he works for the first peg whose panels have a place, and then stops" {
   var shop = shop_with([Piece.bolt(:calico)])
@@ -230,25 +226,6 @@ test "week 2's sales and losses are counted until week 3 ends" {
   expect shop.demand.summary(3 * week) == Summary { sold: 0, lost: 0, most_lost: none }
 }
 
-// These garments hang on their pegs, and all the cloth that's left is `pieces`.
-fn shop_with_rail(garments: [(Peg, Order)], pieces: [Piece] = []) -> Workshop {
-  var shop = Workshop(quiet_seed), panels = 0
-  for (peg, order) in garments {
-    cloth: List<Piece> = match order.material {
-      :cloth(fabric) => [Piece.bolt(fabric)]
-      :scraps => [piece(:calico, 12, 9), piece(:indigo, 12, 9)]
-    }
-
-    shop.hanging[peg] = planner.find_plan(order, cloth).layout
-    shop.labels[peg] = Label { order }
-    panels += order.area()
-  }
-
-  shop.stock = stock_with(pieces, panels)
-  shop.review_orders()
-  shop
-}
-
 const shirt_panels: List<Piece> = [
   pinned_piece(:indigo, 7, 5),
   pinned_piece(:indigo, 7, 5),
@@ -399,7 +376,8 @@ test "a place is kept for a pinned offcut, even if all that's in the basket is t
     == List.filled(3, pinned_piece(:wax, 1, 1)) + shirt_panels + [pinned_piece(:mango, 2, 2)]
 }
 
-// This is written from the ticket, and mustn't call the program's own code for choosing a job.
+// This is written from the README's account of the rail, and mustn't call the program's own code
+// for choosing a job.
 fn expected_peg(shop: Workshop, pieces: [Piece]) -> Int? {
   if shop.coins < 100 or shop.bench.any(each => fits_slowly(each.order, pieces)) { return none }
   for peg in 0..6 {
@@ -412,10 +390,6 @@ fn expected_peg(shop: Workshop, pieces: [Piece]) -> Int? {
   }
 
   none
-}
-
-fn fits_slowly(order: Order, pieces: [Piece]) -> Bool {
-  panels_placed(order, pieces) == order.panels.size
 }
 
 test "through a festival, he picks the right peg, and every garment is accounted for" (seed: u64) {
@@ -461,24 +435,8 @@ fn check_next_job(shop: Workshop) {
   expect chosen == expected_peg(shop, shop.stock.pieces)
 }
 
-const large_shirt = Order(:shirt, :large, :cloth(:indigo))
-
-// He's sewing a large indigo shirt for the first peg, and the next tick is a dawn. The shelf has
-// too much indigo to be low, but none that would make another. These people have sat down for one.
-fn sewing_for(names: [Str]) -> Workshop {
-  var shop = shop_with([Piece.bolt(:indigo)])
-  shop.set_label(0, large_shirt)
-  while shop.job?.stage != :sewing { shop.tick() }
-  shop.stock = stock_with(List.filled(2, piece(:indigo, 7, 10)), panels: large_shirt.area())
-  shop.now = ticks_per_day - 1
-  shop.earn(100)
-  shop.toggle_standing_order(:indigo)
-  for name in names { shop.seat(name, :shirt, :cloth(:indigo), :large) }
-  shop
-}
-
 test "someone who's waiting for the rail garment that's being made isn't held up" {
-  var shop = sewing_for(["Ama"])
+  var shop = sewing_for(["Ama"], short_lengths)
   shop.set_price(:shirt, 999)
   expect shop.bench[0].missing is not none and shop.held_up_by(:indigo) == 0
   shop.finish_job()
@@ -487,7 +445,7 @@ test "someone who's waiting for the rail garment that's being made isn't held up
 }
 
 test "of two who are waiting for the rail garment that's being made, the second is held up" {
-  var shop = sewing_for(["Ama", "Ben"])
+  var shop = sewing_for(["Ama", "Ben"], short_lengths)
   (front, served, left) = each((0, "Ama", "Ben"), (1, "Ben", "Ama"))
   shop.move_to_front(front)
   expect shop.held_up_by(:indigo) == 1

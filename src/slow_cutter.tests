@@ -9,6 +9,10 @@ pub fn panels_placed(order: Order, stock: [Piece]) -> Int {
   most_placed(order.panels, order.material, [], stock, none)
 }
 
+pub fn fits_slowly(order: Order, pieces: [Piece]) -> Bool {
+  panels_placed(order, pieces) == order.panels.size
+}
+
 fn most_placed(
   panels: [Panel],
   material: Material,

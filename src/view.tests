@@ -1,14 +1,10 @@
 // A Session runs the view with no terminal.
-import bytes { Bytes }
 import ./calendar { ticks_per_day }
 import ./cloth { Piece }
-import ./customers { Customer }
-import ./helpers { piece, stock_with }
+import ./helpers { piece }
 import ./orders { Order }
-import ./planner { find_plan }
-import ./stock { Stock }
 import ./tools { Tool }
-import ./workshop { Job, Rail, Stage, Workshop }
+import ./workshop { Stage, Workshop, calico_bag, sewing_for, shop_with_rail, short_lengths }
 
 const down = "\x1b[B"
 
@@ -21,6 +17,12 @@ fn Player.new(size: (Int, Int) = (80, 24)) -> Player {
   }
 
   _ = player.screen()
+  player
+}
+
+fn Player.at(take shop: Workshop) -> Player {
+  var player = Player()
+  player.app.shop = shop
   player
 }
 
@@ -184,8 +186,7 @@ test "scraps can be chosen, pinned and thrown out" {
 }
 
 test "x leaves a pinned scrap alone until it's unpinned" {
-  var player = Player()
-  player.app.shop = Workshop.opening_day(1)
+  var player = Player.at(Workshop.opening_day(1))
   player.skip_until(shop => shop.job?.stage == :sewing)
   _ = player.press(" 4")
   waste = player.app.shop.stock.waste
@@ -446,9 +447,7 @@ test "x sells the chosen peg's garment, and only once it hangs there" {
 fn with_bags_on(pegs: [Int]) -> Player {
   var player = Player()
   _ = player.press("b 7")
-  for peg in pegs {
-    player.app.shop.set_label(peg, Order(:bag, :small, :cloth(:calico)))
-  }
+  for peg in pegs { player.app.shop.set_label(peg, calico_bag) }
 
   player.skip_until(shop => pegs.all(peg => shop.hanging[peg] is not none))
   player
@@ -497,62 +496,25 @@ test "u says when the basket has too many pins" {
   expect player.app.shop.hanging == [none; 6]
 }
 
-// A test reads a workshop as a saved one, to put it in just the state that it needs.
-data SavedWorkshop {
-  seed: u64 = 1,
-  coins: Size = 150,
-  stock: Stock,
-  bench: List<Customer> = [],
-  job: Job? = none,
-  hanging: Rail = [none; 6],
-}
-
-SavedWorkshop is Bytes { is_saved = true }
-
-fn SavedWorkshop.open(self) -> Workshop {
-  bytes.try_decode<Workshop>(bytes.encode(self)) else panic("it isn't a workshop")
-}
-
 test "after u, the Rail page shows the last large scrap that went to waste" {
   (second, lost) =
     each((piece(:khaki, 6, 5), "6×5 of khaki"), (piece(:khaki, 7, 4), "20×9 of wax print"))
   basket = [piece(:wax, 20, 9), second] + List.filled(6, piece(:calico, 1, 1))
-  bag = Order(:bag, :small, :cloth(:calico))
-  var saved = SavedWorkshop { stock: stock_with(basket, panels: bag.area()) }, player = Player()
-  saved.hanging[0] = find_plan(bag, [Piece.bolt(:calico)]).layout
-  player.app.shop = saved.open()
+  var player = Player.at(shop_with_rail([(0, calico_bag)], basket))
   screen = player.press("7u")
   expect screen.contains("The basket was full, and {lost} went to waste.")
   expect screen.count("went to waste") == 1
 }
 
-// He's sewing a large indigo shirt for the first peg, and these people are waiting for one.
-fn sewing_for(names: [Str], shelf: [Piece]) -> Player {
-  order = Order(:shirt, :large, :cloth(:indigo))
-  layout = find_plan(order, [Piece.bolt(:indigo)]).layout
-  saved = SavedWorkshop {
-    stock: stock_with(shelf, panels: order.area()),
-    bench: names.map(name => Customer { name, order, price: 69, leaves_at: 450 }),
-    job: Job { recipient: :peg(0), layout, stage: :sewing },
-  }
-
-  var player = Player()
-  player.app.shop = saved.open()
-  player.app.shop.review_orders()
-  player
-}
-
-const short_lengths: List<Piece> = [piece(:indigo, 7, 10), piece(:indigo, 7, 10)]
-
 test "Orders says that a customer's garment is being made for the rail, whether or not it fits" {
   shelf: List<Piece> = each(short_lengths, [Piece.bolt(:indigo)])
-  var player = sewing_for(["Ama"], shelf)
+  var player = Player.at(sewing_for(["Ama"], shelf))
   expect player.press("1").lines()[14].ends_with("  being made for the rail")
   expect not player.press("2").contains("1 order")
 }
 
 test "only the first customer who wants it is told that it's being made for the rail" {
-  var player = sewing_for(["Ama", "Ben"], short_lengths)
+  var player = Player.at(sewing_for(["Ama", "Ben"], short_lengths))
   expect player.press("2").contains("1 order")
   (keys, first, second) = each(("1", "Ama", "Ben"), ("1jn", "Ben", "Ama"))
   lines = player.press(keys).lines().map(line => "{line}")

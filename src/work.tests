@@ -1,4 +1,3 @@
-import random
 import ./helpers { piece, pinned_piece, stock_with }
 import ./slow_cutter { panels_placed }
 
@@ -64,14 +63,6 @@ test "whatever happens, the journal tells of just the large scraps that vanish" 
       "The basket was full, and {each.length}×{each.width} of {each.fabric.title} went to waste."
     })
   }
-}
-
-// The next tick is the first dawn, and these fabrics are on standing order.
-fn before_dawn(fabrics: [Fabric], coins: Size) -> Workshop {
-  var shop = Workshop { ..shop_with([], coins: 0), now: ticks_per_day - 1 }
-  shop.earn(coins)
-  for fabric in fabrics { shop.toggle_standing_order(fabric) }
-  shop
 }
 
 fn Workshop.porters_lines(self) -> List<Text> {
