@@ -63,7 +63,7 @@ fn load_or_start(path: Path) -> (SaveFolder, App) {
 }
 
 // The game goes on after a failure, and the save is tried again.
-fn autosave(folder: SaveFolder, edit app: App) {
+pub fn autosave(folder: SaveFolder, edit app: App) {
   if ui.every("save", save_interval) {
     app.save_failure = none
     folder.save(app.shop) catch e { app.save_failure = "{e}" }

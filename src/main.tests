@@ -4,6 +4,7 @@ import random
 import sockets { FakeSignals }
 import system { FakeDisk, FakeEnv, FakeLog, FakeStdin, FakeStdout }
 import unix { FakeTerminal }
+import ./player { Player }
 
 with Env = FakeEnv { vars: Map(), arguments: ["game"] },
   Fs, Disk, FileInfo, FileControl = FakeDisk.new(),
@@ -124,61 +125,38 @@ test "a save that fails is reported, on the screen and at the end" {
   expect main() == 1 and Stdout.out.contains("saved:") and has_logged("can't save the workshop")
 }
 
-// Runs the view and its saves as `play` does, so that a test can change the disk between screens.
-type Sitting { folder: SaveFolder, app: App, session: ui.Session }
-
-fn Sitting.new(size: (Int, Int)) -> Sitting {
+// Opens the game as `play` does, so that a test can change the disk between screens.
+fn saving_player(size: (Int, Int)) -> Player {
   (folder, app) = load_or_start("game")
-  var sitting = Sitting { folder, app, session: ui.Session.new(size) }
-  _ = sitting.screen()
-  sitting
-}
-
-fn Sitting.screen(edit self) -> Text {
-  frame = @session.render((edit provider) => with ui.View = edit provider {
-    view.show(edit @app)
-    autosave(@folder, edit @app)
-  })
-
-  frame.text()
-}
-
-fn Sitting.press(edit self, keys: Str) -> Text {
-  @session.send_keys(keys)
-  @screen()
-}
-
-fn Sitting.wait(edit self, time: Duration) -> Text {
-  @session.advance(time)
-  @screen()
+  Player.start(app, size, folder)
 }
 
 test "in a small window, Not saved is the first line until a save succeeds" {
   run_as_written()
-  var sitting = Sitting((60, 24))
+  var player = saving_player((60, 24))
   Fs.free_bytes = 0
   for time in [10s, 9s] {
-    expect sitting.wait(time).starts_with("Not saved\nPlease enlarge the window\nto 80×24, or q")
+    expect player.wait(time).starts_with("Not saved\nPlease enlarge the window\nto 80×24, or q")
   }
 
   Fs.free_bytes = 1_000_000
-  expect sitting.wait(1s).starts_with("Please enlarge the window\nto 80×24, or q")
+  expect player.wait(1s).starts_with("Please enlarge the window\nto 80×24, or q")
 }
 
 test "Not saved stays on every page, in a pause and beside a notice, until a save succeeds" {
   run_as_written()
-  var sitting = Sitting((80, 24))
+  var player = saving_player((80, 24))
   Fs.free_bytes = 0
-  expect not sitting.press(" ").contains("Not saved")
-  expect sitting.wait(10s).contains("Not saved") and sitting.wait(5s).contains("Not saved")
-  for page in 1..=8 { expect sitting.press("{page}").contains("Not saved") }
+  expect not player.press(" ").contains("Not saved")
+  expect player.wait(10s).contains("Not saved") and player.wait(5s).contains("Not saved")
+  for page in 1..=8 { expect player.press("{page}").contains("Not saved") }
 
-  screen = sitting.press("2kbb")
+  screen = player.press("2kbb")
   expect screen.contains("Not saved") and screen.contains("paused")
   expect screen.contains("There aren't enough coins for a bolt of wax print.")
 
   Fs.free_bytes = 1_000_000
-  expect not sitting.wait(5s).contains("Not saved")
+  expect not player.wait(5s).contains("Not saved")
 }
 
 test "whatever the keys and the window, the screen says so just while the latest save has failed" (
@@ -186,19 +164,19 @@ test "whatever the keys and the window, the screen says so just while the latest
 ) {
   set_time_limit(120s)
   run_as_written()
-  var rng = random.new(seed), sitting = Sitting((80, 24)), has_failed = false
+  var rng = random.new(seed), player = saving_player((80, 24)), has_failed = false
   for second in 1..=45 {
     Fs.free_bytes = if rng.chance(0.5) { 0 } else { 1_000_000 }
     if second % 10 == 0 { has_failed = Fs.free_bytes == 0 }
-    expect sitting.wait(1s).contains("Not saved") == has_failed
+    expect player.wait(1s).contains("Not saved") == has_failed
 
     if rng.chance(0.2) {
-      sitting.session.resize((rng.between(60, 130), rng.between(20, 40)))
+      player.session.resize((rng.between(60, 130), rng.between(20, 40)))
     }
 
     keys = List.filled_by(3, _ => Char("12345678 bbpxunk\r"[rng.below(17)]))
     for key in keys {
-      expect sitting.press("{key}").contains("Not saved") == has_failed
+      expect player.press("{key}").contains("Not saved") == has_failed
     }
   }
 }

@@ -16,7 +16,7 @@ import ./screen/help_page
 import ./screen/paint { bad, blank, cream, faint, gold, ink, paper, plain, wood }
 import ./screen/yard
 
-const beat = 100ms
+pub const beat = 100ms
 const notice_time = 4s
 
 const least_columns = 80

@@ -1,49 +1,10 @@
-// A Session runs the view with no terminal.
 import ./calendar { ticks_per_day }
 import ./cloth { Piece }
 import ./helpers { piece }
 import ./orders { Order }
+import ./player { Player, down }
 import ./tools { Tool }
 import ./workshop { Stage, Workshop, calico_bag, sewing_for, shop_with_rail, short_lengths }
-
-const down = "\x1b[B"
-
-type Player { app: App, session: ui.Session }
-
-fn Player.new(size: (Int, Int) = (80, 24)) -> Player {
-  var player = Player {
-    app: App { shop: Workshop(1), page: :cloth },
-    session: ui.Session.new(size),
-  }
-
-  _ = player.screen()
-  player
-}
-
-fn Player.at(take shop: Workshop) -> Player {
-  var player = Player()
-  player.app.shop = shop
-  player
-}
-
-fn Player.screen(edit self) -> Text {
-  @session.render((edit provider) => with ui.View = edit provider { show(edit @app) }).text()
-}
-
-// Returns the screen after these keys.
-fn Player.press(edit self, keys: Str) -> Text {
-  @session.send_keys(keys)
-  @screen()
-}
-
-fn Player.watch(edit self, beats: Int) -> Text {
-  for _ in 0..beats {
-    @session.advance(beat)
-    _ = @screen()
-  }
-
-  @screen()
-}
 
 test "b buys a bolt of the selected cloth" {
   var player = Player()
@@ -92,7 +53,7 @@ test "keys that are pressed in a small window do nothing, then or later" {
 test "in a small window, time passes and q is the only key that does anything, on any page" {
   var player = Player(each((79, 24), (80, 23), (0, 0)))
   player.app = App { shop: Workshop.opening_day(1), page: each(Page.all) }
-  player.skip_until(shop => not shop.stock.basket().is_empty() and not shop.bench.is_empty())
+  player.tick_shop_until(shop => not shop.stock.basket().is_empty() and not shop.bench.is_empty())
   before = copy player.app
   for key in ["\t", "\x1b[A", down, "\x1b[C", "\x1b[D"] { _ = player.press(key) }
   for code in u8(' ')..='~' {
@@ -106,17 +67,9 @@ test "in a small window, time passes and q is the only key that does anything, o
   expect player.session.has_quit()
 }
 
-// Lets time pass, without drawing it, until the workshop is in the state that a test needs.
-fn Player.skip_until(edit self, is_ready: fn(Workshop) -> Bool) {
-  while not is_ready(@app.shop) {
-    expect @app.shop.now < 20_000
-    @app.shop.tick()
-  }
-}
-
 test "the bench shows what's missing, and can be reordered and thinned" {
   var player = Player()
-  player.skip_until(shop => shop.bench.size == 3)
+  player.tick_shop_until(shop => shop.bench.size == 3)
   [first, second, third] = copy player.app.shop.bench else panic("three are waiting")
   screen = player.press("1")
   expect screen.contains(first.order.title()) and screen.count("no place for a") == 3
@@ -131,7 +84,7 @@ test "the bench shows what's missing, and can be reordered and thinned" {
 test "an empty bench says so, until someone sits down" {
   var player = Player()
   expect player.press("1").lines()[14..20].join("").trim() == "Nobody is waiting."
-  player.skip_until(shop => shop.bench.size == 1)
+  player.tick_shop_until(shop => shop.bench.size == 1)
   expect not player.screen().contains("Nobody is waiting.")
 
   screen = player.press("x")
@@ -173,7 +126,7 @@ test "from any price, a key moves it by its whole step or to the end of the rang
 test "scraps can be chosen, pinned and thrown out" {
   var player = Player()
   _ = player.press("bjbjb")
-  player.skip_until(shop => shop.stock.basket().size >= 3)
+  player.tick_shop_until(shop => shop.stock.basket().size >= 3)
   [first, second, third, ..] = player.app.shop.stock.basket() else panic("there are three")
   waste = player.app.shop.stock.waste
 
@@ -187,7 +140,7 @@ test "scraps can be chosen, pinned and thrown out" {
 
 test "x leaves a pinned scrap alone until it's unpinned" {
   var player = Player.at(Workshop.opening_day(1))
-  player.skip_until(shop => shop.job?.stage == :sewing)
+  player.tick_shop_until(shop => shop.job?.stage == :sewing)
   _ = player.press(" 4")
   waste = player.app.shop.stock.waste
   large = piece(:indigo, 5, 9)
@@ -202,22 +155,12 @@ test "x leaves a pinned scrap alone until it's unpinned" {
   expect player.app.shop.stock.basket() == others and player.app.shop.stock.waste == waste + 45
 }
 
-// Lets time pass as the running game does, so the selections see it.
-fn Player.beat_until(edit self, is_ready: fn(Workshop) -> Bool) {
-  while not is_ready(@app.shop) {
-    expect @app.shop.now < 20_000
-    @app.beat()
-  }
-
-  _ = @screen()
-}
-
 fn is_waiting(shop: Workshop, name: Str) -> Bool { shop.bench.any(each => each.name == name) }
 
 // Three are waiting, and the first of them will soon give up.
 fn watching_the_bench() -> Player {
   var player = Player()
-  player.skip_until(shop => shop.bench.size == 3)
+  player.tick_shop_until(shop => shop.bench.size == 3)
   _ = player.press("1")
   player
 }
@@ -226,7 +169,7 @@ test "x and n act on the chosen customer, after the bench has moved up" {
   var player = watching_the_bench()
   [first, second, third] = copy player.app.shop.bench else panic("three are waiting")
   _ = player.press("jj")
-  player.beat_until(shop => not is_waiting(shop, first.name))
+  player.run_game_until(shop => not is_waiting(shop, first.name))
   expect player.screen().contains("▸ {third.name}")
 
   later = copy player.app.shop.bench[2..]
@@ -238,7 +181,7 @@ test "x and n act on the chosen customer, after the bench has moved up" {
 test "x and n spare the next customer, if the chosen one has gone" {
   var player = watching_the_bench()
   [first, second, ..] = copy player.app.shop.bench else panic("three are waiting")
-  player.beat_until(shop => not is_waiting(shop, first.name))
+  player.run_game_until(shop => not is_waiting(shop, first.name))
   expect player.screen().contains("▹ {second.name}")
 
   before = copy player.app.shop
@@ -254,7 +197,7 @@ test "x and n spare the next customer, if the chosen one has gone" {
 fn watching_the_basket() -> Player {
   var player = Player()
   _ = player.press("sjsjsjsjs")
-  player.skip_until(shop => {
+  player.tick_shop_until(shop => {
     basket = shop.stock.basket()
     basket.size == 10 and Set.of(basket).size == 10 and shop.job?.stage == :cutting
   })
@@ -267,7 +210,7 @@ test "x and p act on the chosen scrap, after older ones have gone" {
   var player = watching_the_basket()
   chosen = copy player.app.shop.stock.basket()[9]
   _ = player.press("h")
-  player.beat_until(shop => shop.stock.basket()[9] != chosen)
+  player.run_game_until(shop => shop.stock.basket()[9] != chosen)
   basket = player.app.shop.stock.basket()
   at = basket.find(chosen) else panic("it's still there")
 
@@ -280,7 +223,7 @@ test "x and p act on the chosen scrap, after older ones have gone" {
 test "x and p spare the next scrap, if the chosen one has gone" {
   var player = watching_the_basket()
   chosen = copy player.app.shop.stock.basket()[0]
-  player.beat_until(shop => not shop.stock.basket().has(chosen))
+  player.run_game_until(shop => not shop.stock.basket().has(chosen))
   before = copy player.app.shop
   screen = player.press(each("x", "p"))
   expect player.app.shop == before and screen.contains("has left the basket")
@@ -293,7 +236,7 @@ test "once the last scrap is thrown out, the selection doesn't jump to a new one
   var player = watching_the_basket()
   chosen = copy player.app.shop.stock.basket()[8]
   _ = player.press("hx")
-  player.beat_until(shop => shop.stock.basket().last() != chosen)
+  player.run_game_until(shop => shop.stock.basket().last() != chosen)
   _ = player.press("p")
   expect player.app.shop.stock.basket().filter(scrap => scrap.is_pinned)
     == [Piece { ..chosen, is_pinned: true }]
@@ -309,7 +252,7 @@ test "the figures in the books add up, at each stage of an order" {
   var player = Player()
   _ = player.press("bjbjb5")
   stage = each(Stage.cutting, Stage.sewing)
-  player.skip_until(shop => shop.takings.orders >= 2 and shop.job?.stage == stage)
+  player.tick_shop_until(shop => shop.takings.orders >= 2 and shop.job?.stage == stage)
   figures = player.screen().lines()[15..21].map(line => {
     line.words().filter_map(word => word.replace(",", "").to_int())[0]
   })
@@ -320,7 +263,7 @@ test "the figures in the books add up, at each stage of an order" {
 test "a festival is announced ahead, and named while it lasts" {
   var player = Player()
   expect player.screen().contains("Mango Fair is in 7 days. People will want mango stripe shirts.")
-  player.skip_until(shop => shop.festival() is not none)
+  player.tick_shop_until(shop => shop.festival() is not none)
   screen = player.screen()
   expect screen.lines()[0].contains("Week 2, Mon") and screen.lines()[0].contains("Mango Fair")
   expect screen.lines().any(line => line.contains("mango stripe") and line.contains("dear"))
@@ -434,7 +377,7 @@ test "x sells the chosen peg's garment, and only once it hangs there" {
   expect player.peg_line(2) == "▸ 2 small calico bag he's busy with another job"
   expect player.press("x").contains("Nothing hangs on that peg") and player.app.shop.coins == 110
 
-  player.skip_until(shop => shop.hanging[1] is not none)
+  player.tick_shop_until(shop => shop.hanging[1] is not none)
   expect player.screen().contains("A peddler offers 8.")
   expect not player.press("x").contains("nothing was sold")
   expect player.press("x").contains("118 coins")
@@ -449,7 +392,7 @@ fn with_bags_on(pegs: [Int]) -> Player {
   _ = player.press("b 7")
   for peg in pegs { player.app.shop.set_label(peg, calico_bag) }
 
-  player.skip_until(shop => pegs.all(peg => shop.hanging[peg] is not none))
+  player.tick_shop_until(shop => pegs.all(peg => shop.hanging[peg] is not none))
   player
 }
 
@@ -542,13 +485,13 @@ test "a peg says when there are too few coins, or a customer wants its cloth" {
     (Order(:cushion, :medium, :scraps), "patchwork"),
   )
   player.app.shop.set_label(0, order)
-  player.skip_until(shop => shop.bench.any(each => each.order.material == order.material))
+  player.tick_shop_until(shop => shop.bench.any(each => each.order.material == order.material))
   expect player.peg_line(1) == "▸ 1 {order.title()} a customer is waiting for {wanted}"
 }
 
 test "the Rail page counts the customers that the journal says were lost" {
   var player = Player()
-  player.skip_until(shop => shop.journal.any(entry => entry.text.contains("gave up")))
+  player.tick_shop_until(shop => shop.journal.any(entry => entry.text.contains("gave up")))
   entry = copy (player.app.shop.journal.last() else panic("someone gave up"))
   (_, some(order)) = entry.text.cut_text("waiting for a ") else panic("it names no order")
   screen = player.press("7")
@@ -559,7 +502,7 @@ test "the Rail page counts the customers that the journal says were lost" {
 test "the treadle moves while he sews" {
   var player = Player()
   _ = player.press("bjbjb")
-  player.skip_until(shop => shop.job?.stage == :sewing)
+  player.tick_shop_until(shop => shop.job?.stage == :sewing)
   before = yard.draw(player.app.shop, 28, 12, :full).text()
   _ = player.watch(3)
   expect yard.draw(player.app.shop, 28, 12, :full).text() != before
@@ -583,7 +526,7 @@ test "any keys can be pressed, in a window of any size" (choices: List<u8>, colu
   set_time_limit(120s)
   var player = Player()
   _ = player.press("bjbjb")
-  player.skip_until(shop => shop.stock.basket().size > 0)
+  player.tick_shop_until(shop => shop.stock.basket().size > 0)
   player.session.resize((Int(columns), Int(rows) / 4))
   _ = player.screen()
   for choice in choices {
@@ -597,7 +540,7 @@ test "every page can be drawn all through a festival" {
   set_time_limit(120s)
   var player = Player()
   _ = player.press("sjsjsjsjs")
-  player.skip_until(shop => shop.festival() is not none)
+  player.tick_shop_until(shop => shop.festival() is not none)
   while player.app.shop.festival() is not none {
     for _ in 0..3 { player.app.shop.tick() }
     expect player.press("\t").lines()[23].contains("q quit")
