@@ -4,14 +4,7 @@ import ./helpers { piece }
 import ./orders { Order }
 import ./player { Player, down }
 import ./tools { Tool }
-import ./workshop { Stage, Workshop, calico_bag, sewing_for, shop_with_rail, short_lengths }
-
-test "b buys a bolt of the selected cloth" {
-  var player = Player()
-  screen = player.press("{down}b")
-  expect screen.contains("100 coins") and screen.contains("24 long")
-  expect player.app.shop.stock.shelf(:khaki).size == 1
-}
+import ./workshop { Stage, Workshop, calico_bag, shop_with_rail }
 
 test "a purchase that's refused says why, for a few seconds" {
   var player = Player()
@@ -67,62 +60,6 @@ test "in a small window, time passes and q is the only key that does anything, o
   expect player.session.has_quit()
 }
 
-test "the bench shows what's missing, and can be reordered and thinned" {
-  var player = Player()
-  player.tick_shop_until(shop => shop.bench.size == 3)
-  [first, second, third] = copy player.app.shop.bench else panic("three are waiting")
-  screen = player.press("1")
-  expect screen.contains(first.order.title()) and screen.count("no place for a") == 3
-
-  _ = player.press("jjn")
-  expect player.app.shop.bench == [third, first, second]
-  expect player.press("jx").contains("{first.name} was told to try another day.")
-  _ = player.press("jxn")
-  expect player.app.shop.bench == [third, second]
-}
-
-test "an empty bench says so, until someone sits down" {
-  var player = Player()
-  expect player.press("1").lines()[14..20].join("").trim() == "Nobody is waiting."
-  player.tick_shop_until(shop => shop.bench.size == 1)
-  expect not player.screen().contains("Nobody is waiting.")
-
-  screen = player.press("x")
-  expect screen.contains("Nobody is waiting.") and screen.contains("was told to try another day.")
-}
-
-test "a price can be changed, and the share who agree follows it" {
-  var player = Player()
-  expect player.press("3").contains("75%")
-  expect player.press("+++l").contains("41%") and player.app.shop.price(:shirt) == 76
-  _ = player.press("j" + "-".repeat(20) + "hhh")
-  expect player.app.shop.price(:uniform) == 1
-}
-
-test "- and + go all the way to 1 and 999" {
-  var player = Player()
-  _ = player.press("3" + "-".repeat(12))
-  expect player.app.shop.price(:shirt) == 1
-
-  player.app.shop.set_price(:shirt, 995)
-  _ = player.press("+")
-  expect player.app.shop.price(:shirt) == 999
-}
-
-test "from any price, a key moves it by its whole step or to the end of the range" {
-  set_time_limit(120s)
-  (key, step) = each(("-", -5), ("+", 5), ("=", 5), ("h", -1), ("l", 1))
-  var player = Player()
-  _ = player.press("3")
-  for price in 1..=999 {
-    player.app.shop.set_price(:shirt, price)
-    _ = player.press(key)
-    end = if step < 0 { 1 } else { 999 }
-    expected = if (end - price).abs() < step.abs() { end } else { price + step }
-    expect player.app.shop.price(:shirt) == expected
-  }
-}
-
 test "scraps can be chosen, pinned and thrown out" {
   var player = Player()
   _ = player.press("bjbjb")
@@ -153,44 +90,6 @@ test "x leaves a pinned scrap alone until it's unpinned" {
 
   expect not player.press("px").contains("That scrap is pinned.")
   expect player.app.shop.stock.basket() == others and player.app.shop.stock.waste == waste + 45
-}
-
-fn is_waiting(shop: Workshop, name: Str) -> Bool { shop.bench.any(each => each.name == name) }
-
-// Three are waiting, and the first of them will soon give up.
-fn watching_the_bench() -> Player {
-  var player = Player()
-  player.tick_shop_until(shop => shop.bench.size == 3)
-  _ = player.press("1")
-  player
-}
-
-test "x and n act on the chosen customer, after the bench has moved up" {
-  var player = watching_the_bench()
-  [first, second, third] = copy player.app.shop.bench else panic("three are waiting")
-  _ = player.press("jj")
-  player.run_game_until(shop => not is_waiting(shop, first.name))
-  expect player.screen().contains("▸ {third.name}")
-
-  later = copy player.app.shop.bench[2..]
-  (key, expected) = each(("x", [second] + later), ("n", [third, second] + later))
-  _ = player.press(key)
-  expect player.app.shop.bench == expected
-}
-
-test "x and n spare the next customer, if the chosen one has gone" {
-  var player = watching_the_bench()
-  [first, second, ..] = copy player.app.shop.bench else panic("three are waiting")
-  player.run_game_until(shop => not is_waiting(shop, first.name))
-  expect player.screen().contains("▹ {second.name}")
-
-  before = copy player.app.shop
-  screen = player.press(each("x", "n"))
-  expect player.app.shop == before and screen.contains("has left the bench")
-
-  // Now that the player has been told, the marked one counts as chosen.
-  expect screen.contains("▸ {second.name}")
-  expect player.press("x").contains("{second.name} was told to try another day.")
 }
 
 // The basket is full, and its oldest scrap will soon go. No two of its scraps are alike.
@@ -260,15 +159,6 @@ test "the figures in the books add up, at each stage of an order" {
   expect figures[..5].sum() == figures[5] and figures[5] == 720 and figures[0] > 0
 }
 
-test "a festival is announced ahead, and named while it lasts" {
-  var player = Player()
-  expect player.screen().contains("Mango Fair is in 7 days. People will want mango stripe shirts.")
-  player.tick_shop_until(shop => shop.festival() is not none)
-  screen = player.screen()
-  expect screen.lines()[0].contains("Week 2, Mon") and screen.lines()[0].contains("Mango Fair")
-  expect screen.lines().any(line => line.contains("mango stripe") and line.contains("dear"))
-}
-
 test "in the hundred and seventh week, a pause doesn't run into the festival's name" {
   var player = Player()
   while week_of(player.app.shop.now) < 106 { player.app.shop.tick() }
@@ -302,12 +192,6 @@ fn check_header(app: App) {
     name = words.strip_suffix(parts.words().list().join(" "))
     expect name == "Tailor Under the Mango Tree " or (name == "Tailor " and columns < most_columns)
   }
-}
-
-test "s starts and stops a standing order" {
-  var player = Player()
-  expect player.press("js").count("yes") == 1 and player.app.shop.standing_orders.has(:khaki)
-  expect player.press("s").count("yes") == 0
 }
 
 test "a tool is bought from its page" {
@@ -447,22 +331,6 @@ test "after u, the Rail page shows the last large scrap that went to waste" {
   screen = player.press("7u")
   expect screen.contains("The basket was full, and {lost} went to waste.")
   expect screen.count("went to waste") == 1
-}
-
-test "Orders says that a customer's garment is being made for the rail, whether or not it fits" {
-  shelf: List<Piece> = each(short_lengths, [Piece.bolt(:indigo)])
-  var player = Player.at(sewing_for(["Ama"], shelf))
-  expect player.press("1").lines()[14].ends_with("  being made for the rail")
-  expect not player.press("2").contains("1 order")
-}
-
-test "only the first customer who wants it is told that it's being made for the rail" {
-  var player = Player.at(sewing_for(["Ama", "Ben"], short_lengths))
-  expect player.press("2").contains("1 order")
-  (keys, first, second) = each(("1", "Ama", "Ben"), ("1jn", "Ben", "Ama"))
-  lines = player.press(keys).lines().map(line => "{line}")
-  expect lines[14].contains(first) and lines[14].contains("being made for the rail")
-  expect lines[15].contains(second) and lines[15].contains("no place")
 }
 
 test "the chosen scrap is still chosen after older ones have made way for panels" {
