@@ -3,6 +3,7 @@ import ../customers { Customer }
 import ../helpers { order_of, piece }
 import ../orders { Garment, GarmentSize, Order }
 import ../planner { find_plan }
+import ../player { Player }
 import ../workshop { Stage }
 import ./cells { Cell, among_256, are_far_apart, cells_of, is_brown }
 
@@ -191,4 +192,9 @@ test "with 256 colors, all the weave on the table stands out, at every step of e
       expect are_far_apart(cell.style.color, cell.style.background)
     }
   }
+}
+
+test "while he's idle, the table shows what's on the shelf" {
+  var player = Player()
+  expect player.press("bbb8").contains("calico        72 long")
 }

@@ -1,6 +1,7 @@
 import extra/tui { Color }
 import ../cloth { Fabric }
 import ../orders { Material, Order }
+import ../player { Player }
 import ./cells { Cell, among_256, cells_of, is_brown, is_green }
 
 test "with 256 colors, the leaves are green and the wood is brown all day" {
@@ -93,4 +94,13 @@ test "no garment touches the sewing machine, even at a corner" {
       }
     }
   }
+}
+
+test "the treadle moves while he sews" {
+  var player = Player()
+  _ = player.press("bjbjb")
+  player.tick_shop_until(shop => shop.job?.stage == :sewing)
+  before = draw(player.app.shop, 28, 12, :full).text()
+  _ = player.watch(3)
+  expect draw(player.app.shop, 28, 12, :full).text() != before
 }
