@@ -19,6 +19,17 @@ test "time can be hurried and paused" {
   expect player.app.shop.now == 50
 }
 
+test "f ends a pause, and goes round the speeds" {
+  var player = Player.at(Workshop.opening_day(1))
+  expect player.press(" ").contains("paused")
+  for (pace, ticks) in [("×4", 4), ("×16", 16), ("×1", 1)] {
+    before = player.app.shop.now
+    expect player.press("f").lines()[0].words().has(pace)
+    _ = player.watch(1)
+    expect player.app.shop.now == before + ticks
+  }
+}
+
 test "a window that's too small says so" {
   var player = Player(each((79, 24), (80, 23)))
   expect player.screen().contains("Please enlarge the window")

@@ -21,15 +21,25 @@ fn Workshop.seat(
   @greet(Visitor { name, order: Order(garment, size, material), budget: 100_000 })
 }
 
+// The pages' tests use this, since they can't see a method that's added here.
+pub fn seat_in(edit shop: Workshop, name: Str, order: Order) {
+  shop.seat(name, order.garment, order.material, order.size)
+}
+
 fn Workshop.wait(edit self, ticks: Int) {
   for _ in 0..ticks { @tick() }
 }
 
 fn Workshop.names(self) -> List<Text> { @bench.map(customer => customer.name) }
 
-fn shop_with(pieces: [Piece], coins: Size = 100) -> Workshop {
+// The books count the difference as earned or spent.
+fn Workshop.set_coins(edit self, coins: Size) {
+  if coins > @coins { @earn(coins - @coins) } else { _ = @spend(@coins - coins) }
+}
+
+pub fn shop_with(pieces: [Piece], coins: Size = 100) -> Workshop {
   var shop = Workshop { ..Workshop(quiet_seed), stock: stock_with(pieces) }
-  _ = shop.spend(shop.coins - coins)
+  shop.set_coins(coins)
   shop
 }
 
@@ -64,16 +74,19 @@ fn left_alone(
 }
 
 // The next tick is the first dawn, and these fabrics are on standing order.
-fn before_dawn(fabrics: [Fabric], coins: Size) -> Workshop {
-  var shop = Workshop { ..shop_with([], coins: 0), now: ticks_per_day - 1 }
-  shop.earn(coins)
+pub fn before_dawn(fabrics: [Fabric], coins: Size) -> Workshop {
+  var shop = Workshop { ..shop_with([], coins), now: ticks_per_day - 1 }
   for fabric in fabrics { shop.toggle_standing_order(fabric) }
   shop
 }
 
 // These garments hang on their pegs, and all the cloth that's left is `pieces`.
-pub fn shop_with_rail(garments: [(Peg, Order)], pieces: [Piece] = []) -> Workshop {
-  var shop = Workshop(quiet_seed), panels = 0
+pub fn shop_with_rail(
+  garments: [(Peg, Order)],
+  pieces: [Piece] = [],
+  coins: Size = starting_coins,
+) -> Workshop {
+  var shop = shop_with([], coins), panels = 0
   for (peg, order) in garments {
     cloth: List<Piece> = match order.material {
       :cloth(fabric) => [Piece.bolt(fabric)]

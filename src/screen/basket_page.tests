@@ -88,3 +88,12 @@ test "the rule for keeping scraps can be changed" {
   screen = player.press("4jhlljlll")
   expect screen.contains("at least ‹3› wide") and screen.contains("at least ‹4› squares")
 }
+
+test "the rule's width stays from 1 to 10, and its area from 1 to 240" {
+  (right, left) = ("\x1b[C", "\x1b[D")
+  var player = Player.at(Workshop.opening_day(1))
+  expect player.press("4j" + right.repeat(12)).contains("at least ‹10› wide")
+  expect player.press("j" + right.repeat(250)).contains("at least ‹240› squares")
+  expect player.press(left.repeat(250)).contains("at least ‹1› squares")
+  expect player.press("k" + left.repeat(12)).contains("at least ‹1› wide")
+}

@@ -4,7 +4,7 @@ import ../helpers { order_of, piece }
 import ../orders { Garment, GarmentSize, Order }
 import ../planner { find_plan }
 import ../player { Player }
-import ../workshop { Stage }
+import ../workshop { Stage, indigo_shirt, seat_in, shop_with }
 import ./cells { Cell, among_256, are_far_apart, cells_of, is_brown }
 
 fn job_for(order: Order, stock: [Piece], stage: Stage, progress: Size) -> Job {
@@ -197,4 +197,12 @@ test "with 256 colors, all the weave on the table stands out, at every step of e
 test "while he's idle, the table shows what's on the shelf" {
   var player = Player()
   expect player.press("bbb8").contains("calico        72 long")
+}
+
+test "while he's idle, the table says why" {
+  var poor = Player.at(shop_with([], coins: 99)), player = Player.at(shop_with([], coins: 100))
+  expect poor.screen().contains("With no order to cut, he mends for small coins.")
+  expect player.screen().contains("He's waiting for a customer.")
+  seat_in(edit player.app.shop, "Ama", indigo_shirt)
+  expect player.screen().contains("No order fits the cloth that he has.")
 }

@@ -1,3 +1,5 @@
+import ../calendar { ticks_per_day }
+import ../customers { Price }
 import ../player { Player }
 
 test "a price can be changed, and the share who agree follows it" {
@@ -30,4 +32,22 @@ test "from any price, a key moves it by its whole step or to the end of the rang
     expected = if (end - price).abs() < step.abs() { end } else { price + step }
     expect player.app.shop.price(:shirt) == expected
   }
+}
+
+// Returns the share who agree to a shirt at this price, as the page shows it.
+fn Player.share_at(edit self, price: Price) -> Text {
+  @app.shop.set_price(:shirt, price)
+  line = copy @press("3").lines()[15]
+  line.words().first_where(word => word.ends_with("%")) else panic("no share is shown")
+}
+
+test "more visitors agree to a price once a festival begins" {
+  var player = Player()
+  expect player.share_at(60) == "75%" and player.share_at(90) == "12%"
+
+  player.tick_shop_until(shop => shop.now == 7 * ticks_per_day)
+  screen = player.press("1")
+  expect screen.contains("Week 2, Mon")
+  expect screen.contains("Mango Fair begins, and the road is full of people.")
+  expect player.share_at(60) == "100%" and player.share_at(90) == "43%"
 }

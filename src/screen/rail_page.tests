@@ -1,8 +1,9 @@
 import ../app { Page }
+import ../cloth { Piece }
 import ../helpers { piece }
 import ../orders { Order }
 import ../player { Player }
-import ../workshop { calico_bag, shop_with_rail }
+import ../workshop { calico_bag, indigo_shirt, shop_with_rail }
 
 const label_calico_bag = "\rjj\r"
 
@@ -91,6 +92,16 @@ test "x sells the chosen peg's garment, and only once it hangs there" {
   expect player.press("1").contains("A peddler paid 8 for a small calico bag.")
 }
 
+test "a sale to the peddler takes down the Rail page's own refusal, and no other notice" {
+  var player = Player.at(shop_with_rail([(0, calico_bag), (1, calico_bag)], coins: 50))
+  expect player.press(" 7jjx").contains("Nothing hangs on that peg, so nothing was sold.")
+  expect player.press("kx").lines()[22].is_blank() and player.app.shop.hanging[1] is none
+
+  too_dear = "There aren't enough coins for a bolt of wax print."
+  expect player.press("2kb").contains(too_dear)
+  expect player.press("7x").contains(too_dear) and player.app.shop.hanging[0] is none
+}
+
 test "u unpicks the chosen peg's garment while paused, and says so if there's none" {
   var player = with_bags_on([1, 2])
   before = copy player.app.shop
@@ -121,6 +132,21 @@ test "u is ignored while a label is being written" {
   expect player.app == App { ..before, draft: none }
   _ = player.press("u")
   expect player.app.shop.hanging[0] is none
+}
+
+test "after u he begins the same garment from other cloth, unless c came first" {
+  (keys, begun, on_table): (Str, Order?, List<Piece>) =
+    each(("7u", indigo_shirt, [Piece.bolt(:indigo)]), ("7cu", none, []))
+  var player = Player.at(shop_with_rail([(0, indigo_shirt)], [Piece.bolt(:indigo)], coins: 100))
+  _ = player.press(keys)
+  panels = player.app.shop.stock.basket()
+  expect panels.size == 6 and panels.all(panel => panel.is_pinned)
+
+  _ = player.watch(1)
+  shop = player.app.shop
+  expect shop.job?.layout.order == begun and (shop.stock.table?.taken else []) == on_table
+  expect shop.job is none or shop.job?.recipient == :peg(0)
+  expect shop.stock.basket() == panels
 }
 
 test "u says when the basket has too many pins" {
