@@ -1,5 +1,5 @@
 // The whole game, and what the player can do to it. Nothing here knows about the screen.
-part work, rail
+part workshop/work, workshop/rail
 
 import bytes { Bytes }
 import random

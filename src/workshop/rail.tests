@@ -1,9 +1,9 @@
-import ./cloth { Side }
-import ./customers { fabrics_asked_for }
-import ./demand { Summary }
-import ./helpers { order_of, piece, pinned_piece }
-import ./orders { GarmentSize }
-import ./slow_cutter { fits_slowly }
+import ../cloth { Side }
+import ../customers { fabrics_asked_for }
+import ../demand { Summary }
+import ../helpers { order_of, piece, pinned_piece }
+import ../orders { GarmentSize }
+import ../slow_cutter { fits_slowly }
 
 test "he works for the first peg whose panels have a place, and then stops" {
   var shop = shop_with([Piece.bolt(:calico)])

@@ -1,5 +1,5 @@
-import ./helpers { piece, pinned_piece, stock_with }
-import ./slow_cutter { panels_placed }
+import ../helpers { piece, pinned_piece, stock_with }
+import ../slow_cutter { panels_placed }
 
 test "the journal tells of a large offcut that a full basket has no room for, and of no other" {
   line = "The basket was full, and 16×9 of indigo stripe went to waste."
