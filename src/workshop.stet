@@ -1,5 +1,5 @@
 // The whole game, and what the player can do to it. Nothing here knows about the screen.
-part workshop/work, workshop/rail
+part workshop/work, workshop/porter, workshop/rail
 
 import bytes { Bytes }
 import random
@@ -69,7 +69,8 @@ pub type Workshop {
   pub readonly keep_rule: KeepRule = KeepRule {},
   // The prices that the player has set.
   prices: Map<Garment, Price> = Map(),
-  // The fabrics that a porter brings each morning, if they're running out.
+  // The fabrics that a porter brings at dawn, if they're running out or someone is held up for
+  // them.
   pub readonly standing_orders: Set<Fabric> = Set(),
   // The tools that have been improved.
   levels: Map<Tool, Level> = Map(),
@@ -238,14 +239,6 @@ pub fn Workshop.buy_bolt(edit self, fabric: Fabric) -> Bool {
   @stock.add_bolt(fabric)
   @review_orders()
   true
-}
-
-pub fn Workshop.toggle_standing_order(edit self, fabric: Fabric) {
-  if @standing_orders.has(fabric) {
-    _ = @standing_orders.swap_remove(fabric)
-  } else {
-    @standing_orders.add(fabric)
-  }
 }
 
 pub fn Workshop.level(self, tool: Tool) -> Level { @levels.get(tool) else 0 }

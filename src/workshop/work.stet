@@ -4,8 +4,6 @@ part of workshop
 const usual_visitors_per_day = 3.3
 const festival_rush = 2.5
 pub const patience = ticks_per_day * 3 / 2
-pub const porters_fee = 5
-const low_shelf_length = 12
 pub const mends_below_coins = 100
 const ticks_per_mend = 15
 
@@ -224,72 +222,6 @@ fn Workshop.visitors_per_day(self) -> F64 {
     * if @festival() is none { 1.0 } else { festival_rush }
 }
 
-fn Workshop.start_day(edit self) {
-  claim deals(@bench) == deals(old @bench) and @takings.earned == old @takings.earned
-  claim pinned(@stock.pieces) == pinned(old @stock.pieces)
-  claim @stock.waste == old @stock.waste
-  claim if @takings.spent == old @takings.spent { @stock.bought == old @stock.bought }
-  claim if @takings.spent != old @takings.spent {
-    not @standing_orders.is_empty() and @stock.bought > old @stock.bought
-  }
-
-  // He spends nothing on a bolt that nobody is held up for until he has tried to bring every
-  // standing order that somebody is.
-  claim before Workshop.deliver(_, fabric) {
-    (old self).is_awaited(fabric) or every wanted: Fabric {
-      if (old self).is_awaited(wanted) and (old @standing_orders).has(wanted) {
-        Workshop.deliver(fabric: wanted) called
-      }
-    }
-  }
-
-  if @now % (7 * ticks_per_day) == 0 and @festival() is some(festival) {
-    @note(:good, "{festival.title} begins, and the road is full of people.")
-  }
-
-  round = @porters_round()
-  for at, fabric in round {
-    invariant every done in round[..at] { Workshop.deliver(fabric: done) called }
-
-    @deliver(fabric)
-  }
-}
-
-// Returns the standing orders that are due. Those that customers are held up for come first, in the
-// bench's order, whatever is on the shelf, since short lengths can add up and still be no use.
-fn Workshop.porters_round(self) -> List<Fabric> {
-  claim every fabric in result {
-    @standing_orders.has(fabric) and result.count_of(fabric) == 1
-  }
-
-  claim every fabric: Fabric {
-    if @standing_orders.has(fabric) and @is_awaited(fabric) { result.has(fabric) }
-  }
-
-  // So a bolt that nobody is held up for can't take the coins for one that somebody is.
-  claim every later in 0..result.size {
-    every earlier in 0..later {
-      @is_awaited(result[earlier]) or not @is_awaited(result[later])
-    }
-  }
-
-  var round = List<Fabric>()
-  awaited = @awaited_fabrics()
-  for at, fabric in awaited {
-    invariant every each: Fabric {
-      round.has(each) == (awaited[..at].has(each) and @standing_orders.has(each))
-    }
-
-    if @standing_orders.has(fabric) { round.push_unique(fabric) }
-  }
-
-  for fabric in Fabric.all {
-    if @standing_orders.has(fabric) and @is_running_out(fabric) { round.push_unique(fabric) }
-  }
-
-  round
-}
-
 // Says that someone on the bench has no place in this fabric, and isn't the first to want the
 // garment that he's making for the rail.
 spec fn Workshop.is_awaited(self, fabric: Fabric) -> Bool {
@@ -302,12 +234,6 @@ spec fn Workshop.is_awaited(self, fabric: Fabric) -> Bool {
         and job.layout.order == order
         and every earlier in 0..seat { @bench[earlier].order != order })
   }
-}
-
-// The porter goes by the shelf as it will be once the table is clear.
-fn Workshop.is_running_out(self, fabric: Fabric) -> Bool {
-  shelf = on_shelf(@stock.pieces_after_cutting(@keep_rule, @basket_room()), fabric)
-  shelf.sum(piece => piece.length) < low_shelf_length
 }
 
 // Returns how many customers are waiting for more of this fabric.
@@ -326,27 +252,6 @@ fn Workshop.awaited_fabrics(self) -> List<Fabric> {
   }
 
   fabrics
-}
-
-fn Workshop.deliver(edit self, fabric: Fabric) {
-  proved require @standing_orders.has(fabric)
-
-  // He charges the market's price and 5 more, for one bolt of that fabric, or else brings nothing.
-  claim if old @coins >= (old self).bolt_price(fabric) + 5 {
-    @coins == old @coins - (old self).bolt_price(fabric) - 5
-      and @stock.pieces == old @stock.pieces + [Piece { fabric, length: 24, width: 10 }]
-  } else {
-    @coins == old @coins and @stock == old @stock
-  }
-
-  cost = @bolt_price(fabric) + porters_fee
-  if not @spend(cost) {
-    return @note(:bad, "There weren't enough coins for the porter's {fabric.title}.")
-  }
-
-  @stock.add_bolt(fabric)
-  @review_orders()
-  @note(:plain, "The porter brought a bolt of {fabric.title} for {cost}.")
 }
 
 fn Workshop.lose_impatient_customers(edit self) {

@@ -1,5 +1,4 @@
-import ../helpers { piece, pinned_piece, stock_with }
-import ../slow_cutter { panels_placed }
+import ../helpers { piece, pinned_piece }
 
 test "the journal tells of a large offcut that a full basket has no room for, and of no other" {
   line = "The basket was full, and 16×9 of indigo stripe went to waste."
@@ -62,80 +61,5 @@ test "whatever happens, the journal tells of just the large scraps that vanish" 
     expect shop.losses_told() == large.map(each => {
       "The basket was full, and {each.length}×{each.width} of {each.fabric.title} went to waste."
     })
-  }
-}
-
-fn Workshop.porters_lines(self) -> List<Text> {
-  @journal.map(entry => entry.text).filter(text => text.contains("porter"))
-}
-
-fn brought(title: Str, cost: Int) -> Text { "The porter brought a bolt of {title} for {cost}." }
-
-fn skipped(title: Str) -> Text { "There weren't enough coins for the porter's {title}." }
-
-test "the porter first brings the fabric that a customer is held up for" {
-  (coins, lines): (Size, List<Text>) = each(
-    (100, [brought("wax print", 95), skipped("calico")]),
-    (140, [brought("wax print", 95), brought("calico", 45)]),
-    (90, [skipped("wax print"), brought("calico", 45)]),
-  )
-  var shop = before_dawn([:calico, :wax], coins)
-  shop.seat("Ama", :shirt, :cloth(:wax))
-  shop.tick()
-  expect shop.porters_lines() == lines
-}
-
-test "the porter goes by the order of the bench" {
-  (front, lines): (Size, List<Text>) = each(
-    (0, [brought("mango stripe", 75), skipped("khaki"), skipped("calico")]),
-    (1, [brought("khaki", 55), skipped("mango stripe"), brought("calico", 45)]),
-  )
-  var shop = before_dawn([:calico, :khaki, :mango], 100)
-  shop.seat("Ama", :shirt, :cloth(:mango))
-  shop.seat("Ben", :uniform, :cloth(:khaki))
-  shop.move_to_front(front)
-  shop.tick()
-  expect shop.porters_lines() == lines
-}
-
-test "the porter doesn't put first someone who gives up at that very dawn" {
-  var shop = before_dawn([:calico, :khaki, :wax], 100)
-  shop.seat("Ama", :uniform, :cloth(:khaki))
-  shop.seat("Ben", :shirt, :cloth(:wax))
-  shop.bench[0].leaves_at = ticks_per_day
-  shop.tick()
-  expect shop.porters_lines() == [brought("wax print", 95), skipped("calico"), skipped("khaki")]
-}
-
-test "a bolt that nobody waits for never takes the coins for one that somebody does" (seed: u64) {
-  var rng = random.new(seed)
-  for _ in 0..20 {
-    dawn = rng.between(1, 100) * ticks_per_day
-    var shop = before_dawn(Fabric.all.filter(_ => rng.chance(0.8)), rng.below(300))
-    shop.now = dawn - 1
-    shop.stock = stock_with(Fabric.all.map(fabric => piece(fabric, rng.between(1, 14), 10)))
-    for _ in 0..rng.below(6) {
-      shop.greet(Visitor { ..Visitor.random(edit rng, none), budget: 100 })
-    }
-
-    for edit customer in shop.bench { customer.leaves_at = dawn + rng.below(5) }
-    wanted = Fabric.all.filter(fabric => shop.bench.any(customer => {
-      customer.order.material == :cloth(fabric)
-        and customer.leaves_at > dawn
-        and panels_placed(customer.order, shop.stock.pieces) < customer.order.panels.size
-    }))
-
-    coins = shop.coins
-    shop.tick()
-    cloth = shop.stock.pieces + (shop.stock.table?.taken else [])
-    bolts = Fabric.all.filter(fabric => cloth.has(Piece.bolt(fabric)))
-    expect cloth.size == 5 + bolts.size
-
-    left = coins - wanted.filter(each => bolts.has(each)).sum(each => shop.bolt_price(each) + 5)
-    for fabric in wanted {
-      if shop.standing_orders.has(fabric) and not bolts.has(fabric) {
-        expect left < shop.bolt_price(fabric) + 5
-      }
-    }
   }
 }
