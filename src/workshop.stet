@@ -1,5 +1,5 @@
 // The whole game, and what the player can do to it. Nothing here knows about the screen.
-part workshop/work, workshop/porter, workshop/rail
+part workshop/work, workshop/bench, workshop/porter, workshop/rail
 
 import bytes { Bytes }
 import random
@@ -21,7 +21,6 @@ import ./tools { Level, Tool }
 const starting_coins = 150
 const journal_size = 40
 const large_scrap_area = 30
-pub const bench_seats = 5
 
 pub type Stage = cutting | sewing
 
@@ -170,21 +169,6 @@ pub spec fn Workshop.is_reviewed(self) -> Bool {
 
 spec fn Workshop.has_room(self) -> Bool { @stock.fits_in(10 + 5 * @level(:basket)) }
 
-spec fn deals(bench: [Customer]) -> [Customer] { bench.map(customer => customer.deal()) }
-
-// How many on the bench have this deal.
-spec fn Workshop.waiting(self, deal: Customer) -> Int { deals(@bench).count_of(deal) }
-
-// How many have this deal, on the bench or being served.
-spec fn Workshop.unpaid(self, deal: Customer) -> Int {
-  @waiting(deal)
-    + if @job is some(job) and job.recipient is :customer(customer) and customer.deal() == deal {
-      1
-    } else {
-      0
-    }
-}
-
 // The same seed brings the same visitors at the same times.
 pub fn Workshop.new(seed: u64) -> Workshop {
   claim result.is_reviewed() and result.has_room()
@@ -290,22 +274,6 @@ pub fn Workshop.throw_out(edit self, scrap: Size) -> Bool {
   @stock.throw_out(at)
   @review_orders()
   true
-}
-
-pub fn Workshop.move_to_front(edit self, seat: Size) {
-  require seat < @bench.size
-
-  customer = @bench.remove(seat)
-  @bench.insert(0, customer)
-}
-
-pub fn Workshop.turn_away(edit self, seat: Size) {
-  require seat < @bench.size
-
-  claim @bench == (old @bench).without(seat)
-
-  customer = @bench.remove(seat)
-  @note(:plain, "{customer.name} was told to try another day.")
 }
 
 // Works out which of the waiting orders and the labels he could take next. Call this whenever they

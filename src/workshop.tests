@@ -1,5 +1,5 @@
 import ./cloth { Side }
-import ./helpers { order_of, piece, pinned_piece, stock_with }
+import ./helpers { piece, stock_with }
 import ./orders { GarmentSize }
 import ./slow_cutter { panels_placed }
 
@@ -158,32 +158,6 @@ test "he passes over an order that has no place, until the cloth is bought" {
   expect shop.bench[0].missing is none
 }
 
-test "the bench is judged by what will be left of the cloth on the table" {
-  var shop = Workshop(quiet_seed)
-  _ = shop.buy_bolt(:khaki)
-  shop.seat("Ama", :uniform, :cloth(:khaki), :large)
-  shop.seat("Ben", :uniform, :cloth(:khaki), :large)
-  shop.seat("Cal", :bag, :cloth(:khaki), :small)
-  shop.wait(1)
-  expect shop.bench.map(customer => customer.missing is none) == [false, true]
-}
-
-test "the bench has five seats, and a customer waits for a day and a half" {
-  var shop = Workshop(quiet_seed)
-  for name in ["A", "B", "C", "D", "E", "F"] { shop.seat(name, :quilt, :scraps) }
-  shop.wait(449)
-  expect shop.names() == ["A", "B", "C", "D", "E"]
-  shop.wait(1)
-  expect shop.bench.is_empty()
-}
-
-test "a visitor who finds the price too high doesn't sit down" {
-  var shop = Workshop(quiet_seed)
-  shop.greet(Visitor { name: "Ama", order: Order(:bag, :small, :cloth(:wax)), budget: 99 })
-  shop.greet(Visitor { name: "Ben", order: Order(:bag, :small, :cloth(:wax)), budget: 100 })
-  expect shop.names() == ["Ben"]
-}
-
 test "a customer pays the price that was agreed, and not a later one" {
   var shop = Workshop(quiet_seed)
   _ = shop.buy_bolt(:indigo)
@@ -210,46 +184,6 @@ test "scraps from two garments become patchwork, at no cost in cloth" {
 
   shop.wait(250)
   expect shop.takings.orders == 3 and shop.takings.from_patchwork == 17 and shop.stock.bought == 480
-}
-
-test "the bench counts on the offcut that will take over a pin" {
-  var shop = Workshop(quiet_seed)
-  _ = shop.buy_bolt(:indigo)
-  shop.greet(Visitor {
-    name: "Ama",
-    order: order_of(:cloth(:indigo), [(24, 6, :down)]),
-    budget: 100,
-  })
-
-  shop.wait(30)
-  shop.toggle_pin(0)
-  shop.set_keep_rule(KeepRule { narrowest: 10 })
-  for name in ["Ben", "Cal"] {
-    shop.greet(Visitor { name, order: order_of(:cloth(:indigo), [(9, 4, :down)]), budget: 100 })
-  }
-
-  shop.wait(1)
-  expect shop.job?.customer()?.name == "Ben" and shop.bench[0].missing is none
-  shop.wait(60)
-  expect shop.stock.pieces == [pinned_piece(:indigo, 6, 4)] and shop.stock.waste == 0
-}
-
-test "a festival week brings a rush" {
-  var usual = 0, festive = 0
-  for seed in 0..10 {
-    var shop = Workshop(u64(seed))
-    for garment in Garment.all { shop.set_price(garment, 999) }
-    for _ in 0..14 * ticks_per_day - 1 {
-      shop.tick()
-      if shop.journal.last() is some(entry)
-          and entry.tick == shop.now
-          and entry.text.contains("too dear") {
-        if shop.festival() is none { usual += 1 } else { festive += 1 }
-      }
-    }
-  }
-
-  expect 180 < usual < 280 and 2 * usual < festive
 }
 
 test "a player with no coins and no cloth can buy a bolt again within three days" (seed: u64) {
@@ -356,12 +290,4 @@ test "the best price is neither the lowest nor the highest" {
   set_time_limit(120s)
   coins = [60, 120, 170].map(percent => left_alone(1, 9, price_percent: percent).coins)
   expect coins[0] < coins[1] and coins[1] > coins[2]
-}
-
-test "no two people in the yard have the same name" {
-  var shop = left_alone(1, weeks: 1)
-  for _ in 0..7 * ticks_per_day {
-    shop.tick()
-    expect Set.of(shop.names_present()).size == shop.names_present().size
-  }
 }

@@ -125,19 +125,6 @@ spec fn is_booked(before: Takings, after: Takings, order: Order, price: Int, ord
     and after.spent == before.spent
 }
 
-// Returns the seat of the customer who'll take the rail garment that he's making, as things stand.
-pub fn Workshop.seat_awaiting_rail(self) -> Size? {
-  if @job is some(job) and job.recipient is :peg(_) {
-    @first_wanting(job.layout.order)
-  } else {
-    none
-  }
-}
-
-fn Workshop.first_wanting(self, order: Order) -> Size? {
-  @bench.find_where(customer => customer.order == order)
-}
-
 // Someone who's waiting for just this garment takes it before it's hung.
 fn Workshop.finish_for_rail(edit self, peg: Peg, garment: Layout) {
   proved require @job is none and @hanging[peg] is none

@@ -434,53 +434,3 @@ fn check_next_job(shop: Workshop) {
   chosen: Int? = if next.job?.recipient is some(:peg(peg)) { peg } else { none }
   expect chosen == expected_peg(shop, shop.stock.pieces)
 }
-
-test "someone who's waiting for the rail garment that's being made isn't held up" {
-  var shop = sewing_for(["Ama"], short_lengths)
-  shop.set_price(:shirt, 999)
-  expect shop.bench[0].missing is not none and shop.held_up_by(:indigo) == 0
-  shop.finish_job()
-  expect shop.journal.last()?.text == "Ama paid 69 for a large indigo stripe shirt."
-  expect shop.coins == 200 + 69
-}
-
-test "of two who are waiting for the rail garment that's being made, the second is held up" {
-  var shop = sewing_for(["Ama", "Ben"], short_lengths)
-  (front, served, left) = each((0, "Ama", "Ben"), (1, "Ben", "Ama"))
-  shop.move_to_front(front)
-  expect shop.held_up_by(:indigo) == 1
-  shop.tick()
-  expect shop.coins == 200 - 65 and shop.stock.shelf(:indigo).size == 3
-  shop.finish_job()
-  expect shop.journal.last()?.text == "{served} paid 69 for a large indigo stripe shirt."
-  expect shop.names() == [left]
-}
-
-test "those who are held up are just those who still lack cloth once his job is done" (seed: u64) {
-  var rng = random.new(seed)
-  orders = List.filled_by(3, _ => Visitor.random(edit rng, none).order)
-  for _ in 0..10 {
-    var shop =
-      shop_with(Fabric.all.map(fabric => piece(fabric, rng.between(4, 24), rng.between(9, 10))))
-    order = orders[rng.below(3)]
-    if rng.chance(0.8) {
-      shop.set_label(0, order)
-    } else {
-      shop.greet(Visitor { name: "Ama", order, budget: 100 })
-    }
-
-    shop.wait(rng.between(1, 70))
-    shop.set_label(0, orders[rng.below(3)])
-    for _ in 0..rng.below(6) {
-      shop.greet(Visitor { name: "Ben", order: orders[rng.below(3)], budget: 100 })
-    }
-
-    var later = copy shop
-    while later.job is not none { later.carry_on() }
-    for fabric in Fabric.all {
-      expect shop.held_up_by(fabric) == later.bench.count(each => {
-        each.order.material == :cloth(fabric) and not fits_slowly(each.order, later.stock.pieces)
-      })
-    }
-  }
-}

@@ -1,9 +1,6 @@
 // What happens by itself as time passes.
 part of workshop
 
-const usual_visitors_per_day = 3.3
-const festival_rush = 2.5
-pub const patience = ticks_per_day * 3 / 2
 pub const mends_below_coins = 100
 const ticks_per_mend = 15
 
@@ -126,11 +123,6 @@ pub fn Workshop.tick(edit self) {
   }
 }
 
-// Says that a visitor who sat down now would get these terms.
-spec fn Workshop.is_on_offer(self, deal: Customer) -> Bool {
-  deal.leaves_at == @now + patience and deal.price == quote(deal.order, @price(deal.order.garment))
-}
-
 // What falls due when his job goes from `before` to `after`.
 spec fn fee(before: Job?, after: Job?) -> Int {
   if before is some(job) and after is none and job.recipient is :customer(customer) {
@@ -210,100 +202,6 @@ spec fn is_further_on(job: Job, was: Job) -> Bool {
 
 // Mending needs no cloth, so a player who has spent everything can always start again.
 pub fn Workshop.is_mending(self) -> Bool { @job is none and @coins < mends_below_coins }
-
-fn Workshop.names_present(self) -> List<Text> {
-  var names = @bench.map(customer => customer.name)
-  if @job?.customer() is some(served) { names.push(served.name) }
-  names
-}
-
-fn Workshop.visitors_per_day(self) -> F64 {
-  usual_visitors_per_day * F64(@effect(:sign)) / 100.0
-    * if @festival() is none { 1.0 } else { festival_rush }
-}
-
-// Says that someone on the bench has no place in this fabric, and isn't the first to want the
-// garment that he's making for the rail.
-spec fn Workshop.is_awaited(self, fabric: Fabric) -> Bool {
-  any seat in 0..@bench.size {
-    order = @bench[seat].order
-    order.material == :cloth(fabric)
-      and @bench[seat].missing is not none
-      and not (@job is some(job)
-        and job.recipient is :peg(_)
-        and job.layout.order == order
-        and every earlier in 0..seat { @bench[earlier].order != order })
-  }
-}
-
-// Returns how many customers are waiting for more of this fabric.
-pub fn Workshop.held_up_by(self, fabric: Fabric) -> Int {
-  @awaited_fabrics().count(awaited => awaited == fabric)
-}
-
-// Returns the fabric of each customer who's held up for one, in the bench's order.
-fn Workshop.awaited_fabrics(self) -> List<Fabric> {
-  claim every fabric: Fabric { result.has(fabric) == @is_awaited(fabric) }
-
-  var fabrics = List<Fabric>()
-  for seat, customer in @bench {
-    if customer.missing is none or @seat_awaiting_rail() == seat { continue }
-    if customer.order.material is :cloth(fabric) { fabrics.push(fabric) }
-  }
-
-  fabrics
-}
-
-fn Workshop.lose_impatient_customers(edit self) {
-  claim @bench == (old @bench).filter(customer => customer.leaves_at > @now)
-  claim every deal: Customer { @waiting(deal) <= (old self).waiting(deal) }
-  claim every deal: Customer {
-    if deal.leaves_at > @now { @waiting(deal) == (old self).waiting(deal) }
-  }
-
-  while @bench.find_where(customer => customer.leaves_at <= @now) is some(seat) {
-    invariant @bench.filter(customer => customer.leaves_at > @now)
-      == (old @bench).filter(customer => customer.leaves_at > @now)
-
-    gone = @bench.remove(seat)
-    @demand.record(@now, :lost(gone.order))
-    @note(:bad, "{gone.name} gave up waiting for a {gone.order.title()}.")
-  }
-}
-
-fn Workshop.greet(edit self, visitor: Visitor) {
-  claim every deal: Customer { @waiting(deal) >= (old self).waiting(deal) }
-  claim every deal: Customer {
-    @waiting(deal) <= (old self).waiting(deal) + if @is_on_offer(deal) { 1 } else { 0 }
-  }
-
-  // One who agrees buys from the first peg that has just their order, and doesn't sit down too.
-  claim if visitor.agrees_to(@price(visitor.order.garment))
-      and (old self).peg_with(visitor.order) is some(peg) {
-    is_changed_to(old @hanging, @hanging, peg, none)
-      and is_booked(old @takings, @takings, visitor.order, @rail_price(visitor.order), orders: 1)
-      and @bench == old @bench
-  } else {
-    @hanging == old @hanging and @takings == old @takings
-  }
-
-  claim @takings.earned == old @takings.earned + @paid_by_visitors(old @hanging)
-
-  (name, order) = (visitor.name, visitor.order)
-  asked = @price(order.garment)
-  price = quote(order, asked)
-  if not visitor.agrees_to(asked) {
-    @note(:plain, "{name} thought {price} too dear for a {order.title()}.")
-  } else if @peg_with(order) is some(peg) {
-    @sell_to_visitor(peg, name)
-  } else if @bench.size >= bench_seats {
-    @demand.record(@now, :lost(order))
-    @note(:bad, "{name} saw that the bench was full, and walked on.")
-  } else {
-    @bench.push(Customer { name, order, price, leaves_at: @now + patience })
-    @review_orders()
-  }
-}
 
 fn Workshop.start_job(edit self) {
   require @job is none
