@@ -35,7 +35,7 @@ pub fn draw(edit frame: Frame, app: App) {
       if length == 0 { faint } else { plain },
     )
 
-    held_up = app.shop.held_up_by(fabric)
+    held_up = app.shop.held_up_for(fabric)
     if held_up > 0 {
       frame.put(50, row, held_up.with_noun("order", "orders"), bad)
     }

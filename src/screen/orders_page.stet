@@ -58,12 +58,10 @@ fn draw_bench(edit frame: Frame, app: App) {
     frame.put(14, seat, customer.order.title(), plain)
     frame.put(42, seat, number(customer.price, 5), plain)
     frame.put(49, seat, meter(customer.leaves_at - shop.now, patience, 5), faint)
-    if shop.seat_awaiting_rail() == seat {
-      frame.put(56, seat, "being made for the rail", good)
-    } else if customer.missing is some(part) {
-      frame.put(56, seat, "no place for a {part.name}", bad)
-    } else {
-      frame.put(56, seat, "every panel fits", good)
+    match shop.status_of_seat(seat) {
+      :fits => frame.put(56, seat, "every panel fits", good)
+      :being_made_for_rail => frame.put(56, seat, "being made for the rail", good)
+      :held_up(part) => frame.put(56, seat, "no place for a {part.name}", bad)
     }
   }
 

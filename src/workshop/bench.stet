@@ -88,27 +88,30 @@ fn Workshop.first_wanting(self, order: Order) -> Size? {
   @bench.find_where(customer => customer.order == order)
 }
 
-// Returns the seat of the customer who'll take the rail garment that he's making, as things stand.
-pub fn Workshop.seat_awaiting_rail(self) -> Size? {
-  if @job is some(job) and job.recipient is :peg(_) {
-    @first_wanting(job.layout.order)
-  } else {
-    none
+// A customer who's `held_up` needs more cloth, since he has no place for that panel.
+pub type SeatStatus = fits | being_made_for_rail | held_up(Part)
+
+// The first to want the garment that he's making for a peg will take it, and so needs no cloth.
+pub fn Workshop.status_of_seat(self, seat: Size) -> SeatStatus {
+  if @job is some(job) and job.recipient is :peg(_) and @first_wanting(job.layout.order) == seat {
+    return :being_made_for_rail
   }
+
+  if @bench[seat].missing is some(part) { :held_up(part) } else { :fits }
 }
 
-// Returns how many customers are waiting for more of this fabric.
-pub fn Workshop.held_up_by(self, fabric: Fabric) -> Int {
-  @awaited_fabrics().count(awaited => awaited == fabric)
+// Returns how many customers are held up for this fabric.
+pub fn Workshop.held_up_for(self, fabric: Fabric) -> Int {
+  @held_up_fabrics().count(each => each == fabric)
 }
 
 // Returns the fabric of each customer who's held up for one, in the bench's order.
-fn Workshop.awaited_fabrics(self) -> List<Fabric> {
-  claim every fabric: Fabric { result.has(fabric) == @is_awaited(fabric) }
+fn Workshop.held_up_fabrics(self) -> List<Fabric> {
+  claim every fabric: Fabric { result.has(fabric) == @is_anyone_held_up_for(fabric) }
 
   var fabrics = List<Fabric>()
   for seat, customer in @bench {
-    if customer.missing is none or @seat_awaiting_rail() == seat { continue }
+    if @status_of_seat(seat) is not :held_up(_) { continue }
     if customer.order.material is :cloth(fabric) { fabrics.push(fabric) }
   }
 
@@ -117,7 +120,7 @@ fn Workshop.awaited_fabrics(self) -> List<Fabric> {
 
 // Says that someone on the bench has no place in this fabric, and isn't the first to want the
 // garment that he's making for the rail.
-spec fn Workshop.is_awaited(self, fabric: Fabric) -> Bool {
+spec fn Workshop.is_anyone_held_up_for(self, fabric: Fabric) -> Bool {
   any seat in 0..@bench.size {
     order = @bench[seat].order
     order.material == :cloth(fabric)

@@ -78,7 +78,7 @@ test "the bench counts on the offcut that will take over a pin" {
 test "someone who's waiting for the rail garment that's being made isn't held up" {
   var shop = sewing_for(["Ama"], short_lengths)
   shop.set_price(:shirt, 999)
-  expect shop.bench[0].missing is not none and shop.held_up_by(:indigo) == 0
+  expect shop.bench[0].missing is not none and shop.held_up_for(:indigo) == 0
   shop.finish_job()
   expect shop.journal.last()?.text == "Ama paid 69 for a large indigo stripe shirt."
   expect shop.coins == 200 + 69
@@ -88,7 +88,7 @@ test "of two who are waiting for the rail garment that's being made, the second 
   var shop = sewing_for(["Ama", "Ben"], short_lengths)
   (front, served, left) = each((0, "Ama", "Ben"), (1, "Ben", "Ama"))
   shop.move_to_front(front)
-  expect shop.held_up_by(:indigo) == 1
+  expect shop.held_up_for(:indigo) == 1
   shop.tick()
   expect shop.coins == 200 - 65 and shop.stock.shelf(:indigo).size == 3
   shop.finish_job()
@@ -118,7 +118,7 @@ test "those who are held up are just those who still lack cloth once his job is 
     var later = copy shop
     while later.job is not none { later.carry_on() }
     for fabric in Fabric.all {
-      expect shop.held_up_by(fabric) == later.bench.count(each => {
+      expect shop.held_up_for(fabric) == later.bench.count(each => {
         each.order.material == :cloth(fabric) and not fits_slowly(each.order, later.stock.pieces)
       })
     }

@@ -24,8 +24,8 @@ fn Workshop.start_day(edit self) {
   // He spends nothing on a bolt that nobody is held up for until he has tried to bring every
   // standing order that somebody is.
   claim before Workshop.deliver(_, fabric) {
-    (old self).is_awaited(fabric) or every wanted: Fabric {
-      if (old self).is_awaited(wanted) and (old @standing_orders).has(wanted) {
+    (old self).is_anyone_held_up_for(fabric) or every wanted: Fabric {
+      if (old self).is_anyone_held_up_for(wanted) and (old @standing_orders).has(wanted) {
         Workshop.deliver(fabric: wanted) called
       }
     }
@@ -51,21 +51,21 @@ fn Workshop.porters_round(self) -> List<Fabric> {
   }
 
   claim every fabric: Fabric {
-    if @standing_orders.has(fabric) and @is_awaited(fabric) { result.has(fabric) }
+    if @standing_orders.has(fabric) and @is_anyone_held_up_for(fabric) { result.has(fabric) }
   }
 
   // So a bolt that nobody is held up for can't take the coins for one that somebody is.
   claim every later in 0..result.size {
     every earlier in 0..later {
-      @is_awaited(result[earlier]) or not @is_awaited(result[later])
+      @is_anyone_held_up_for(result[earlier]) or not @is_anyone_held_up_for(result[later])
     }
   }
 
   var round = List<Fabric>()
-  awaited = @awaited_fabrics()
-  for at, fabric in awaited {
+  held_up = @held_up_fabrics()
+  for at, fabric in held_up {
     invariant every each: Fabric {
-      round.has(each) == (awaited[..at].has(each) and @standing_orders.has(each))
+      round.has(each) == (held_up[..at].has(each) and @standing_orders.has(each))
     }
 
     if @standing_orders.has(fabric) { round.push_unique(fabric) }
