@@ -1,5 +1,5 @@
 // The whole game, and what the player can do to it. Nothing here knows about the screen.
-part workshop/work, workshop/bench, workshop/porter, workshop/rail
+part workshop/work, workshop/bench, workshop/porter, workshop/job, workshop/journal, workshop/rail
 
 import bytes { Bytes }
 import random
@@ -19,44 +19,6 @@ import ./stock {
 import ./tools { Level, Tool }
 
 const starting_coins = 150
-const journal_size = 40
-const large_scrap_area = 30
-
-pub type Stage = cutting | sewing
-
-// Who a job is for.
-pub type Recipient = customer(Customer) | peg(Peg)
-
-// `progress` is through the current stage, and goes up by `effort_per_panel` for each panel.
-pub data Job { recipient: Recipient, layout: Layout, stage: Stage, progress: Size = 0 }
-
-pub Job is Bytes {
-  version = 2
-  fn upgrade(take old: JobV1) -> Job {
-    Job {
-      recipient: :customer(old.customer),
-      layout: old.layout,
-      stage: old.stage,
-      progress: old.progress,
-    }
-  }
-}
-
-// A job as it was saved before there was a rail.
-data JobV1 { customer: Customer, layout: Layout, stage: Stage, progress: Size = 0 }
-
-pub JobV1 is Bytes
-
-pub fn Job.customer(self) -> Customer? {
-  if @recipient is :customer(customer) { customer } else { none }
-}
-
-pub const effort_per_panel = 100
-
-pub fn Job.current_panel(self) -> Size { @progress / effort_per_panel }
-
-pub type Tone = plain | good | bad
-pub data Entry { tick: Size, tone: Tone, text: Text }
 
 pub data Takings { orders: Size = 0, earned: Size = 0, from_patchwork: Size = 0, spent: Size = 0 }
 
@@ -306,37 +268,4 @@ fn Workshop.earn(edit self, pay: Size) {
 fn Workshop.book_sale(edit self, order: Order, price: Size) {
   @earn(price)
   if order.material is :scraps { @takings.from_patchwork += price }
-}
-
-// Says that the journal ends with a line for each of these scraps that has 30 squares or more, in
-// their order, as far as its 40 lines allow.
-spec fn Workshop.has_told_of(self, lost: [Piece]) -> Bool {
-  large = lost.filter(scrap => scrap.length * scrap.width >= 30)
-  @journal.size >= min(large.size, 40) and every back in 1..=min(large.size, 40) {
-    @journal[@journal.size - back].text == waste_line(large[large.size - back])
-  }
-}
-
-// Gives each large one of these scraps a line in the journal, and returns the last such line.
-fn Workshop.tell_of_waste(edit self, lost: [Piece]) -> Text? {
-  claim @has_told_of(lost)
-
-  lines = lost.filter(scrap => scrap.area() >= large_scrap_area).map(waste_line)
-  for at, line in lines {
-    invariant @journal.size >= min(at, 40)
-      and every back in 1..=min(at, 40) { @journal[@journal.size - back].text == lines[at - back] }
-
-    @note(:bad, line)
-  }
-
-  lines.last()
-}
-
-fn waste_line(scrap: Piece) -> Text {
-  "The basket was full, and {scrap.length}×{scrap.width} of {scrap.fabric.title} went to waste."
-}
-
-fn Workshop.note(edit self, tone: Tone, take text: Text) {
-  if @journal.size >= journal_size { @journal.remove(0) }
-  @journal.push(Entry { tick: @now, tone, text })
 }

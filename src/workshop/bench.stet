@@ -118,6 +118,8 @@ fn Workshop.held_up_fabrics(self) -> List<Fabric> {
   fabrics
 }
 
+// The rest of this file is only for claims.
+
 // Says that someone on the bench has no place in this fabric, and isn't the first to want the
 // garment that he's making for the rail.
 spec fn Workshop.is_anyone_held_up_for(self, fabric: Fabric) -> Bool {
