@@ -1,5 +1,6 @@
 // The whole game, and what the player can do to it. Nothing here knows about the screen.
-part workshop/work
+part workshop/tick
+part workshop/tick_rules
 part workshop/bench
 part workshop/porter
 part workshop/job

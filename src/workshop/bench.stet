@@ -6,6 +6,13 @@ pub const patience = ticks_per_day * 3 / 2
 const usual_visitors_per_day = 3.3
 const festival_rush = 2.5
 
+// Returns the visitor who comes by in this tick, if any does.
+fn Workshop.passer_by(self) -> Visitor? {
+  var rng = random.stream(@seed, @now)
+  if not rng.chance(@visitors_per_day() / F64(ticks_per_day)) { return none }
+  Visitor.random(edit rng, @festival(), @names_present())
+}
+
 fn Workshop.visitors_per_day(self) -> F64 {
   usual_visitors_per_day * F64(@effect(:sign)) / 100.0
     * if @festival() is none { 1.0 } else { festival_rush }

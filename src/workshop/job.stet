@@ -2,6 +2,7 @@
 part of workshop
 
 pub const mends_below_coins = 100
+const ticks_per_mend = 15
 
 pub type Stage = cutting | sewing
 

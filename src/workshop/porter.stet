@@ -12,7 +12,7 @@ pub fn Workshop.toggle_standing_order(edit self, fabric: Fabric) {
   }
 }
 
-fn Workshop.start_day(edit self) {
+fn Workshop.bring_standing_orders(edit self) {
   claim deals(@bench) == deals(old @bench) and @takings.earned == old @takings.earned
   claim pinned(@stock.pieces) == pinned(old @stock.pieces)
   claim @stock.waste == old @stock.waste
@@ -29,10 +29,6 @@ fn Workshop.start_day(edit self) {
         Workshop.deliver(fabric: wanted) called
       }
     }
-  }
-
-  if @now % (7 * ticks_per_day) == 0 and @festival() is some(festival) {
-    @note(:good, "{festival.title} begins, and the road is full of people.")
   }
 
   round = @porters_round()

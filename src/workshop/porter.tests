@@ -74,7 +74,7 @@ test "at every dawn, the porter brings just what would be short if the cutting w
 
     in_turn = short.sorted_by(fabric => first_held_up[Int(fabric)] else bench_seats)
     var at_dawn = copy shop
-    at_dawn.start_day()
+    at_dawn.bring_standing_orders()
     expect at_dawn.stock.pieces == shop.stock.pieces + in_turn.map(Piece.bolt)
     shop.tick()
   }
