@@ -71,12 +71,18 @@ fn Workshop.take_next_order(edit self) {
   }
 
   seat = @bench.find_where(customer => customer.missing is none) else return
-  @stock.lay_out(@bench[seat].order) catch _ {
-    panic("the bench wasn't reviewed after the cloth changed")
+  customer = @bench.remove(seat)
+  @begin_job(:customer(customer), customer.order)
+}
+
+// Takes the cloth to the table, for an order that the last review found a place for.
+fn Workshop.begin_job(edit self, take recipient: Recipient, order: Order) {
+  @stock.lay_out(order, spares_pins: recipient is :peg(_)) catch _ {
+    panic("the orders weren't reviewed after the cloth changed")
   }
 
   layout = @stock.table else panic("nothing was laid out")
-  @job = Job { recipient: :customer(@bench.remove(seat)), layout, stage: :cutting }
+  @job = Job { recipient, layout, stage: :cutting }
   @review_orders()
 }
 

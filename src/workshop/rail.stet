@@ -102,13 +102,7 @@ fn Workshop.sew_ahead(edit self) {
 
   peg = @next_peg() else return
   label = @labels[peg] else panic("the peg has no label")
-  @stock.lay_out(label.order, spares_pins: true) catch _ {
-    panic("the labels weren't reviewed after the cloth changed")
-  }
-
-  layout = @stock.table else panic("nothing was laid out")
-  @job = Job { recipient: :peg(peg), layout, stage: :cutting }
-  @review_orders()
+  @begin_job(:peg(peg), label.order)
 }
 
 // Says that this peg now holds `garment`, and the others are as they were.
