@@ -6,6 +6,7 @@ part workshop/porter
 part workshop/job
 part workshop/journal
 part workshop/rail
+part workshop/sales
 part workshop/shopkeeping
 
 import bytes { Bytes }
@@ -182,9 +183,4 @@ fn Workshop.spend(edit self, cost: Size) -> Bool {
 fn Workshop.earn(edit self, pay: Size) {
   @coins += pay
   @takings.earned += pay
-}
-
-fn Workshop.book_sale(edit self, order: Order, price: Size) {
-  @earn(price)
-  if order.material is :scraps { @takings.from_patchwork += price }
 }

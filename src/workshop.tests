@@ -1,5 +1,5 @@
 // The workshops and the helpers that tests share. Each part has its own tests, in workshop/.
-import ./helpers { piece, stock_with }
+import ./helpers { piece, pinned_piece, stock_with }
 import ./orders { GarmentSize }
 
 // Nobody comes by in the first two days with this seed, so a test can seat its own customers.
@@ -40,6 +40,10 @@ pub fn shop_with(pieces: [Piece], coins: Size = 100) -> Workshop {
   var shop = Workshop { ..Workshop(quiet_seed), stock: stock_with(pieces) }
   shop.set_coins(coins)
   shop
+}
+
+fn with_pinned_wax() -> Workshop {
+  shop_with([pinned_piece(:wax, 2, 2), piece(:calico, 2, 4), piece(:khaki, 3, 3)])
 }
 
 // Lets him start a job, if he hasn't, and finish it.

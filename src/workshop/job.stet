@@ -150,16 +150,11 @@ fn Workshop.carry_on(edit self) {
   } else {
     @job = none
     match job.recipient {
-      :customer(customer) => @hand_over(customer)
+      :customer(customer) =>
+        @book_sale(:made_to_order, customer.name, customer.order, customer.price)
       :peg(peg) => @finish_for_rail(peg, job.layout)
     }
   }
-}
-
-fn Workshop.hand_over(edit self, customer: Customer) {
-  @book_sale(customer.order, customer.price)
-  @takings.orders += 1
-  @note(:good, "{customer.name} paid {customer.price} for a {customer.order.title()}.")
 }
 
 // The rest of this file is only for claims.

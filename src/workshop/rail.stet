@@ -1,4 +1,4 @@
-// Ready-made garments: what he sews ahead, and how it's sold or unpicked.
+// Ready-made garments: the pegs' labels, what he sews ahead, and unpicking.
 part of workshop
 
 pub const peg_count = 6
@@ -47,23 +47,6 @@ pub fn Workshop.status_of(self, peg: Peg) -> PegStatus {
   if @coins < mends_below_coins { :too_few_coins } else { :ready }
 }
 
-// Says that the peg is empty and labeled, every panel has a place, and nobody wants its cloth.
-spec fn Workshop.could_fill(self, peg: Peg) -> Bool {
-  @hanging[peg] is none
-    and @labels[peg] is some(label)
-    and label.missing is none
-    and every customer in @bench { customer.order.material != label.order.material }
-}
-
-// Says that `chosen` is the first peg that he could fill, or none if he shouldn't sew ahead.
-spec fn Workshop.is_next(self, chosen: Peg?) -> Bool {
-  if chosen is some(peg) {
-    @coins >= 100 and @could_fill(peg) and every earlier in 0..peg { not @could_fill(earlier) }
-  } else {
-    @coins < 100 or every peg: Peg { not @could_fill(peg) }
-  }
-}
-
 // Returns the peg that he'd work for, if he had nothing else to do.
 pub fn Workshop.next_peg(self) -> Peg? {
   claim if @job is none { @is_next(result) }
@@ -103,89 +86,6 @@ fn Workshop.sew_ahead(edit self) {
   peg = @next_peg() else return
   label = @labels[peg] else panic("the peg has no label")
   @begin_job(:peg(peg), label.order)
-}
-
-// Says that this peg now holds `garment`, and the others are as they were.
-spec fn is_changed_to(before: Rail, after: Rail, peg: Peg, garment: Layout?) -> Bool {
-  after[peg] == garment and every other: Peg { other == peg or after[other] == before[other] }
-}
-
-// Says that the books have gained one sale at this price, and this many orders finished.
-spec fn is_booked(before: Takings, after: Takings, order: Order, price: Int, orders: Int) -> Bool {
-  after.earned == before.earned + price
-    and after.from_patchwork
-      == before.from_patchwork + if order.material is :scraps { price } else { 0 }
-    and after.orders == before.orders + orders
-    and after.spent == before.spent
-}
-
-// Someone who's waiting for just this garment takes it before it's hung.
-fn Workshop.finish_for_rail(edit self, peg: Peg, garment: Layout) {
-  proved require @job is none and @hanging[peg] is none
-
-  // It's either sold or hung, and not both.
-  claim if (old @bench).find_where(customer => customer.order == garment.order) is some(seat) {
-    @bench == (old @bench).without(seat)
-      and @hanging == old @hanging
-      and is_booked(old @takings, @takings, garment.order, (old @bench)[seat].price, orders: 1)
-  } else {
-    @bench == old @bench
-      and @takings == old @takings
-      and is_changed_to(old @hanging, @hanging, peg, garment)
-  }
-
-  if @first_wanting(garment.order) is some(seat) {
-    customer = @bench.remove(seat)
-    @hand_over(customer)
-    @demand.record(@now, :sold)
-  } else {
-    @hanging[peg] = garment
-  }
-}
-
-// Returns the first peg where this very garment, size and fabric hangs.
-fn Workshop.peg_with(self, order: Order) -> Peg? {
-  claim if result is some(peg) { @hanging[peg]?.order == order }
-  claim every peg: Peg {
-    if @hanging[peg]?.order == order { result is some(first) and first <= peg }
-  }
-
-  for peg, garment in @hanging {
-    if garment?.order == order { return peg }
-  }
-
-  none
-}
-
-spec fn Workshop.rail_price(self, order: Order) -> Int {
-  6 * quote(order, @price(order.garment)) / 5
-}
-
-fn Workshop.sell_to_visitor(edit self, peg: Peg, name: Str) {
-  garment = @hanging[peg].take() else panic("nothing hangs there")
-  order = garment.order
-  price = ready_made_quote(order, @price(order.garment))
-  @book_sale(order, price)
-  @takings.orders += 1
-  @demand.record(@now, :sold)
-  @note(:good, "{name} paid {price} for a {order.title()} from the rail.")
-}
-
-// Returns false if nothing hangs there.
-pub fn Workshop.sell_to_peddler(edit self, peg: Peg) -> Bool {
-  claim result == ((old @hanging)[peg] is not none)
-  claim is_changed_to(old @hanging, @hanging, peg, none)
-  claim if (old @hanging)[peg]?.order is some(order) {
-    is_booked(old @takings, @takings, order, quote(order, order.garment.usual_price) / 3, orders: 0)
-  } else {
-    @takings == old @takings
-  }
-
-  garment = @hanging[peg].take() else return false
-  price = peddlers_offer(garment.order)
-  @book_sale(garment.order, price)
-  @note(:plain, "A peddler paid {price} for a {garment.order.title()}.")
-  true
 }
 
 // `warning` is the journal's line about the last large scrap that made way, if any did.
@@ -233,4 +133,28 @@ pub fn Workshop.unpick(edit self, peg: Peg) -> Unpicking {
   @hanging[peg] = none
   @review_orders()
   :done(@tell_of_waste(lost))
+}
+
+// The rest of this file is only for claims.
+
+// Says that the peg is empty and labeled, every panel has a place, and nobody wants its cloth.
+spec fn Workshop.could_fill(self, peg: Peg) -> Bool {
+  @hanging[peg] is none
+    and @labels[peg] is some(label)
+    and label.missing is none
+    and every customer in @bench { customer.order.material != label.order.material }
+}
+
+// Says that `chosen` is the first peg that he could fill, or none if he shouldn't sew ahead.
+spec fn Workshop.is_next(self, chosen: Peg?) -> Bool {
+  if chosen is some(peg) {
+    @coins >= 100 and @could_fill(peg) and every earlier in 0..peg { not @could_fill(earlier) }
+  } else {
+    @coins < 100 or every peg: Peg { not @could_fill(peg) }
+  }
+}
+
+// Says that this peg now holds `garment`, and the others are as they were.
+spec fn is_changed_to(before: Rail, after: Rail, peg: Peg, garment: Layout?) -> Bool {
+  after[peg] == garment and every other: Peg { other == peg or after[other] == before[other] }
 }
