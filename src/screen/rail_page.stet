@@ -4,7 +4,7 @@ import extra/tui { Frame, Style }
 import ../app { App }
 import ../customers { peddlers_offer }
 import ../draft { Draft }
-import ../workshop { Peg, Workshop, mends_below_coins, peg_count }
+import ../workshop { Peg, Workshop, coin_reserve, peg_count }
 import ./keys { choose_row, downward_step, is_typed, sideways_step }
 import ./paint { bad, faint, good, plain, row_title, strong }
 
@@ -101,7 +101,7 @@ fn describe(shop: Workshop, peg: Peg, has_draft: Bool) -> (Text, Style) {
     :cloth_is_wanted(:cloth(fabric)) => ("a customer is waiting for {fabric.title}", bad)
     :cloth_is_wanted(:scraps) => ("a customer is waiting for patchwork", bad)
     :no_place(part) => ("no place for a {part.name}", bad)
-    :too_few_coins => ("you have under {mends_below_coins} coins", bad)
+    :too_few_coins => ("you have under {coin_reserve} coins", bad)
     :ready => (why_not_yet(shop, peg), faint)
   }
 }

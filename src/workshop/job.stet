@@ -1,7 +1,9 @@
 // The one job that he has at a time: choosing it, cutting and sewing it, and mending without one.
 part of workshop
 
-pub const mends_below_coins = 100
+// With fewer coins than this he mends between jobs, and only with this many does he sew ahead.
+pub const coin_reserve = 100
+
 const ticks_per_mend = 15
 
 pub type Stage = cutting | sewing
@@ -38,7 +40,7 @@ pub const effort_per_panel = 100
 pub fn Job.current_panel(self) -> Size { @progress / effort_per_panel }
 
 // Mending needs no cloth, so a player who has spent everything can always start again.
-pub fn Workshop.is_mending(self) -> Bool { @job is none and @coins < mends_below_coins }
+pub fn Workshop.is_mending(self) -> Bool { @job is none and @coins < coin_reserve }
 
 fn Workshop.start_job(edit self) {
   require @job is none

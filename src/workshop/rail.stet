@@ -44,7 +44,7 @@ pub fn Workshop.status_of(self, peg: Peg) -> PegStatus {
   }
 
   if label.missing is some(part) { return :no_place(part) }
-  if @coins < mends_below_coins { :too_few_coins } else { :ready }
+  if @coins < coin_reserve { :too_few_coins } else { :ready }
 }
 
 // Returns the peg that he'd work for, if he had nothing else to do.
