@@ -73,12 +73,18 @@ fn Workshop.take_next_order(edit self) {
   }
 
   seat = @bench.find_where(customer => customer.missing is none) else return
-  customer = @bench.remove(seat)
-  @begin_job(:customer(customer), customer.order)
+  @begin_job(:customer(@bench.remove(seat)))
 }
 
 // Takes the cloth to the table, for an order that the last review found a place for.
-fn Workshop.begin_job(edit self, take recipient: Recipient, order: Order) {
+fn Workshop.begin_job(edit self, take recipient: Recipient) {
+  proved require @job is none and if recipient is :peg(peg) { @hanging[peg] is none }
+
+  order = match recipient {
+    :customer(customer) => customer.order
+    :peg(peg) => @labels[peg]?.order else panic("the peg has no label")
+  }
+
   @stock.lay_out(order, spares_pins: recipient is :peg(_)) catch _ {
     panic("the orders weren't reviewed after the cloth changed")
   }

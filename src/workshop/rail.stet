@@ -83,9 +83,7 @@ fn Workshop.sew_ahead(edit self) {
       and job.layout.uses_all_taken()
   }
 
-  peg = @next_peg() else return
-  label = @labels[peg] else panic("the peg has no label")
-  @begin_job(:peg(peg), label.order)
+  if @next_peg() is some(peg) { @begin_job(:peg(peg)) }
 }
 
 // `warning` is the journal's line about the last large scrap that made way, if any did.
