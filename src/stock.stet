@@ -43,7 +43,7 @@ pub spec fn scraps(pieces: [Piece]) -> [Piece] {
 }
 
 // The scraps that may be thrown out to make room.
-spec fn spare(pieces: [Piece]) -> [Piece] {
+spec fn unpinned_scraps(pieces: [Piece]) -> [Piece] {
   pieces.filter(piece => not belongs_on_shelf(piece) and not piece.is_pinned)
 }
 
@@ -58,18 +58,19 @@ pub spec fn put_away(offcuts: [Piece], rule: KeepRule) -> [Piece] {
   )
 }
 
-// Says that `after` is `before`, less just enough of its oldest spare scraps to fit in the basket.
+// Says that `after` is `before`, less just enough of its oldest unpinned scraps to fit in the
+// basket.
 pub spec fn is_thinned(before: [Piece], after: [Piece], room: Int) -> Bool {
-  excess = min(max(scraps(before).size - room, 0), spare(before).size)
+  excess = min(max(scraps(before).size - room, 0), unpinned_scraps(before).size)
   lengths(after) == lengths(before)
     and pinned(after) == pinned(before)
-    and spare(after) == spare(before)[excess..]
+    and unpinned_scraps(after) == unpinned_scraps(before)[excess..]
     and scraps(after).size == scraps(before).size - excess
 }
 
-// The oldest spare scraps, which have to go if these pieces are to fit in the basket.
+// The oldest unpinned scraps, which have to go if these pieces are to fit in the basket.
 pub spec fn crowded_out(pieces: [Piece], room: Int) -> [Piece] {
-  spare(pieces)[..min(max(scraps(pieces).size - room, 0), spare(pieces).size)]
+  unpinned_scraps(pieces)[..min(max(scraps(pieces).size - room, 0), unpinned_scraps(pieces).size)]
 }
 
 // Says that the basket holds no more than `room`, even with a place kept for each pin that will
@@ -115,28 +116,29 @@ pub fn Stock.add_bolt(edit self, fabric: Fabric) {
   @bought += bolt.area()
 }
 
-// Moves the cloth for this order to the table, with every panel marked.
-pub fn Stock.lay_out(edit self, order: Order, spares_pins: Bool = false) {
+// Moves the cloth for this order to the table, with every panel marked. With `skips_pinned`, he
+// cuts as if the pinned scraps weren't there.
+pub fn Stock.lay_out(edit self, order: Order, skips_pinned: Bool = false) {
   require @table is none
 
   claim if succeeds { @table is some(layout) and layout.order == order }
-  claim fails == (missing_part(order, usable(old @pieces, spares_pins)) is not none)
+  claim fails == (missing_part(order, usable(old @pieces, skips_pinned)) is not none)
   claim if fails { self == old self }
 
   // Each piece either stays or is on the table, just as it was.
   claim if @table is some(layout) { is_permutation(@pieces + layout.taken, old @pieces) }
   claim if @table is some(layout) { layout.uses_all_taken() }
   claim if @table is some(layout) {
-    uses_smallest_pieces(order, usable(old @pieces, spares_pins), layout.marks)
+    uses_smallest_pieces(order, usable(old @pieces, skips_pinned), layout.marks)
   }
 
-  claim if spares_pins { pinned(@pieces) == pinned(old @pieces) }
+  claim if skips_pinned { pinned(@pieces) == pinned(old @pieces) }
   claim @bought == old @bought and @panels == old @panels and @waste == old @waste
   claim every room: Int {
     if (old self).fits_in(room) { @fits_in(room) }
   }
 
-  layout = find_plan(order, usable(@pieces, spares_pins)).layout
+  layout = find_plan(order, usable(@pieces, skips_pinned)).layout
   left = without_taken(@pieces, layout.taken)
   prove scraps(left + layout.taken).size == scraps(@pieces).size
   proof pins_are_among_scraps(layout.taken)
@@ -144,11 +146,13 @@ pub fn Stock.lay_out(edit self, order: Order, spares_pins: Bool = false) {
   @table = layout
 }
 
-fn usable(pieces: [Piece], spares_pins: Bool) -> List<Piece> {
-  if spares_pins { unpinned(pieces) } else { copy pieces }
+fn usable(pieces: [Piece], skips_pinned: Bool) -> List<Piece> {
+  if skips_pinned { unpinned(pieces) } else { copy pieces }
 }
 
-// The rest stay in order of age, and of two that are alike it's the older that goes.
+// The rest stay in order of age, and of two that are alike it's the older that goes. The plan's
+// `untouched` won't do instead. It lacks any pinned scraps that were skipped, and adding them back
+// would lose their place in that order.
 fn without_taken(pieces: [Piece], taken: [Piece]) -> List<Piece> {
   claim is_permutation(result + taken, pieces)
   claim total_area(result) + total_area(taken) == total_area(pieces)
@@ -170,8 +174,8 @@ proof fn pins_are_among_scraps(pieces: [Piece]) {
   claim if pins_only_scraps(pieces) { pinned(pieces).size <= scraps(pieces).size }
 }
 
-proof fn scraps_are_pinned_or_spare(pieces: [Piece]) {
-  claim scraps(pieces).size <= pinned(pieces).size + spare(pieces).size
+proof fn scraps_are_pinned_or_unpinned_scraps(pieces: [Piece]) {
+  claim scraps(pieces).size <= pinned(pieces).size + unpinned_scraps(pieces).size
 }
 
 proof fn only_pinned_ones_matter(pieces: [Piece]) {
@@ -209,10 +213,10 @@ pub fn Stock.clear_table(edit self, rule: KeepRule, room: Size) -> List<Piece> {
     }
   }
 
-  // The pins alone fit in the basket, so there are enough spare scraps to make room.
+  // The pins alone fit in the basket, so there are enough unpinned scraps to make room.
   prove if pins_only_scraps(layout.taken) { pins_only_scraps(offcuts) }
   proof pins_are_among_scraps(old @pieces)
-  proof scraps_are_pinned_or_spare(@pieces)
+  proof scraps_are_pinned_or_unpinned_scraps(@pieces)
   proof only_pinned_ones_matter(@pieces)
   lost = make_room(edit @pieces, room)
   @waste += thrown_out + lost.sum(scrap => scrap.area())
@@ -234,7 +238,8 @@ pub spec fn Stock.can_take(self, garment: Layout, room: Int) -> Bool {
   pinned(@pieces).size + @pins_to_come() + garment.marks.size <= room
 }
 
-// Says that `after` has gained just this garment's panels, and lost only its oldest spare scraps.
+// Says that `after` has gained just this garment's panels, and lost only its oldest unpinned
+// scraps.
 pub spec fn is_taken_back(before: Stock, after: Stock, garment: Layout, room: Int) -> Bool {
   is_thinned(before.pieces + unpicked(garment), after.pieces, room - before.pins_to_come())
     and after.panels == before.panels - panel_area(garment.marks)
@@ -247,9 +252,9 @@ pub spec fn Stock.displaced_by(self, garment: Layout, room: Int) -> [Piece] {
   crowded_out(@pieces + unpicked(garment), room - @pins_to_come())
 }
 
-// Puts a garment's panels in the basket, pinned, where the oldest spare scraps make way for them.
-// Returns those scraps. If there would be more pins than `room`, it changes nothing and returns
-// none.
+// Puts a garment's panels in the basket, pinned, where the oldest unpinned scraps make way for
+// them. Returns those scraps. If there would be more pins than `room`, it changes nothing and
+// returns none.
 pub fn Stock.take_back(edit self, garment: Layout, room: Size) -> List<Piece>? {
   require every mark in garment.marks { mark.spot.piece.is_scrap() }
 
@@ -274,7 +279,7 @@ pub fn Stock.take_back(edit self, garment: Layout, room: Size) -> List<Piece>? {
   prove pinned(@pieces) == pinned(old @pieces) + panels
   @panels -= panels.sum(piece => piece.area())
   proof pins_are_among_scraps(@pieces)
-  proof scraps_are_pinned_or_spare(@pieces)
+  proof scraps_are_pinned_or_unpinned_scraps(@pieces)
   proof only_pinned_ones_matter(@pieces)
   lost = make_room(edit @pieces, places)
   @waste += lost.sum(scrap => scrap.area())
@@ -307,13 +312,13 @@ fn make_room(edit pieces: List<Piece>, room: Size) -> List<Piece> {
     invariant total_area(pieces) + total_area(lost) == total_area(old pieces)
     invariant pinned(pieces) == pinned(old pieces)
     invariant lengths(pieces) == lengths(old pieces)
-    invariant lost + spare(pieces) == spare(old pieces)
+    invariant lost + unpinned_scraps(pieces) == unpinned_scraps(old pieces)
     invariant scraps(pieces).size == scraps(old pieces).size - lost.size
     invariant lost.size == 0 or scraps(pieces).size >= room
 
     oldest = pieces.find_where(piece => piece.is_scrap() and not piece.is_pinned) else break
     proof losing_a_scrap(pieces, oldest)
-    proof losing_oldest_spare(pieces, oldest)
+    proof losing_oldest_unpinned(pieces, oldest)
     lost.push(pieces.remove(oldest))
   }
 
@@ -326,12 +331,13 @@ proof fn losing_a_scrap(pieces: [Piece], at: Size) {
   claim if not belongs_on_shelf(pieces[at]) { lengths(pieces.without(at)) == lengths(pieces) }
 }
 
-proof fn losing_oldest_spare(pieces: [Piece], at: Size) {
+proof fn losing_oldest_unpinned(pieces: [Piece], at: Size) {
   require at < pieces.size and not belongs_on_shelf(pieces[at]) and not pieces[at].is_pinned
   require every i in 0..at { belongs_on_shelf(pieces[i]) or pieces[i].is_pinned }
 
   claim pinned(pieces.without(at)) == pinned(pieces)
-  claim spare(pieces).size > 0 and spare(pieces.without(at)) == spare(pieces)[1..]
+  claim unpinned_scraps(pieces).size > 0
+    and unpinned_scraps(pieces.without(at)) == unpinned_scraps(pieces)[1..]
 }
 
 // Returns where the basket's scrap with this number is in `pieces`.

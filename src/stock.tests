@@ -137,7 +137,7 @@ test "from a full basket, he cuts as if there were no pins, and passes each one 
   }
 }
 
-test "sparing the pins, he cuts as if those scraps weren't there, and they keep their age" (
+test "skipping the pins, he cuts as if those scraps weren't there, and they keep their age" (
   seed: u64,
 ) {
   var rng = random.new(seed)
@@ -152,12 +152,12 @@ test "sparing the pins, he cuts as if those scraps weren't there, and they keep 
     var stock = stock_with(pieces), rest = stock_with(pieces.filter(each => not each.is_pinned))
     order = Order.in_fabric(garment, GarmentSize.all[rng.below(3)], fabrics[rng.below(2)])
     rest.lay_out(order) catch _ {
-      expect stock.lay_out(order, spares_pins: true) fails NoPlace { .. }
+      expect stock.lay_out(order, skips_pinned: true) fails NoPlace { .. }
       expect stock == stock_with(pieces)
       continue
     }
 
-    stock.lay_out(order, spares_pins: true)
+    stock.lay_out(order, skips_pinned: true)
     expect stock.table == rest.table
     expect stock.pieces == pieces.filter(each => each.is_pinned or rest.pieces.has(each))
   }

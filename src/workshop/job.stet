@@ -85,7 +85,7 @@ fn Workshop.begin_job(edit self, take recipient: Recipient) {
     :peg(peg) => @labels[peg]?.order else panic("the peg has no label")
   }
 
-  @stock.lay_out(order, spares_pins: recipient is :peg(_)) catch _ {
+  @stock.lay_out(order, skips_pinned: recipient is :peg(_)) catch _ {
     panic("the orders weren't reviewed after the cloth changed")
   }
 
