@@ -1,4 +1,6 @@
 // All the cloth in the workshop, and the books that say where the rest went.
+part stock/making_room
+
 import bytes { Bytes }
 import ./cloth { Fabric, Piece, Side, total_area }
 import ./layout { Layout, panel_area }
@@ -42,11 +44,6 @@ pub spec fn scraps(pieces: [Piece]) -> [Piece] {
   pieces.filter(piece => not belongs_on_shelf(piece))
 }
 
-// The scraps that may be thrown out to make room.
-spec fn unpinned_scraps(pieces: [Piece]) -> [Piece] {
-  pieces.filter(piece => not belongs_on_shelf(piece) and not piece.is_pinned)
-}
-
 // The offcuts that he puts away.
 pub spec fn put_away(offcuts: [Piece], rule: KeepRule) -> [Piece] {
   offcuts.filter(
@@ -56,37 +53,6 @@ pub spec fn put_away(offcuts: [Piece], rule: KeepRule) -> [Piece] {
         and piece.width >= rule.narrowest
         and piece.length * piece.width >= rule.smallest_area)
   )
-}
-
-// Says that `after` is `before`, less just enough of its oldest unpinned scraps to fit in the
-// basket.
-pub spec fn is_thinned(before: [Piece], after: [Piece], room: Int) -> Bool {
-  excess = min(max(scraps(before).size - room, 0), unpinned_scraps(before).size)
-  lengths(after) == lengths(before)
-    and pinned(after) == pinned(before)
-    and unpinned_scraps(after) == unpinned_scraps(before)[excess..]
-    and scraps(after).size == scraps(before).size - excess
-}
-
-// The oldest unpinned scraps, which have to go if these pieces are to fit in the basket.
-pub spec fn crowded_out(pieces: [Piece], room: Int) -> [Piece] {
-  unpinned_scraps(pieces)[..min(max(scraps(pieces).size - room, 0), unpinned_scraps(pieces).size)]
-}
-
-// Says that the basket holds no more than `room`, even with a place kept for each pin that will
-// come back from the table. That could be undone by a pin on anything but a scrap, so there's none.
-pub spec fn Stock.fits_in(self, room: Int) -> Bool {
-  scraps(@pieces).size + @pins_to_come() <= room
-    and pins_only_scraps(@pieces)
-    and pins_only_scraps(taken_for(@table))
-}
-
-spec fn taken_for(table: Layout?) -> [Piece] {
-  if table is some(layout) { layout.taken } else { [] }
-}
-
-spec fn pins_only_scraps(pieces: [Piece]) -> Bool {
-  every piece in pieces { not (piece.is_pinned and belongs_on_shelf(piece)) }
 }
 
 pub fn Stock.new() -> Stock { Stock {} }
@@ -170,18 +136,6 @@ fn without_taken(pieces: [Piece], taken: [Piece]) -> List<Piece> {
   left
 }
 
-proof fn pins_are_among_scraps(pieces: [Piece]) {
-  claim if pins_only_scraps(pieces) { pinned(pieces).size <= scraps(pieces).size }
-}
-
-proof fn scraps_are_pinned_or_unpinned_scraps(pieces: [Piece]) {
-  claim scraps(pieces).size <= pinned(pieces).size + unpinned_scraps(pieces).size
-}
-
-proof fn only_pinned_ones_matter(pieces: [Piece]) {
-  claim pins_only_scraps(pieces) == pins_only_scraps(pinned(pieces))
-}
-
 // Lifts the panels and puts the offcuts away. If the basket then has more than `room` scraps, the
 // oldest that aren't pinned are thrown out. Returns those.
 pub fn Stock.clear_table(edit self, rule: KeepRule, room: Size) -> List<Piece> {
@@ -213,16 +167,13 @@ pub fn Stock.clear_table(edit self, rule: KeepRule, room: Size) -> List<Piece> {
     }
   }
 
-  // The pins alone fit in the basket, so there are enough unpinned scraps to make room.
+  @waste += thrown_out
+  @panels += layout.marks.sum(mark => mark.panel.height * mark.panel.width)
+
+  // The pins are all on scraps, and had their places in the basket, so the pins alone fit.
   prove if pins_only_scraps(layout.taken) { pins_only_scraps(offcuts) }
   proof pins_are_among_scraps(old @pieces)
-  proof scraps_are_pinned_or_unpinned_scraps(@pieces)
-  proof only_pinned_ones_matter(@pieces)
-  lost = make_room(edit @pieces, room)
-  @waste += thrown_out + lost.sum(scrap => scrap.area())
-  proof only_pinned_ones_matter(@pieces)
-  @panels += layout.marks.sum(mark => mark.panel.height * mark.panel.width)
-  lost
+  @make_room(room)
 }
 
 // A garment's panels in the order that he cut them, each pinned and lying as it did on the cloth.
@@ -278,21 +229,7 @@ pub fn Stock.take_back(edit self, garment: Layout, room: Size) -> List<Piece>? {
   @pieces.extend(panels)
   prove pinned(@pieces) == pinned(old @pieces) + panels
   @panels -= panels.sum(piece => piece.area())
-  proof pins_are_among_scraps(@pieces)
-  proof scraps_are_pinned_or_unpinned_scraps(@pieces)
-  proof only_pinned_ones_matter(@pieces)
-  lost = make_room(edit @pieces, places)
-  @waste += lost.sum(scrap => scrap.area())
-  proof only_pinned_ones_matter(@pieces)
-  lost
-}
-
-// Returns how many pinned offcuts will come back from the table.
-fn Stock.pins_to_come(self) -> Size {
-  claim result == if @table is some(layout) { pinned(leftovers(layout)).size } else { 0 }
-
-  layout = @table else return 0
-  leftovers(layout).count(piece => piece.is_pinned)
+  @make_room(places)
 }
 
 // Returns the pieces that he'll have once the table is clear.
@@ -300,44 +237,6 @@ pub fn Stock.pieces_after_cutting(self, rule: KeepRule, room: Size) -> List<Piec
   var after = copy self
   if after.table is not none { _ = after.clear_table(rule, room) }
   after.pieces
-}
-
-// Returns the scraps that were thrown out, oldest first.
-fn make_room(edit pieces: List<Piece>, room: Size) -> List<Piece> {
-  claim total_area(pieces) + total_area(result) == total_area(old pieces)
-  claim is_thinned(old pieces, pieces, room) and result == crowded_out(old pieces, room)
-
-  var lost = List<Piece>()
-  while pieces.count(piece => piece.is_scrap()) > room {
-    invariant total_area(pieces) + total_area(lost) == total_area(old pieces)
-    invariant pinned(pieces) == pinned(old pieces)
-    invariant lengths(pieces) == lengths(old pieces)
-    invariant lost + unpinned_scraps(pieces) == unpinned_scraps(old pieces)
-    invariant scraps(pieces).size == scraps(old pieces).size - lost.size
-    invariant lost.size == 0 or scraps(pieces).size >= room
-
-    oldest = pieces.find_where(piece => piece.is_scrap() and not piece.is_pinned) else break
-    proof losing_a_scrap(pieces, oldest)
-    proof losing_oldest_unpinned(pieces, oldest)
-    lost.push(pieces.remove(oldest))
-  }
-
-  lost
-}
-
-proof fn losing_a_scrap(pieces: [Piece], at: Size) {
-  require at < pieces.size
-
-  claim if not belongs_on_shelf(pieces[at]) { lengths(pieces.without(at)) == lengths(pieces) }
-}
-
-proof fn losing_oldest_unpinned(pieces: [Piece], at: Size) {
-  require at < pieces.size and not belongs_on_shelf(pieces[at]) and not pieces[at].is_pinned
-  require every i in 0..at { belongs_on_shelf(pieces[i]) or pieces[i].is_pinned }
-
-  claim pinned(pieces.without(at)) == pinned(pieces)
-  claim unpinned_scraps(pieces).size > 0
-    and unpinned_scraps(pieces.without(at)) == unpinned_scraps(pieces)[1..]
 }
 
 // Returns where the basket's scrap with this number is in `pieces`.
