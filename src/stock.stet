@@ -240,7 +240,7 @@ pub fn Stock.pieces_after_cutting(self, rule: KeepRule, room: Size) -> List<Piec
 }
 
 // Returns where the basket's scrap with this number is in `pieces`.
-pub fn Stock.position_of_scrap(self, scrap: Size) -> Size {
+fn Stock.position_of_scrap(self, scrap: Size) -> Size {
   claim result < @pieces.size and not belongs_on_shelf(@pieces[result])
   claim scraps(@pieces[..result]).size == scrap
 
@@ -260,26 +260,30 @@ pub spec fn with_pin_toggled(piece: Piece) -> Piece {
   Piece { ..piece, is_pinned: not piece.is_pinned }
 }
 
-pub fn Stock.toggle_pin(edit self, at: Size) {
-  require at < @pieces.size
-
+// `scrap` is a position in the basket, here and below.
+pub fn Stock.toggle_pin(edit self, scrap: Size) {
+  spec at = (old self).position_of_scrap(scrap)
   claim @pieces == (old @pieces).with_item_at(at, with_pin_toggled((old @pieces)[at]))
-  claim every room: Int {
-    if (old self).fits_in(room) and not belongs_on_shelf((old @pieces)[at]) { @fits_in(room) }
-  }
-
-  @pieces[at].is_pinned = not @pieces[at].is_pinned
-}
-
-pub fn Stock.throw_out(edit self, at: Size) {
-  require at < @pieces.size
-  proved require not @pieces[at].is_pinned
-
-  claim @pieces == (old @pieces).without(at)
-  claim if not belongs_on_shelf((old @pieces)[at]) { lengths(@pieces) == lengths(old @pieces) }
   claim every room: Int {
     if (old self).fits_in(room) { @fits_in(room) }
   }
 
+  edit piece = @pieces[@position_of_scrap(scrap)]
+  piece.is_pinned = not piece.is_pinned
+}
+
+// Returns false, and leaves the scrap alone, if it's pinned.
+pub fn Stock.throw_out(edit self, scrap: Size) -> Bool {
+  spec chosen = (old self).position_of_scrap(scrap)
+  claim result == not (old @pieces)[chosen].is_pinned
+  claim if result { @pieces == (old @pieces).without(chosen) } else { identical(self, old self) }
+  claim lengths(@pieces) == lengths(old @pieces)
+  claim every room: Int {
+    if (old self).fits_in(room) { @fits_in(room) }
+  }
+
+  at = @position_of_scrap(scrap)
+  if @pieces[at].is_pinned { return false }
   @waste += @pieces.remove(at).area()
+  true
 }

@@ -28,7 +28,7 @@ test "a scrap is kept only if it's both wide enough and large enough" {
 test "a full basket loses its oldest scrap that isn't pinned" {
   var stock =
     stock_with([Piece.bolt(:indigo), piece(:wax, 1, 1), piece(:wax, 2, 2), piece(:wax, 3, 3)])
-  stock.toggle_pin(1)
+  stock.toggle_pin(0)
   stock.cut(6, 7, room: 3)
   expect stock.basket().map(scrap => scrap.area()) == [1, 9, 18] and stock.waste == 4
 }
@@ -192,8 +192,14 @@ fn expected_heirs(layout: Layout) -> List<Piece> {
 
 test "a scrap that's thrown out by hand counts as waste" {
   var stock = stock_with([piece(:wax, 5, 4), piece(:wax, 2, 2)])
-  stock.throw_out(0)
-  expect stock.waste == 20 and stock.pieces == [piece(:wax, 2, 2)]
+  expect stock.throw_out(0) and stock.waste == 20 and stock.pieces == [piece(:wax, 2, 2)]
+}
+
+test "a scrap is chosen by its place in the basket, whatever is on the shelf" {
+  var stock = stock_with([Piece.bolt(:wax), piece(:wax, 5, 4), piece(:wax, 2, 2)])
+  stock.toggle_pin(0)
+  expect not stock.throw_out(0) and stock.throw_out(1)
+  expect stock.pieces == [Piece.bolt(:wax), pinned_piece(:wax, 5, 4)]
 }
 
 test "an order that doesn't fit takes nothing" {

@@ -66,7 +66,7 @@ pub fn Workshop.toggle_pin(edit self, scrap: Size) {
       .with_item_at(scrap, with_pin_toggled(scraps(old @stock.pieces)[scrap]))
   claim lengths(@stock.pieces) == lengths(old @stock.pieces)
 
-  @stock.toggle_pin(@stock.position_of_scrap(scrap))
+  @stock.toggle_pin(scrap)
   @review_orders()
 }
 
@@ -82,9 +82,7 @@ pub fn Workshop.throw_out(edit self, scrap: Size) -> Bool {
 
   claim lengths(@stock.pieces) == lengths(old @stock.pieces)
 
-  at = @stock.position_of_scrap(scrap)
-  if @stock.pieces[at].is_pinned { return false }
-  @stock.throw_out(at)
+  if not @stock.throw_out(scrap) { return false }
   @review_orders()
   true
 }
