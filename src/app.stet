@@ -21,6 +21,12 @@ pub table Speed | ticks_per_beat: Int {
   racing        | 16
 }
 
+// A key that succeeds takes down a notice on its own topic. No key takes down an `other` one.
+pub type Topic = pinned_scrap | rail_refusal | other
+
+// Why the last key did nothing, or some other warning. It's shown for a few seconds.
+pub data Notice { text: Text, topic: Topic }
+
 pub data App {
   shop: Workshop,
   page: Page = :help,
@@ -35,8 +41,7 @@ pub data App {
   is_paused: Bool = false,
   // The colors that suit the terminal.
   palette: Palette = :full,
-  // Why the last key did nothing, or some other warning.
-  notice: Text = "",
+  notice: Notice? = none,
   // Why the latest save failed, if it did.
   save_failure: Text? = none,
 }
@@ -74,6 +79,15 @@ fn App.who_is_waiting(self) -> List<(Text, Size)> {
 pub fn App.selected_scrap(self) -> Size? {
   count = @shop.stock.basket().size
   if count == 0 { none } else { min(@scrap.at, count - 1) }
+}
+
+pub fn App.warn(edit self, take text: Text, topic: Topic = :other) {
+  @notice = Notice { text, topic }
+}
+
+// A notice on any other topic stays up.
+pub fn App.take_down(edit self, topic: Topic) {
+  if @notice?.topic == topic { @notice = none }
 }
 
 pub fn App.change_speed(edit self) {

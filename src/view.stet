@@ -35,7 +35,7 @@ const weekdays: [Str; 7] = ["Mon", "Tue", "Wed", "Thu", "Fri", "Sat", "Sun"]
 // This runs again after every key or timer, so it changes the state only inside a handler.
 pub fn show(edit app: App) {
   if ui.every("beat", beat) { app.beat() }
-  if not app.notice.is_empty() and ui.after(app.notice, notice_time) { app.notice.clear() }
+  if app.notice is some(notice) and ui.after(notice.text, notice_time) { app.notice = none }
   if is_typed('q') { ui.quit() }
   ui.with_size((columns, rows) => {
     if columns < least_columns or rows < least_rows {
@@ -168,10 +168,10 @@ fn page_body(columns: Int, rows: Int, app: App) -> Frame {
 
 fn footer(columns: Int, app: App) -> Frame {
   var frame = blank(columns, 2)
-  if app.notice.is_empty() and app.save_failure is some(reason) {
+  if app.notice is some(notice) {
+    frame.put(1, 0, notice.text, bad)
+  } else if app.save_failure is some(reason) {
     frame.put(1, 0, "{not_saved}: {reason}", bad)
-  } else {
-    frame.put(1, 0, app.notice, bad)
   }
 
   frame.put(1, 1, if app.draft is none { app.page.keys } else { rail_page.draft_keys }, plain)

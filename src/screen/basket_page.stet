@@ -11,7 +11,6 @@ type Row = scraps | narrowest | smallest_area
 
 const picture_rows = bolt_width / 2
 const label_row = picture_rows
-const pinned_notice = "That scrap is pinned. Press p to unpin it first."
 
 pub fn handle_keys(edit app: App) {
   choose_row(edit app, Row.all.size)
@@ -21,18 +20,18 @@ pub fn handle_keys(edit app: App) {
   scrap = app.selected_scrap() else return
   if is_typed('p') and confirm_scrap(edit app) {
     app.shop.toggle_pin(scrap)
-    if app.notice == pinned_notice { app.notice.clear() }
+    app.take_down(:pinned_scrap)
   }
 
   if is_typed('x') and confirm_scrap(edit app) and not app.shop.throw_out(scrap) {
-    app.notice = pinned_notice
+    app.warn("That scrap is pinned. Press p to unpin it first.", :pinned_scrap)
   }
 }
 
 // Says whether the selected scrap is the one that the player chose.
 fn confirm_scrap(edit app: App) -> Bool {
   if app.scrap.confirm() { return true }
-  app.notice = "The scrap that you chose has left the basket, so nothing was done."
+  app.warn("The scrap that you chose has left the basket, so nothing was done.")
   false
 }
 

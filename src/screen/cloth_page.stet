@@ -12,7 +12,7 @@ pub fn handle_keys(edit app: App) {
   fabric = Fabric.all[app.row]
   if is_typed('s') { app.shop.toggle_standing_order(fabric) }
   if is_typed('b') and not app.shop.buy_bolt(fabric) {
-    app.notice = "There aren't enough coins for a bolt of {fabric.title}."
+    app.warn("There aren't enough coins for a bolt of {fabric.title}.")
   }
 }
 

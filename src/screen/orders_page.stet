@@ -25,7 +25,7 @@ pub fn handle_keys(edit app: App) {
 // Says whether someone is in the selected seat, and is the one that the player chose.
 fn confirm_customer(edit app: App) -> Bool {
   if app.seat.confirm() { return app.seat.at < app.shop.bench.size }
-  app.notice = "The one that you chose has left the bench, so nothing was done."
+  app.warn("The one that you chose has left the bench, so nothing was done.")
   false
 }
 

@@ -20,22 +20,21 @@ pub fn handle_keys(edit app: App) {
   if ui.is_pressed(:enter) { app.draft = Draft(app.shop.labels[app.row]?.order) }
   if is_typed('c') { app.shop.set_label(app.row, none) }
   if is_typed('x') {
-    if app.shop.sell_to_peddler(app.row) { clear_refusal(edit app) } else { app.notice = not_sold }
+    if app.shop.sell_to_peddler(app.row) {
+      app.take_down(:rail_refusal)
+    } else {
+      app.warn(not_sold, :rail_refusal)
+    }
   }
 
   if is_typed('u') {
     match app.unpick(app.row) {
-      :done(none) => clear_refusal(edit app)
-      :done(some(warning)) => app.notice = warning
-      :nothing_hangs => app.notice = not_unpicked
-      :too_many_pins => app.notice = no_room
+      :done(none) => app.take_down(:rail_refusal)
+      :done(some(warning)) => app.warn(warning)
+      :nothing_hangs => app.warn(not_unpicked, :rail_refusal)
+      :too_many_pins => app.warn(no_room, :rail_refusal)
     }
   }
-}
-
-// Any other warning stays up.
-fn clear_refusal(edit app: App) {
-  if [not_sold, not_unpicked, no_room].has(app.notice) { app.notice.clear() }
 }
 
 fn write_label(edit app: App, take draft: Draft) {

@@ -9,11 +9,10 @@ pub fn handle_keys(edit app: App) {
   choose_row(edit app, Tool.all.size)
   tool = Tool.all[app.row]
   if is_typed('b') and not app.shop.improve(tool) {
-    is_best = app.shop.level(tool) == top_level
-    app.notice = if is_best {
-      "There's none better to be had."
+    if app.shop.level(tool) == top_level {
+      app.warn("There's none better to be had.")
     } else {
-      "There aren't enough coins for that."
+      app.warn("There aren't enough coins for that.")
     }
   }
 }
