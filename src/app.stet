@@ -54,18 +54,24 @@ pub fn App.beat(edit self) {
 
 // The bench and the basket change by themselves, and the selections keep to what was chosen.
 fn App.tick(edit self) {
-  (waiting, basket) = (@who_is_waiting(), @shop.stock.basket())
-  @scrap.at = @selected_scrap() else 0
-  @shop.tick()
+  waiting = @who_is_waiting()
+  @following_scrap((edit shop) => shop.tick())
   @seat.follow(waiting, @who_is_waiting())
-  @scrap.follow(basket, @shop.stock.basket())
 }
 
-// Old scraps may make way for the panels, and the basket's selection keeps to what was chosen.
+// Old scraps may make way for the panels.
 pub fn App.unpick(edit self, peg: Peg) -> Unpicking {
-  basket = @shop.stock.basket()
+  @following_scrap((edit shop) => shop.unpick(peg))
+}
+
+// Makes a change that may move the scraps, and keeps the basket's selection on the chosen one.
+fn App.following_scrap<T>(edit self, change: fn(edit Workshop) -> T) -> T {
+  // Once the last scrap has gone, `at` is past the end, and the page marks the one before it.
+  // That's the one to follow, or else the mark would jump to the next scrap that arrives.
   @scrap.at = @selected_scrap() else 0
-  outcome = @shop.unpick(peg)
+
+  basket = @shop.stock.basket()
+  outcome = change(edit @shop)
   @scrap.follow(basket, @shop.stock.basket())
   outcome
 }
