@@ -13,6 +13,7 @@ import ./screen/books_page
 import ./screen/tools_page
 import ./screen/rail_page
 import ./screen/help_page
+import ./screen/not_saved
 import ./screen/paint { bad, blank, cream, faint, gold, ink, paper, plain, wood }
 import ./screen/yard
 
@@ -26,7 +27,6 @@ const yard_rows = cutting_table.rows
 
 const title = "Tailor Under the Mango Tree"
 const short_title = "Tailor"
-const not_saved = "Not saved"
 const purse_columns = 14
 const festival_columns = 14
 
@@ -72,8 +72,7 @@ fn handle_keys(edit app: App) {
 
 fn draw_too_small(edit screen: Frame, app: App) {
   screen.put_frame(0, 0, blank(screen.columns, screen.rows))
-  top = if app.save_failure is none { 0 } else { 1 }
-  if app.save_failure is not none { screen.put(0, 0, not_saved, bad) }
+  top = if not_saved.draw(edit screen, 0, :bare, app) { 1 } else { 0 }
   screen.put(0, top, "Please enlarge the window", plain)
   screen.put(0, top + 1, "to {least_columns}×{least_rows}, or q to quit.", plain)
 }
@@ -122,14 +121,10 @@ fn header(columns: Int, app: App) -> Frame {
   date_at = min(title.size + 3, festival_at - 1 - date.char_count())
   frame.put(date_at, 0, date, ink(cream, wood))
 
-  is_short = date_at <= 1 + title.size or app.save_failure is not none
-  frame.put(1, 0, if is_short { short_title } else { title }, ink(gold, wood, bold: true))
-
   // It's up here so that it can't hide a notice, or be hidden by one.
-  if app.save_failure is not none {
-    frame.put(short_title.size + 2, 0, " {not_saved} ", Style { ..bad, bold: true, reverse: true })
-  }
-
+  has_badge = not_saved.draw(edit frame, short_title.size + 2, :badge, app)
+  is_short = has_badge or date_at <= 1 + title.size
+  frame.put(1, 0, if is_short { short_title } else { title }, ink(gold, wood, bold: true))
   frame
 }
 
@@ -170,8 +165,8 @@ fn footer(columns: Int, app: App) -> Frame {
   var frame = blank(columns, 2)
   if app.notice is some(notice) {
     frame.put(1, 0, notice.text, bad)
-  } else if app.save_failure is some(reason) {
-    frame.put(1, 0, "{not_saved}: {reason}", bad)
+  } else {
+    _ = not_saved.draw(edit frame, 1, :with_reason, app)
   }
 
   frame.put(1, 1, if app.draft is none { app.page.keys } else { rail_page.draft_keys }, plain)
