@@ -23,6 +23,8 @@ pub fn Piece.bolt(fabric: Fabric) -> Piece {
 
 pub fn Piece.area(self) -> Int { @length * @width }
 
+pub fn Piece.size_text(self) -> Text { "{@length}×{@width}" }
+
 // What's left of a bolt stays on the shelf while it has its full width and is at least this long.
 const shortest_length = 6
 

@@ -58,11 +58,11 @@ pub spec fn put_away(offcuts: [Piece], rule: KeepRule) -> [Piece] {
 pub fn Stock.new() -> Stock { Stock {} }
 
 // Returns the lengths of this fabric that are on the shelf.
-pub fn Stock.shelf(self, fabric: Fabric) -> List<Piece> { on_shelf(@pieces, fabric) }
-
-pub fn on_shelf(pieces: [Piece], fabric: Fabric) -> List<Piece> {
-  pieces.filter(piece => piece.fabric == fabric and not piece.is_scrap())
+pub fn Stock.shelf(self, fabric: Fabric) -> List<Piece> {
+  @pieces.filter(piece => piece.fabric == fabric and not piece.is_scrap())
 }
+
+pub fn Stock.shelf_length(self, fabric: Fabric) -> Int { @shelf(fabric).sum(piece => piece.length) }
 
 pub fn Stock.basket(self) -> List<Piece> {
   claim result == scraps(@pieces)
@@ -232,11 +232,11 @@ pub fn Stock.take_back(edit self, garment: Layout, room: Size) -> List<Piece>? {
   @make_room(places)
 }
 
-// Returns the pieces that he'll have once the table is clear.
-pub fn Stock.pieces_after_cutting(self, rule: KeepRule, room: Size) -> List<Piece> {
+// Returns the stock as it will be once the table is clear.
+pub fn Stock.after_cutting(self, rule: KeepRule, room: Size) -> Stock {
   var after = copy self
   if after.table is not none { _ = after.clear_table(rule, room) }
-  after.pieces
+  after
 }
 
 // Returns where the basket's scrap with this number is in `pieces`.

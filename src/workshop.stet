@@ -21,8 +21,8 @@ import ./orders { Garment, Material, Order, Part }
 import ./pins { leftovers, not_pinned, pinned, unpinned }
 import ./planner { missing_part, uses_smallest_pieces }
 import ./stock {
-  KeepRule, Stock, crowded_out, is_taken_back, is_thinned, lengths, on_shelf, put_away, scraps,
-  unpicked, with_pin_toggled,
+  KeepRule, Stock, crowded_out, is_taken_back, is_thinned, lengths, put_away, scraps, unpicked,
+  with_pin_toggled,
 }
 import ./tools { Level, Tool }
 
@@ -125,13 +125,13 @@ pub Workshop is Bytes { is_saved = true }
 pub spec fn Workshop.is_reviewed(self) -> Bool {
   every customer in @bench {
     customer.missing
-      == missing_part(customer.order, @stock.pieces_after_cutting(@keep_rule, @basket_room()))
+      == missing_part(customer.order, @stock.after_cutting(@keep_rule, @basket_room()).pieces)
   }
     and every peg: Peg {
       if @labels[peg] is some(label) {
         label.missing == missing_part(
           label.order,
-          unpinned(@stock.pieces_after_cutting(@keep_rule, @basket_room())),
+          unpinned(@stock.after_cutting(@keep_rule, @basket_room()).pieces),
         )
       }
     }
@@ -164,7 +164,7 @@ pub fn Workshop.review_orders(edit self) {
   claim @is_reviewed()
   claim deals(@bench) == deals(old @bench)
 
-  pieces = @stock.pieces_after_cutting(@keep_rule, @basket_room())
+  pieces = @stock.after_cutting(@keep_rule, @basket_room()).pieces
   for edit customer in @bench { customer.missing = missing_part(customer.order, pieces) }
 
   for_rail = unpinned(pieces)

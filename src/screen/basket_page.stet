@@ -77,7 +77,7 @@ pub fn draw(edit frame: Frame, app: App) {
   frame.put(
     40,
     label_row + 1,
-    "{chosen.fabric.title}, {size_of(chosen)}{if chosen.is_pinned { ", pinned" } else { "" }}",
+    "{chosen.fabric.title}, {chosen.size_text()}{if chosen.is_pinned { ", pinned" } else { "" }}",
     plain,
   )
 
@@ -104,9 +104,7 @@ pub fn draw(edit frame: Frame, app: App) {
   }
 }
 
-fn size_of(scrap: Piece) -> Text { "{scrap.length}×{scrap.width}" }
-
-fn slot_width(scrap: Piece) -> Int { max(scrap.length, size_of(scrap).char_count() + 1) + 2 }
+fn slot_width(scrap: Piece) -> Int { max(scrap.length, scrap.size_text().char_count() + 1) + 2 }
 
 // Here a square is one cell wide and half a cell high.
 fn draw_scrap(edit frame: Frame, left: Int, scrap: Piece, label_style: Style, palette: Palette) {
@@ -128,6 +126,6 @@ fn draw_scrap(edit frame: Frame, left: Int, scrap: Piece, label_style: Style, pa
     )
   }
 
-  label = size_of(scrap) + if scrap.is_pinned { "*" } else { "" }
+  label = scrap.size_text() + if scrap.is_pinned { "*" } else { "" }
   frame.put(left, label_row, label, label_style)
 }

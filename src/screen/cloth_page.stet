@@ -5,7 +5,7 @@ import ../calendar { Festival, day_of, next_festival }
 import ../cloth { Fabric }
 import ../workshop { Workshop, porters_fee }
 import ./keys { choose_row, is_typed }
-import ./paint { bad, faint, good, number, plain, row_title, strong, swatch }
+import ./paint { bad, faint, good, number, plain, row_title, shelf_text, strong, swatch }
 
 pub fn handle_keys(edit app: App) {
   choose_row(edit app, Fabric.all.size)
@@ -27,13 +27,8 @@ pub fn draw(edit frame: Frame, app: App) {
     if 10 * price < 9 * fabric.usual_price { frame.put(27, row, "cheap", good) }
     if 10 * price > 11 * fabric.usual_price { frame.put(27, row, "dear", bad) }
 
-    length = app.shop.stock.shelf(fabric).sum(piece => piece.length)
-    frame.put(
-      35,
-      row,
-      if length == 0 { "none" } else { "{length} long" },
-      if length == 0 { faint } else { plain },
-    )
+    length = app.shop.stock.shelf_length(fabric)
+    frame.put(35, row, shelf_text(length), if length == 0 { faint } else { plain })
 
     held_up = app.shop.held_up_for(fabric)
     if held_up > 0 {

@@ -5,7 +5,7 @@ import ../cuts { Cut, Spot, Way }
 import ../layout { Mark }
 import ../orders { Part }
 import ../workshop { Job, Workshop, effort_per_panel }
-import ./paint { Look, Palette, Rgb, blank, cream, gold, ink, rgb }
+import ./paint { Look, Palette, Rgb, blank, cream, gold, ink, rgb, shelf_text }
 
 pub const columns = 2 * bolt_length + 4
 pub const rows = bolt_width + 2
@@ -41,14 +41,9 @@ pub fn draw(shop: Workshop, palette: Palette) -> Frame {
 fn draw_shelf(edit frame: Frame, shop: Workshop, palette: Palette) {
   for at, fabric in Fabric.all {
     (row, look) = (3 + at, palette.look_of(fabric))
-    length = shop.stock.shelf(fabric).sum(piece => piece.length)
+    length = shop.stock.shelf_length(fabric)
     frame.put(2, row, fabric.title, ink(cream, palette.board))
-    frame.put(
-      16,
-      row,
-      if length == 0 { "none" } else { "{length} long" },
-      ink(cream, palette.board),
-    )
+    frame.put(16, row, shelf_text(length), ink(cream, palette.board))
     frame.put(
       26,
       row,
@@ -81,7 +76,7 @@ fn draw_cutting(edit frame: Frame, job: Job, palette: Palette) {
   caption = if mark.cuts.is_empty() {
     "Lifting a {panel.part.name}, {panel.size_text()}, which needs no cut"
   } else {
-    "Cutting a {panel.part.name}, {panel.size_text()}, from a piece {from.length}×{from.width}"
+    "Cutting a {panel.part.name}, {panel.size_text()}, from a piece {from.size_text()}"
   }
 
   frame.put(2, rows - 1, caption, ink(cream, palette.board))

@@ -96,3 +96,8 @@ pub fn row_title(edit frame: Frame, row: Int, title: Str, is_selected: Bool) {
 }
 
 pub fn number(value: Int, width: Size) -> Text { value.with_commas().pad_start(width) }
+
+// Says how much of a fabric is on the shelf.
+pub fn shelf_text(length: Int) -> Text {
+  if length == 0 { "none" } else { "{length} long" }
+}

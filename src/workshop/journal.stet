@@ -28,7 +28,7 @@ fn Workshop.tell_of_waste(edit self, lost: [Piece]) -> Text? {
 }
 
 fn waste_line(scrap: Piece) -> Text {
-  "The basket was full, and {scrap.length}×{scrap.width} of {scrap.fabric.title} went to waste."
+  "The basket was full, and {scrap.size_text()} of {scrap.fabric.title} went to waste."
 }
 
 // Says that the journal ends with a line for each of these scraps that has 30 squares or more, in

@@ -76,8 +76,7 @@ fn Workshop.porters_round(self) -> List<Fabric> {
 
 // The porter goes by the shelf as it will be once the table is clear.
 fn Workshop.is_running_out(self, fabric: Fabric) -> Bool {
-  shelf = on_shelf(@stock.pieces_after_cutting(@keep_rule, @basket_room()), fabric)
-  shelf.sum(piece => piece.length) < low_shelf_length
+  @stock.after_cutting(@keep_rule, @basket_room()).shelf_length(fabric) < low_shelf_length
 }
 
 fn Workshop.deliver(edit self, fabric: Fabric) {
