@@ -49,26 +49,23 @@ pub table Palette | board: Rgb    | hole: Rgb {
 pub data Look { ground: Rgb, thread: Rgb, weave: Str, turned_weave: Str = "" }
 
 pub fn Palette.look_of(self, fabric: Fabric) -> Look {
-  look = full_look(fabric)
-  if self is :full { return look }
-
-  // The table draws a panel's ground darker or paler, and with 256 colors those shades would run
-  // into the usual threads. The nearest of them to indigo is a teal, which is too like the wax
-  // print.
-  match fabric {
-    :calico | :khaki => Look { ..look, thread: rgb(0x303030) }
-    :indigo => Look { ..look, ground: rgb(0x005faf), thread: rgb(0xd7d7ff) }
-    :mango => Look { ..look, thread: rgb(0x870000) }
-    :wax => look
-  }
+  (ground, thread, weave, turned_weave) = looks(fabric, self)
+  Look { ground: rgb(ground), thread: rgb(thread), weave, turned_weave }
 }
 
-table full_look(fabric: Fabric) -> Look {
-  :calico => Look { ground: rgb(0xe3d5b5), thread: rgb(0xbfae88), weave: "· " }
-  :khaki  => Look { ground: rgb(0x9c8c55), thread: rgb(0x857542), weave: "░░" }
-  :indigo => Look { ground: rgb(0x2f4590), thread: rgb(0xaabcf0), weave: "──", turned_weave: "│ " }
-  :mango  => Look { ground: rgb(0xf09a2a), thread: rgb(0xb8401e), weave: "━━", turned_weave: "┃ " }
-  :wax    => Look { ground: rgb(0x14806e), thread: rgb(0xf5d04a), weave: "◆ " }
+// Each row has a Look's fields in order. The cutting table draws a panel's ground darker or paler,
+// and with 256 colors those shades would run into the usual threads. The nearest of the 256 to
+// indigo is a teal, which is too like the wax print.
+table looks(fabric: Fabric, palette: Palette) -> (Int, Int, Str, Str) {
+  :calico | :full   => (0xe3d5b5, 0xbfae88, "· ", "")
+  :calico | :coarse => (0xe3d5b5, 0x303030, "· ", "")
+  :khaki  | :full   => (0x9c8c55, 0x857542, "░░", "")
+  :khaki  | :coarse => (0x9c8c55, 0x303030, "░░", "")
+  :indigo | :full   => (0x2f4590, 0xaabcf0, "──", "│ ")
+  :indigo | :coarse => (0x005faf, 0xd7d7ff, "──", "│ ")
+  :mango  | :full   => (0xf09a2a, 0xb8401e, "━━", "┃ ")
+  :mango  | :coarse => (0xf09a2a, 0x870000, "━━", "┃ ")
+  :wax    | _       => (0x14806e, 0xf5d04a, "◆ ", "")
 }
 
 pub fn swatch(edit frame: Frame, column: Int, row: Int, look: Look) {
