@@ -46,13 +46,16 @@ pub fn Order.in_fabric(garment: Garment, size: GarmentSize, fabric: Fabric) -> O
   Order(garment, size, if garment.is_patchwork { :scraps } else { :cloth(fabric) })
 }
 
-pub fn Order.area(self) -> Int { @panels.sum(each => each.height * each.width) }
-
 pub fn Order.title(self) -> Text {
   match @material {
     :cloth(fabric) => "{@size.name} {fabric.title} {@garment.title}"
     :scraps => "{@size.name} patchwork {@garment.title}"
   }
+}
+
+// Returns the area of its panels, which is the same in any cloth.
+pub fn Garment.area(self, size: GarmentSize) -> Int {
+  pattern(self, size.ease).sum(each => each.height * each.width)
 }
 
 fn pattern(garment: Garment, ease: Int) -> List<Panel> {

@@ -1,6 +1,6 @@
 test "a medium shirt has six panels, largest first" {
   shirt = Order(:shirt, :medium, :cloth(:indigo))
-  expect shirt.title() == "medium indigo stripe shirt" and shirt.area() == 103
+  expect shirt.title() == "medium indigo stripe shirt" and shirt.garment.area(shirt.size) == 103
   expect shirt.panels.map(each => (each.part, each.height, each.width)) == [
     (:front, 7, 5),
     (:back, 7, 5),
@@ -13,7 +13,7 @@ test "a medium shirt has six panels, largest first" {
 
 test "a larger size takes more cloth" {
   garment = each(Garment.all)
-  areas = GarmentSize.all.map(size => Order(garment, size, :scraps).area())
+  areas = GarmentSize.all.map(size => garment.area(size))
   expect areas[0] < areas[1] < areas[2]
 }
 

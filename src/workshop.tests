@@ -98,7 +98,7 @@ pub fn shop_with_rail(
 
     shop.hanging[peg] = planner.find_plan(order, cloth).layout
     shop.labels[peg] = Label { order }
-    panels += order.area()
+    panels += order.garment.area(order.size)
   }
 
   shop.stock = stock_with(pieces, panels)
@@ -115,7 +115,7 @@ pub fn sewing_for(names: [Str], shelf: [Piece]) -> Workshop {
   var shop = shop_with([Piece.bolt(:indigo)])
   shop.set_label(0, large_shirt)
   while shop.job?.stage != :sewing { shop.tick() }
-  shop.stock = stock_with(shelf, panels: large_shirt.area())
+  shop.stock = stock_with(shelf, panels: Garment.shirt.area(:large))
   shop.now = ticks_per_day - 1
   shop.earn(100)
   shop.toggle_standing_order(:indigo)

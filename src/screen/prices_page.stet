@@ -2,7 +2,7 @@
 import extra/tui { Frame }
 import ../app { App }
 import ../customers { nearest_price, share_agreeing }
-import ../orders { Garment, Order }
+import ../orders { Garment }
 import ./keys { choose_row, is_typed, sideways_step }
 import ./paint { bad, faint, good, meter, number, plain, row_title }
 
@@ -32,7 +32,7 @@ pub fn draw(edit frame: Frame, app: App) {
       if share >= 40 { good } else { bad },
     )
 
-    area = Order(garment, :medium, :scraps).area()
+    area = garment.area(:medium)
     frame.put(
       50,
       row,

@@ -204,7 +204,7 @@ test "every garment that can be labeled is unpicked into scraps that add up to i
   order = Order.in_fabric(garment, size, fabric)
   var shop = shop_with_rail([(0, order)])
   expect shop.unpick(0) == :done(none) and shop.stock.basket().size == order.panels.size
-  expect shop.stock.basket().sum(scrap => scrap.area()) == order.area()
+  expect shop.stock.basket().sum(scrap => scrap.area()) == garment.area(size)
 }
 
 test "a garment stays on its peg while the basket has too many pins to take its panels" {
