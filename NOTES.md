@@ -48,9 +48,9 @@ These are the ones that neither SPEC.md nor README.md gives.
 - A day is 30 seconds at normal speed. Weeks 2, 5, 8 and so on are festivals, with two and a half
   times the visitors, who pay more. Half of them want the festival's own garment.
 - Cloth prices change each Monday. A festival's own fabric is dear during it.
-- A standing order brings one bolt at dawn, if the shelf will have less than half a bolt once the
-  table is cleared or a customer is held up, and if it can be paid for. Those that nobody is held up
-  for come in the order of the Cloth page. A peg that lacks cloth doesn't bring the porter.
+- A fabric is running low if the shelf will have less than half a bolt once the table is cleared.
+  The porter brings at most one bolt of each a day, if it can be paid for, and those that nobody is
+  held up for come in the order of the Cloth page. A peg that lacks cloth doesn't bring him.
 - Mending pays 20 coins a day.
 
 ### The rail
@@ -89,8 +89,8 @@ These are the ones that neither SPEC.md nor README.md gives.
   notice. In a window that's too small, "Not saved" is the first line.
 
 ### Saving
-- The game is saved every 10 seconds and at the end. It won't start if the save is damaged or is
-  a symbolic link, or if another copy has that folder open. The folder itself may be a link.
+- The game also saves when Ctrl-C or a signal ends it. It won't start if the save is damaged or is a
+  symbolic link, or if another copy has that folder open. The folder itself may be a link.
 - Time stands still while the game is closed.
 - If its folder is moved while the game runs, the saves go with it. If the folder is deleted, the
   game says that it can't save, and never saves in another of the same name.

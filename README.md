@@ -1,28 +1,41 @@
 # Tailor Under the Mango Tree
 
-An idle workshop for the terminal, where every garment is cut from real rectangles of cloth. You buy
-the cloth, set the prices and choose which scraps to keep. The tailor takes any order that he can
-find room for, and cuts and sews it as you watch. Stock up before festival weeks, and keep a good
-basket, since patchwork costs nothing but scraps.
+This is an idle game for the terminal. A tailor works at a pedal sewing machine outdoors, and cuts
+every garment from real rectangles of cloth as you watch. You buy the cloth, set the prices and
+choose which scraps to keep, and he carries on by himself. The shapes that are left over decide
+which orders he can take next. To do well, stock up before festival weeks and keep a varied basket,
+since patchwork costs nothing but scraps.
 
-He cuts each panel from the smallest piece that it fits, and of pieces with the same area he tries
-just one. So he may refuse an order that could be cut.
-
-When the basket is full, the oldest unpinned scraps go to waste, and the journal on the Orders page
-tells of each that has 30 squares or more. At dawn the porter first brings the standing orders that
-customers are held up for, in the order of the bench, and then the others.
+## A first sitting
+You need Stet, and a terminal of at least 80×24. The game looks best in full color, and also suits
+256 colors. From the top of this project, build it and start a game in a new folder:
 
     stet build
-    tmp/main              # saves in ~/.local/state/mango-tailor, or under $XDG_STATE_HOME
-    tmp/main second-game  # saves in that folder instead
+    tmp/main first-game
 
-It needs a terminal of at least 80×24. It looks best in full color, and also suits 256 colors. If a
-save fails, "Not saved" stays at the top of the screen until one succeeds.
+1. Press **Space** straight away, to pause. The game has opened on the Help page with `150 coins`,
+   and the table says `Abena's medium indigo stripe shirt, for 60`.
+2. Press **2** for the Cloth page, and **b** to buy a bolt of calico. You now have `110 coins`, and
+   the page begins like this:
+   ```
+     A bolt is 24×10   Price         On the shelf   Waiting   Standing order
+   ▸ calico        ·      40         24 long                  no
+   ```
+3. Press **1** for the Orders page, and **Space** to carry on. He cuts six panels and sews them,
+   which takes about 13 seconds. You then have `170 coins`, and the journal at the foot of the page
+   says `Abena paid 60 for a medium indigo stripe shirt.` Other customers come by at random.
+4. Press **5** for the Books page. The panels, the cloth that's kept and the waste add up to your
+   two bolts, so the last line is `= bought              480`.
+5. Press **q** to save and quit. Run `tmp/main first-game` again to carry on from there.
+
+## How to play
+The arrows, or h j k l, choose a row or change a value. Tab turns the page, Space pauses and q
+quits. Press f to change the speed, which also ends a pause.
 
 | Key | Page | There you can |
 |-|-|-|
 | 1 | Orders | see whose panels fit, serve someone next (n) or turn them away (x) |
-| 2 | Cloth | buy a bolt (b), or have a porter keep a fabric in stock (s) |
+| 2 | Cloth | buy a bolt (b), or give a standing order for a fabric (s) |
 | 3 | Prices | change a price by 1 (← →) or by 5 (- +) |
 | 4 | Basket | pin a scrap (p), throw out one that isn't pinned (x), or say how small a scrap he should keep (← →) |
 | 5 | Books | see where every square of cloth has gone |
@@ -30,16 +43,37 @@ save fails, "Not saved" stays at the top of the screen until one succeeds.
 | 7 | Rail | label a peg (Enter), clear its label (c), sell its garment to a peddler (x) or unpick it (u) |
 | 8 | Help | read a few lines of advice |
 
-The arrows or h j k l choose, Tab turns the page, Space pauses, f changes the speed and q quits.
+### Orders and cloth
+Visitors who agree to your price sit down on the bench, and he takes the first order that has a
+place for every panel. He cuts each panel from the smallest piece that it fits, and of pieces with
+the same area he tries just one. So he may refuse an order that could be cut. If he has no job and
+you have under 100 coins, he mends clothes for a little money.
 
-## The rail
+A customer is held up when one of their panels has no place. If you give a standing order for a
+fabric, a porter brings a bolt at dawn when it's running low or someone is held up for it. He first
+brings what customers are held up for, in the order of the bench, and then the others. He passes
+over someone who gives up at that very dawn.
+
+### Scraps and pins
+Offcuts go into the basket, and he makes patchwork from them. When the basket is full, the oldest
+unpinned scraps go to waste, and the journal tells of each that has 30 squares or more.
+
+Pin a scrap to save it for customers. It's never thrown out, and he doesn't cut it for the rail. For
+a customer he cuts it like any other piece. Once the whole order is cut, the pin passes to that
+scrap's largest offcut that's at least 2 squares both ways, or to the longer along the bolt of two
+with the same area. That offcut is kept whatever your rule for keeping scraps says. If there's no
+such offcut, the pin ends.
+
+### The rail
 Label any of the six pegs, and he sews ahead for it. Enter starts a label, ← → choose the garment,
-size or fabric, ↑ ↓ change it, and Enter confirms it. Esc leaves the old label as it was.
+size or fabric, ↑ ↓ change it, and Enter confirms it. Esc leaves the old label as it was. To help
+you choose, the page shows how many rail garments customers bought this week and last, how many
+customers were lost, and the order that was lost most often.
 
 When he has no job, no order on the bench fits and you have at least 100 coins, he works for the
 first empty peg whose panels all have a place. He skips one whose fabric a waiting customer wants,
-and patchwork while anyone waits for that. A pin saves a scrap for customers, so he doesn't cut it
-for the rail.
+and patchwork while anyone waits for that. Once he has begun, he finishes, even if a customer comes
+or you change the label.
 
 | Who buys | When | For |
 |-|-|-|
@@ -48,17 +82,26 @@ for the rail.
 | The peddler | when you press x | a third of the quote at the usual price |
 
 The first customer who wants just what he's making for a peg shows "being made for the rail" on
-Orders. They need no cloth, so the porter brings none for them.
+Orders. They aren't held up, so the porter brings nothing for them.
 
-To get a hanging garment's cloth back, press u, which unpicks the garment at once and for nothing.
-The peg keeps its label. Each panel goes into the basket as one scrap, just as he cut it, whatever
-your rule for keeping scraps says, and the oldest unpinned scraps make way. The panels arrive
-pinned, so he'll cut them for a customer, but not for the rail until you unpin them. If the basket
-can't hold that many more pins, the garment stays on its peg until you unpin some scraps or buy a
-deeper basket.
+### Unpicking
+Press u to get a hanging garment's cloth back, at once and for nothing. The peg keeps its label, so
+clear that with c before you press u, or he may begin the same garment again from other cloth.
 
-To help you choose labels, the page shows how many rail garments customers bought this week and
-last, how many customers were lost, and the order that was lost most often.
+Each panel goes into the basket as one pinned scrap, just as he cut it, whatever your rule for
+keeping scraps says, and the oldest unpinned scraps make way. If the basket can't hold that many
+more pins, the garment stays on its peg until you unpin some scraps or buy a deeper basket.
+
+### Your saved game
+The game saves itself every 10 seconds and when you quit. If a save fails, "Not saved" stays at the
+top of the screen until one succeeds.
+
+If you name no folder, it saves in ~/.local/state/mango-tailor, or in $XDG_STATE_HOME/mango-tailor
+if that variable is set. A relative XDG_STATE_HOME gives you another game in each directory.
+
+Quit before you put back a backup, or the running game will overwrite it. If a signal stops the game
+while its terminal takes no output, there's no last save, and what happened since the previous one
+is lost.
 
 ## What's proved
 These rules are proved of the workshop itself. That each key does the right thing, and that the

@@ -30,6 +30,24 @@ test "f ends a pause, and goes round the speeds" {
   }
 }
 
+test "the README's first sitting goes as shown, whoever else comes by" (seed: u64) {
+  var player = Player.start(App { shop: Workshop.opening_day(seed) }, (80, 24), none)
+  _ = player.watch(5)
+  opening = player.press(" ")
+  expect opening.contains("Start here") and opening.contains("150 coins")
+  expect opening.contains("Abena's medium indigo stripe shirt, for 60")
+
+  cloth = player.press("2b")
+  expect cloth.contains("110 coins") and cloth.contains("▸ calico        ·      40         24 long")
+
+  _ = player.press("1 ")
+  player.run_game_until(shop => shop.takings.orders == 1)
+  orders = player.screen()
+  expect player.app.shop.now == 126 and orders.contains("170 coins")
+  expect orders.contains("Abena paid 60 for a medium indigo stripe shirt.")
+  expect player.press("5").contains("= bought              480")
+}
+
 test "a window that's too small says so" {
   var player = Player(each((79, 24), (80, 23)))
   expect player.screen().contains("Please enlarge the window")
