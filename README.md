@@ -103,11 +103,17 @@ Quit before you put back a backup, or the running game will overwrite it. If a s
 while its terminal takes no output, there's no last save, and what happened since the previous one
 is lost.
 
-## What's proved
-These rules are proved of the workshop itself. That each key does the right thing, and that the
-screen shows what's happening, is only tested. It isn't proved that the game never crashes or hangs.
+## What's proved, and what's only tested
+A rule that's proved holds in every game. One that's only tested held in the games that were tried.
+`stet prove` checks the first kind, and `stet test` the second.
 
-**Cloth**
+In short, it's proved that the cloth and the coins add up, that every panel has a proper place, and
+that pins and agreed prices are honored. The proofs are about the workshop and its save. That each
+key does the right thing, and that the screen shows what's happening, is only tested. It isn't
+proved that the game never crashes or hangs.
+
+### Cloth and cutting
+These are proved:
 - Panels, kept cloth (in the basket, on the shelf and on the table) and waste always add up exactly
   to the cloth bought.
 - A bolt that you buy, or the porter brings, is a whole one in the fabric that was asked for. Of all
@@ -115,33 +121,42 @@ screen shows what's happening, is only tested. It isn't proved that the game nev
 - He works only on an order whose every panel has a place. Each is the right size, in the right
   fabric, with its stripes the required way, on a piece that was in stock, and overlaps no other.
 - Each panel is freed by cuts that go from edge to edge of a loose piece.
-- In every order that he takes, each panel comes from the smallest piece that suits it when its turn
-  comes, among all the workshop's stock and the earlier panels' offcuts. For the rail, it's the
-  smallest that isn't pinned.
+- Each panel comes from the smallest piece that suits it when its turn comes, among all the stock
+  and the earlier panels' offcuts. For the rail, it's the smallest that isn't pinned.
 - When he lays out an order, every piece either stays or goes to the table, just as it was. Offcuts
   come back with the same fabric, shape and direction of stripes.
+
+That a cut leaves cloth on both sides is checked as the game runs. These are only tested:
+- He finds a layout. On random stock and on tight pieces, he refuses just the orders that a slow
+  cutter does, which tries every turn and order of cuts. No scraps can keep that cutter from fitting
+  a shirt, uniform or bag on a new bolt. A cleverer one could fit some that both refuse.
+- He takes the right one of two pieces with the same area.
+- The patterns are right, and so is the list of fabrics that have stripes.
+
+### The basket and pins
+These are proved:
+- From a new game on, the basket never overflows. A save isn't checked for this as it's loaded.
 - When he puts offcuts away, he throws out only new unpinned scraps that your rule rejects, and then
   just enough of the oldest unpinned ones to fit the basket.
 - Apart from x, cloth goes to waste only as he clears the table or you unpick. Each scrap of 30
-  squares or more that then goes for lack of room gets a line in the journal, oldest first. The
-  line's words, and that no other scrap gets one, are only tested.
-- From a new game on, the basket never overflows, whatever you or he does. A save isn't checked for
-  this as it's loaded.
-
-**Pins**
+  squares or more that then goes for lack of room gets a line in the journal, oldest first.
 - A pinned scrap leaves the basket only to be cut, and never for the rail. Throwing it out is
   refused until you unpin it.
-- Once the order is cut, each pinned scrap's pin is on its largest offcut that's at least 2 both
-  ways, or on the longer of two with the same area. That offcut comes back to the basket, whatever
-  your rule says. No other offcut is pinned, so cutting never adds to the number of pins.
+- A pin passes on as "Scraps and pins" says, and that offcut comes back to the basket. No other
+  offcut is pinned, so cutting never adds to the number of pins.
 
-**Orders and coins**
-- "Every panel fits" is always up to date. It's shown just when he can find a layout in the cloth
-  that will be left once the table is clear, unless "being made for the rail" takes its place. So he
-  can always lay out the order that he picks, and he doesn't stay idle while one fits. How good he
-  is at finding layouts is only tested.
-- An agreed price doesn't change on the bench, as he takes the order or while he works, whatever you
-  do. It's paid once, when he finishes. All else that he earns is from the rail or from mending.
+These are only tested:
+- The scraps stay in order of age. In the proofs, "the oldest" means the first in the basket.
+- The journal's line about waste has the right words, and no other scrap gets one.
+- A pin has no effect on which piece he picks for a customer, or how he cuts it.
+
+### Orders, coins and the porter
+These are proved:
+- "Every panel fits" is always up to date. It holds just when he can find a layout in the cloth that
+  will be left once the table is clear. So he can always lay out the order that he picks, and he
+  doesn't stay idle while one fits.
+- An agreed price doesn't change, whatever you do. It's paid once, when he finishes. All else that
+  he earns is from the rail or from mending.
 - Nobody leaves the bench unserved before their time is up, unless you turn them away.
 - Your coins are what you started with, plus earnings, less spending, and never negative.
 - Unless you spend them, coins go only at dawn, if there's a standing order and cloth arrives. The
@@ -150,13 +165,22 @@ screen shows what's happening, is only tested. It isn't proved that the game nev
   order that somebody is, and he brings each that you can then pay for. The first customer who wants
   the rail garment that's being made isn't held up.
 - A job never stalls. Without one, he mends while you have under 100 coins, and a bolt of calico
-  never costs more than that. That this gets you out of poverty is only tested.
+  never costs more than that.
 
-**The rail**
+These are only tested:
+- A job goes through all of its cutting and sewing before it's paid or hung.
+- A player with nothing soon has a bolt that earns, and a ruined shop recovers, with any standing
+  orders.
+- The porter comes when he should, follows the bench's order, and passes over someone who gives up
+  at dawn.
+- Quotes, market prices, festivals and tools work as they should.
+
+### Sewing ahead and selling
+These are proved:
 - He never starts for the rail while a waiting customer's order fits, or you have under 100 coins.
-- When he does start, it's on the first empty, labeled peg that fits and whose cloth nobody on the
-  bench wants. That he starts whenever he could is only tested.
-- Whether a label fits is always up to date, just as on the bench.
+  When he does start, it's on the first empty, labeled peg that fits and whose cloth nobody on the
+  bench wants.
+- Whether a label fits is always up to date. Only setting or clearing a label changes it.
 - A job for a peg goes on until its sewing ends, whatever you do. Then the garment is hung on that
   peg, which is empty, or else the first customer who's waiting for it pays what they agreed.
 - Nothing else is ever hung. A garment leaves its peg just once, either sold at the visitor's or the
@@ -164,51 +188,47 @@ screen shows what's happening, is only tested. It isn't proved that the game nev
 - A visitor who agrees to your price buys from the first peg that has just their order.
 - Each sale from the rail counts in coins earned and, for patchwork, in "by patchwork". It also
   counts as an order finished, unless the peddler was the buyer.
-- Only setting or clearing a label changes it.
-- Unpicking gives back just the garment's panels, pinned and in the order that he cut them, each
-  with the fabric, length, width and direction of stripes that it was cut with. They no longer count
-  as panels.
+
+These are only tested:
+- He starts for the rail whenever he could.
+- You can write just the labels that a customer could ask for, and one counts only once it's
+  confirmed.
+- The Rail page has the right counts of what was sold and lost.
+
+### Getting cloth back by unpicking
+These are proved:
+- It gives back just the garment's panels, pinned and in the order that he cut them. Each has the
+  fabric, length, width and direction of stripes that it was cut with, and no longer counts as a
+  panel.
 - Only the oldest unpinned scraps make way, and just enough of them to leave room for those panels
   and for any pinned offcuts that will come back from the table.
-- Unpicking is refused, and changes nothing, just when the peg is empty or the basket couldn't hold
-  the panels, those offcuts and the scraps that are already pinned.
-- Unpicking never changes your coins, the takings, the Rail page's counts or his job.
+- It's refused, and changes nothing, just when the peg is empty or the basket couldn't hold the
+  panels, those offcuts and the scraps that are already pinned.
+- It never changes your coins, the takings, the Rail page's counts or his job.
 
-**Saving**
+The game checks as it runs that each panel is small enough to be a scrap, and that Books has that
+much cloth as panels. It's only tested that the journal tells of an unpicking.
+
+### Saving
+These are proved:
 - Nothing is saved in a folder until that same folder has been locked, and its save has been read or
   found to be missing. One that can't be read is never taken for a missing one.
-- The bytes of a save read back as the same workshop. That the game saves the workshop you're
-  playing, and carries on with it the next time, is only tested.
+- The bytes of a save read back as the same workshop.
 
-## What's checked as it runs
-- A cut leaves cloth on both sides.
-- An unpicked panel is small enough to be a scrap, and Books has that much cloth as panels.
-- A save has to match its checksum, and the rules above on what the cloth and the coins add up to
-  and on the panels' places. The peg that he's working for has to be empty. Whether a saved layout
-  used the smallest pieces isn't checked again.
+As it loads a save, the game checks the checksum, that the cloth and the coins add up, that the
+panels have proper places, and that the peg that he's working for is empty. It doesn't check again
+that a saved layout used the smallest pieces. These are only tested:
+- The game saves the workshop that you're playing, and carries on with it the next time.
+- A save survives a crash, a damaged one is noticed, and a second copy of the game is refused.
+- Older saves open. One from before the rail goes on as it would have while no peg has a label,
+  apart from the porter's order, and a garment in one from before unpicking can be unpicked.
 
-## What's only tested
-- That he finds a layout. On random stock and on tight pieces, he refuses just the orders that a
-  slow cutter does, which tries every turn and order of cuts. No scraps can keep that cutter from
-  fitting a shirt, uniform or bag on a new bolt. A cleverer one could fit some that both refuse.
-- Which of two pieces with the same area he takes.
-- That the scraps stay in order of age. "The oldest" above means the first in the basket.
-- That a pin has no effect on which piece he picks for a customer, or how he cuts it.
-- The Rail page: its keys, that you can write just the labels that a customer could ask for, that
-  one counts only once it's confirmed, and the counts of what was sold and lost.
-- That the journal tells of an unpicking, and that a garment in an older save can be unpicked.
-- That a save from before the rail opens, and goes on as it would have while no peg has a label,
-  apart from the porter's order.
-- That x, p and n act on the scrap or customer that you chose, though the list has moved. The step
-  that finds it again is proved, and so is what x and p do to the basket, but not the keys.
-- That a player with nothing soon has a bolt that earns, and that a ruined shop recovers, with any
-  standing orders.
-- The patterns, which fabrics have stripes, quotes, market prices, festivals, tools, and when the
-  porter comes. Also that he follows the bench's order, and passes over someone who gives up at
-  dawn.
-- That a job goes through all of its cutting and sewing before it's paid or hung.
-- That the screen shows what's really happening, with every cut unbroken and no garment touching the
-  sewing machine, and its look in 256 colors, where every panel shows its weave.
-- That "Not saved" is on the screen just while the latest save has failed.
-- That only q and Ctrl-C work in a small window, and how far each key moves a price.
-- That a save survives a crash, that a damaged one is noticed, and that a second copy is refused.
+### The keys and the screen
+It's proved that the step which follows a chosen scrap or customer, as the list moves, finds it
+again or says that it has gone. What x and p do to the basket is proved too. All the rest is only
+tested:
+- Each key does what it should. That includes x, p and n acting on what you chose, how far a key
+  moves a price, and only q and Ctrl-C working in a small window.
+- The screen shows what's really happening, with every cut unbroken and no garment touching the
+  sewing machine. With 256 colors, every panel shows its weave.
+- "Not saved" is on the screen just while the latest save has failed.
