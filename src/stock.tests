@@ -176,7 +176,7 @@ fn chalk_marks(layout: Layout) -> List<(Size, Int, Int, Piece, List<Way>)> {
   })
 }
 
-// This is written from the notes, and mustn't call the program's own code for pins.
+// This is written from the README, and mustn't call the program's own code for pins.
 fn expected_heirs(layout: Layout) -> List<Piece> {
   var heirs = List<Piece>()
   for source, whole in layout.taken {
